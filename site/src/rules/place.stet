@@ -1,0 +1,52 @@
+// A place on the river, and the reach of river that leaves it.
+import ./calendar
+
+pub type Units = Int where 0 <= it <= 99_999, "Use a whole number from 0 to 99,999."
+pub type Percent = Int where 0 <= it <= 100, "Use a whole number from 0 to 100."
+pub type Delay = Int where 0 <= it <= 6, "Use a whole number from 0 to 6."
+
+// A figure for each month of the year, from January on.
+pub type Monthly = List<Units> where it.size == 12
+
+pub table Kind | label: Str  | uses_water: Bool {
+  headwater    | "Headwater" | false
+  dam          | "Dam"       | false
+  town         | "Town"      | true
+  farm         | "Farmland"  | true
+  wetland      | "Wetland"   | true
+}
+
+// `evaporation` is the part of the stored water that's lost each month.
+pub data Reservoir { capacity: Units = 0, evaporation: Percent = 0 }
+
+// Water takes `delay` months to run down a reach, and loses its `evaporation` as it sets out.
+pub data Reach { delay: Delay = 0, evaporation: Percent = 0 }
+
+pub data Place {
+  key id: Int,
+  name: Text,
+  kind: Kind,
+  // This is a headwater's inflow, a dam's release, or any other place's demand.
+  monthly: Monthly,
+  reach: Reach = Reach {},
+  // Only a dam's reservoir counts.
+  reservoir: Reservoir = Reservoir {},
+}
+
+pub fn all_year(units: Units) -> Monthly { List.filled(12, units) }
+
+pub fn Place.inflow(self, month: Int) -> Units {
+  if @kind == :headwater { @monthly[calendar.of_year(month)] } else { 0 }
+}
+
+pub fn Place.demand(self, month: Int) -> Units {
+  if @kind.uses_water { @monthly[calendar.of_year(month)] } else { 0 }
+}
+
+pub fn Place.release(self, month: Int) -> Units {
+  if @kind == :dam { @monthly[calendar.of_year(month)] } else { 0 }
+}
+
+pub fn Place.capacity(self) -> Units {
+  if @kind == :dam { @reservoir.capacity } else { 0 }
+}
