@@ -1,0 +1,141 @@
+// The places of a basin, and which flows into which. A place is known here by its position.
+import ./calendar
+import ./place { Place }
+
+// A year's inflow, as a percentage of an ordinary year's.
+pub type Rainfall = Int where 0 <= it <= 200, "Use a whole number from 0 to 200."
+pub type Years = List<Rainfall> where it.size == calendar.year_count
+
+pub type Basin {
+  pub readonly places: List<Place>,
+  // Where each place's water goes next. The position after the last place is the sea.
+  pub readonly downstream: List<Int>,
+  pub rainfall: Years = [100, 100, 100],
+}
+  claim @places.size > 0 and @downstream.size == @places.size
+  // Water only runs downhill, so it never goes in a circle, and every place drains to the sea.
+  claim every at in 0..@downstream.size { at < @downstream[at] <= @places.size }
+  claim every at in 0..@places.size {
+    every other in 0..at { @places[other].id != @places[at].id }
+  }
+
+// A basin whose only place is on the coast.
+pub fn Basin.new(take mouth: Place) -> Basin { Basin { places: [mouth], downstream: [1] } }
+
+pub fn Basin.sea(self) -> Int { @places.size }
+
+pub fn Basin.find(self, id: Int) -> Int? {
+  at = try @places.find_where(place => place.id == id)
+  at
+}
+
+// The places that flow straight into `at`, which may be the sea.
+pub fn Basin.upstream(self, at: Int) -> List<Int> {
+  List.filled_by(@places.size, from => from).filter(from => @downstream[from] == at)
+}
+
+// The places that water passes on its way to the sea, beginning with `from`.
+pub fn Basin.course(self, from: Int) -> List<Int> {
+  var course = List<Int>(), at = from
+  while at < @sea() {
+    course.push(at)
+    at = @downstream[at]
+  }
+
+  course
+}
+
+pub spec fn drains_to(basin: Basin, from: Int, to: Int) -> Bool {
+  decreases basin.places.size - from
+  claim if result { from <= to }
+
+  from == to or (0 <= from < basin.places.size and drains_to(basin, basin.downstream[from], to))
+}
+
+pub spec fn months_to_sea(basin: Basin, from: Int) -> Int {
+  decreases basin.places.size - from
+  claim result >= 0
+
+  if from < 0 or from >= basin.places.size { return 0 }
+  basin.places[from].reach.delay + months_to_sea(basin, basin.downstream[from])
+}
+
+// How many months water takes from one place to another, or none if it never gets there.
+pub fn Basin.travel_time(self, from: Int, to: Int) -> Int? {
+  require 0 <= from <= @places.size and 0 <= to <= @places.size
+  claim (result is not none) == drains_to(self, from, to)
+  claim if result is some(taken) { taken == months_to_sea(self, from) - months_to_sea(self, to) }
+
+  var at = from, months = 0
+  while at < to {
+    invariant 0 <= at <= @places.size and drains_to(self, at, to) == drains_to(self, from, to)
+    invariant months == months_to_sea(self, from) - months_to_sea(self, at)
+
+    months += @places[at].reach.delay
+    at = @downstream[at]
+  }
+
+  if at == to { months } else { none }
+}
+
+pub fn Basin.time_to_sea(self, from: Int) -> Int {
+  @travel_time(from, @sea()) else panic("every place drains to the sea")
+}
+
+// The water that enters the basin at a place. The years before the calendar are ordinary ones.
+pub fn Basin.inflow(self, at: Int, month: Int) -> Int {
+  rainfall = if 0 <= month < calendar.month_count { @rainfall[month / 12] } else { 100 }
+  @places[at].inflow(month) * rainfall / 100
+}
+
+// Changes everything about a place but its id.
+pub fn Basin.set_place(edit self, at: Int, take place: Place) {
+  @places[at] = Place { ..place, id: @places[at].id }
+}
+
+// Adds a new branch that joins the river at `at`, and returns its position. It gets a fresh id.
+pub fn Basin.add_branch(edit self, at: Int, take place: Place) -> ignorable Int {
+  require 0 <= at < @places.size
+
+  id = @unused_id()
+  @downstream = @downstream.map(next => if next >= at { next + 1 } else { next })
+  @downstream.insert(at, at + 1)
+  @places.insert(at, Place { ..place, id })
+  at
+}
+
+// Adds a place between `at` and the next one down, and returns its position. It gets a fresh id.
+pub fn Basin.add_below(edit self, at: Int, take place: Place) -> ignorable Int {
+  require 0 <= at < @places.size
+
+  id = @unused_id()
+  @downstream = @downstream.map(next => if next > at { next + 1 } else { next })
+  @downstream.insert(at, at + 1)
+  @places.insert(at + 1, Place { ..place, id })
+  at + 1
+}
+
+// Removes a place and its reach. Whatever flowed into it goes on to the next place down.
+pub fn Basin.remove(edit self, at: Int) {
+  require 0 <= at < @places.size and @places.size > 1
+
+  below = @downstream[at]
+  @downstream = @downstream.map(next => if next == at {
+    below - 1
+  } else if next > at {
+    next - 1
+  } else {
+    next
+  })
+
+  _ = @downstream.remove(at)
+  _ = @places.remove(at)
+}
+
+fn Basin.unused_id(self) -> Int {
+  claim every place in @places { place.id < result }
+
+  var highest = 0
+  for place in @places { highest = max(highest, place.id) }
+  highest + 1
+}
