@@ -4,7 +4,7 @@ import ./place { Place }
 
 // A year's inflow, as a percentage of an ordinary year's.
 pub type Rainfall = Int where 0 <= it <= 200, "Use a whole number from 0 to 200."
-pub type Years = List<Rainfall> where it.size == calendar.year_count
+pub type Years = [Rainfall; calendar.year_count]
 
 pub type Basin {
   pub readonly places: List<Place>,
@@ -84,6 +84,9 @@ pub fn Basin.time_to_sea(self, from: Int) -> Int {
 
 // The water that enters the basin at a place. The years before the calendar are ordinary ones.
 pub fn Basin.inflow(self, at: Int, month: Int) -> Int {
+  require 0 <= at < @places.size
+  claim never panics
+
   rainfall = if 0 <= month < calendar.month_count { @rainfall[month / 12] } else { 100 }
   @places[at].inflow(month) * rainfall / 100
 }

@@ -36,9 +36,21 @@ pub fn Flow.outflow(self) -> Volume { @reach_loss + @sent }
 
 // Evaporation comes first, then the place's own demand or release, and then the new withdrawals. A
 // reservoir keeps what it can of the rest, and all else flows on.
+pub spec fn is_shared_out(place: Place, month: Int, flow: Flow) -> Bool {
+  supply = flow.supply
+  water = supply.entered + supply.arrived + supply.carried - flow.lake_loss
+  spare = max(water - place.demand(month) - place.release(month), 0)
+  flow.lake_loss == supply.carried * place.reservoir.evaporation / 100
+    and flow.demand == place.demand(month)
+    and flow.used == min(water, flow.demand)
+    and flow.withdrawn == min(spare, flow.asked)
+    and flow.stored == min(spare - flow.withdrawn, place.capacity())
+    and flow.reach_loss == (flow.reach_loss + flow.sent) * place.reach.evaporation / 100
+}
+
 pub fn settle(place: Place, month: Int, supply: Supply, asked: Volume) -> Flow {
-  claim identical(result.supply, supply)
-  claim result.demand == place.demand(month) and result.asked == asked
+  claim identical(result.supply, supply) and result.asked == asked
+  claim is_shared_out(place, month, result)
   claim result.stored <= place.capacity()
 
   // Nobody goes short while water that they could have had goes by.

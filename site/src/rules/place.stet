@@ -6,7 +6,7 @@ pub type Percent = Int where 0 <= it <= 100, "Use a whole number from 0 to 100."
 pub type Delay = Int where 0 <= it <= 6, "Use a whole number from 0 to 6."
 
 // A figure for each month of the year, from January on.
-pub type Monthly = List<Units> where it.size == 12
+pub type Monthly = [Units; 12]
 
 pub table Kind | label: Str  | uses_water: Bool {
   headwater    | "Headwater" | false
@@ -33,7 +33,7 @@ pub data Place {
   reservoir: Reservoir = Reservoir {},
 }
 
-pub fn all_year(units: Units) -> Monthly { List.filled(12, units) }
+pub fn all_year(units: Units) -> Monthly { [units; 12] }
 
 pub fn Place.inflow(self, month: Int) -> Units {
   if @kind == :headwater { @monthly[calendar.of_year(month)] } else { 0 }

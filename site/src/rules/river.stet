@@ -1,0 +1,187 @@
+// Runs a basin month by month, from an empty river to the end of the calendar.
+import ./basin { Basin }
+import ./calendar
+import ./flow { Flow, Supply, is_shared_out, settle }
+import ./withdrawal { Withdrawal }
+
+// `flows` has a row for each place, with a flow for each step. A step is a month that's counted
+// from the start of the run, which is `lead_in` months before the calendar opens.
+pub type River {
+  pub readonly basin: Basin,
+  pub readonly withdrawals: List<Withdrawal>,
+  pub readonly lead_in: Size,
+  pub readonly flows: List<List<Flow>>,
+}
+  claim @flows.size == @basin.places.size
+  claim every at in 0..@flows.size { @flows[at].size == @lead_in + calendar.month_count }
+  // Each place settles what it has.
+  claim every at in 0..@flows.size {
+    every step in 0..@lead_in + calendar.month_count {
+      is_settled(@basin, @withdrawals, at, @flows[at], step, @lead_in)
+    }
+  }
+  // What arrives at a place is just what the places above it sent, a reach's delay ago.
+  claim every at in 0..@flows.size {
+    every step in 0..@lead_in + calendar.month_count {
+      @flows[at][step].supply.arrived == arrivals(@basin, @flows, at, step, at)
+    }
+  }
+
+pub spec fn is_settled(
+  basin: Basin,
+  withdrawals: [Withdrawal],
+  at: Int,
+  row: [Flow],
+  step: Int,
+  lead_in: Size,
+) -> Bool {
+  require 0 <= at < basin.places.size and 0 <= step < row.size
+
+  month = step - lead_in
+  place = basin.places[at]
+  flow = row[step]
+  flow.supply.entered == basin.inflow(at, month)
+    and flow.supply.carried == (if step == 0 { 0 } else { row[step - 1].stored })
+    and flow.asked == withdrawals.sum(each => each.asks(place.id, month))
+    and is_shared_out(place, month, flow)
+}
+
+// What comes out at the far end of a place's reach.
+pub spec fn delivery(basin: Basin, flows: [List<Flow>], from: Int, step: Int) -> Int {
+  require 0 <= from < flows.size <= basin.places.size
+
+  set_out = step - basin.places[from].reach.delay
+  if 0 <= set_out < flows[from].size { flows[from][set_out].sent } else { 0 }
+}
+
+// What the first `count` places deliver to `to`.
+pub spec fn arrivals(basin: Basin, flows: [List<Flow>], to: Int, step: Int, count: Int) -> Int {
+  require count <= flows.size <= basin.places.size
+  decreases count
+
+  if count <= 0 { return 0 }
+  from = count - 1
+  part = if basin.downstream[from] == to { delivery(basin, flows, from, step) } else { 0 }
+  arrivals(basin, flows, to, step, from) + part
+}
+
+pub fn River.new(take basin: Basin, take withdrawals: List<Withdrawal>) -> River {
+  claim identical(result.basin, basin) and identical(result.withdrawals, withdrawals)
+  claim result.lead_in == lead_in_for(basin)
+
+  lead_in = lead_in_for(basin)
+  spec steps = lead_in + calendar.month_count
+  var flows = List<List<Flow>>()
+  for at in 0..basin.places.size {
+    invariant flows.size == at
+    invariant every done in 0..at { flows[done].size == steps }
+    invariant every done in 0..at {
+      every step in 0..steps {
+        is_settled(basin, withdrawals, done, flows[done], step, lead_in)
+      }
+    }
+
+    invariant every done in 0..at {
+      every step in 0..steps {
+        flows[done][step].supply.arrived == arrivals(basin, flows, done, step, done)
+      }
+    }
+
+    spec above = flows
+    flows.push(run_place(basin, withdrawals, flows, lead_in))
+    proof later_rows_change_nothing(basin, above, flows, at)
+  }
+
+  River { basin, withdrawals, lead_in, flows }
+}
+
+proof fn later_rows_change_nothing(
+  basin: Basin,
+  above: [List<Flow>],
+  all: [List<Flow>],
+  most: Int,
+) {
+  require 0 <= most <= above.size <= all.size <= basin.places.size
+  require every at in 0..above.size { identical(above[at], all[at]) }
+  decreases most
+  claim every count in 0..=most {
+    every to: Int {
+      every step: Int {
+        arrivals(basin, all, to, step, count) == arrivals(basin, above, to, step, count)
+      }
+    }
+  }
+
+  if most > 0 { later_rows_change_nothing(basin, above, all, most - 1) }
+}
+
+// It's long enough for the farthest water to have been reaching the sea for two years.
+pub fn lead_in_for(basin: Basin) -> Size {
+  var longest = 0
+  for at in 0..basin.places.size { longest = max(longest, basin.time_to_sea(at)) }
+  longest + 24
+}
+
+// Works out the row of the next place, given the rows of all those `above` it.
+fn run_place(
+  basin: Basin,
+  withdrawals: [Withdrawal],
+  above: [List<Flow>],
+  lead_in: Size,
+) -> List<Flow> {
+  require above.size < basin.places.size
+  claim result.size == lead_in + calendar.month_count
+  claim every step in 0..result.size {
+    is_settled(basin, withdrawals, above.size, result, step, lead_in)
+  }
+
+  claim every step in 0..result.size {
+    result[step].supply.arrived == arrivals(basin, above, above.size, step, above.size)
+  }
+
+  at = above.size
+  place = basin.places[at]
+  var row = List<Flow>(), carried = 0
+  for step in 0..lead_in + calendar.month_count {
+    invariant row.size == step and carried == if step == 0 { 0 } else { row[step - 1].stored }
+    invariant every done in 0..step { is_settled(basin, withdrawals, at, row, done, lead_in) }
+    invariant every done in 0..step {
+      row[done].supply.arrived == arrivals(basin, above, at, done, at)
+    }
+
+    month = step - lead_in
+    supply = Supply {
+      entered: basin.inflow(at, month),
+      arrived: arriving(basin, above, step),
+      carried,
+    }
+
+    flow = settle(place, month, supply, withdrawals.sum(each => each.asks(place.id, month)))
+    carried = flow.stored
+    row.push(flow)
+  }
+
+  row
+}
+
+// What arrives at the position that comes after the rows `above`.
+fn arriving(basin: Basin, above: [List<Flow>], step: Int) -> Int {
+  require above.size <= basin.places.size
+  claim result == arrivals(basin, above, above.size, step, above.size)
+
+  var total = 0
+  for from, row in above {
+    invariant total == arrivals(basin, above, above.size, step, from)
+
+    set_out = step - basin.places[from].reach.delay
+    if basin.downstream[from] == above.size and set_out >= 0 { total += row[set_out].sent }
+  }
+
+  total
+}
+
+pub fn River.covers(self, month: Int) -> Bool { -@lead_in <= month < calendar.month_count }
+
+pub fn River.flow(self, at: Int, month: Int) -> read Flow { @flows[at][@lead_in + month] }
+
+pub fn River.to_sea(self, month: Int) -> Int { arriving(@basin, @flows, @lead_in + month) }
