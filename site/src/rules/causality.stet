@@ -1,0 +1,156 @@
+// What adding withdrawals to a river can and can't do. Nothing here runs: it's all proved, for
+// every basin, by induction down the river and through the months.
+import ./basin { Basin, drains_to, months_to_sea }
+import ./calendar
+import ./flow { Flow, is_shared_out }
+import ./place { Place }
+import ./river { River, arrivals, delivery, is_settled }
+import ./withdrawal { Withdrawal }
+
+// Whether water that a withdrawal takes could have got to the place `at` by `month`.
+pub spec fn could_arrive(basin: Basin, withdrawal: Withdrawal, at: Int, month: Int) -> Bool {
+  any from in 0..basin.places.size {
+    basin.places[from].id == withdrawal.place_id
+      and drains_to(basin, from, at)
+      and withdrawal.first + months_to_sea(basin, from) - months_to_sea(basin, at) <= month
+  }
+}
+
+pub spec fn differ_by(before: River, after: River, added: [Withdrawal]) -> Bool {
+  identical(after.basin, before.basin)
+    and after.lead_in == before.lead_in
+    and identical(after.withdrawals, before.withdrawals + added)
+}
+
+pub spec fn is_in_run(river: River, at: Int, step: Int) -> Bool {
+  0 <= at < river.flows.size and 0 <= step < river.lead_in + calendar.month_count
+}
+
+// A withdrawal changes nothing at a place before its water could have arrived there. So it never
+// changes anything upstream, or on another branch.
+pub proof fn never_felt_early(
+  before: River,
+  after: River,
+  added: [Withdrawal],
+  at: Int,
+  step: Int,
+) {
+  require differ_by(before, after, added) and is_in_run(before, at, step)
+  require every each in added {
+    not could_arrive(before.basin, each, at, step - before.lead_in)
+  }
+
+  decreases at + step
+  claim identical(after.flows[at][step], before.flows[at][step])
+
+  basin = before.basin
+  month = step - before.lead_in
+  if step > 0 { never_felt_early(before, after, added, at, step - 1) }
+  prove every from in 0..at {
+    if basin.downstream[from] == at {
+      delivery(basin, after.flows, from, step) == delivery(basin, before.flows, from, step)
+    }
+  } by {
+    delay = basin.places[from].reach.delay
+    if basin.downstream[from] == at and step >= delay {
+      prove every source in 0..basin.places.size {
+        if drains_to(basin, source, from) { drains_to(basin, source, at) }
+      } by {
+        drains_onward(basin, source, from)
+      }
+
+      prove months_to_sea(basin, from) == delay + months_to_sea(basin, at)
+      never_felt_early(before, after, added, from, step - delay)
+    }
+  }
+
+  fewer_arrivals(basin, before.flows, after.flows, at, step, at)
+  fewer_arrivals(basin, after.flows, before.flows, at, step, at)
+  prove drains_to(basin, at, at)
+  prove every each in added { each.asks(basin.places[at].id, month) == 0 }
+  prove is_settled(basin, before.withdrawals, at, before.flows[at], step, before.lead_in)
+  prove is_settled(basin, after.withdrawals, at, after.flows[at], step, before.lead_in)
+  prove after.flows[at][step].asked == before.flows[at][step].asked
+  prove identical(after.flows[at][step].supply, before.flows[at][step].supply)
+}
+
+// A withdrawal never leaves any place with more water to use, store or send on.
+pub proof fn nobody_gains(before: River, after: River, added: [Withdrawal], at: Int, step: Int) {
+  require differ_by(before, after, added) and is_in_run(before, at, step)
+  decreases at + step
+  claim is_no_better(before.flows[at][step], after.flows[at][step])
+
+  basin = before.basin
+  if step > 0 { nobody_gains(before, after, added, at, step - 1) }
+  prove every from in 0..at {
+    delivery(basin, after.flows, from, step) <= delivery(basin, before.flows, from, step)
+  } by {
+    delay = basin.places[from].reach.delay
+    if step >= delay { nobody_gains(before, after, added, from, step - delay) }
+  }
+
+  fewer_arrivals(basin, before.flows, after.flows, at, step, at)
+  prove is_settled(basin, before.withdrawals, at, before.flows[at], step, before.lead_in)
+  prove is_settled(basin, after.withdrawals, at, after.flows[at], step, before.lead_in)
+  less_in_less_out(
+    basin.places[at],
+    step - before.lead_in,
+    before.flows[at][step],
+    after.flows[at][step],
+  )
+}
+
+pub spec fn is_no_better(before: Flow, after: Flow) -> Bool {
+  after.used <= before.used and after.stored <= before.stored and after.sent <= before.sent
+}
+
+proof fn less_in_less_out(place: Place, month: Int, before: Flow, after: Flow) {
+  require is_shared_out(place, month, before) and is_shared_out(place, month, after)
+  require after.supply.entered == before.supply.entered and after.asked >= before.asked
+  require after.supply.arrived <= before.supply.arrived
+  require after.supply.carried <= before.supply.carried
+  claim is_no_better(before, after)
+
+  less_survives(after.supply.carried, before.supply.carried, place.reservoir.evaporation)
+  less_survives(
+    after.reach_loss + after.sent,
+    before.reach_loss + before.sent,
+    place.reach.evaporation,
+  )
+}
+
+proof fn less_survives(less: Int, more: Int, percent: Int) {
+  require 0 <= less <= more and 0 <= percent <= 100
+  claim less - less * percent / 100 <= more - more * percent / 100
+}
+
+proof fn drains_onward(basin: Basin, from: Int, to: Int) {
+  require 0 <= from and 0 <= to < basin.places.size
+  decreases basin.places.size - from
+  claim if drains_to(basin, from, to) { drains_to(basin, from, basin.downstream[to]) }
+
+  if from < to { drains_onward(basin, basin.downstream[from], to) }
+}
+
+proof fn fewer_arrivals(
+  basin: Basin,
+  more: [List<Flow>],
+  less: [List<Flow>],
+  to: Int,
+  step: Int,
+  count: Int,
+) {
+  require 0 <= count <= basin.places.size
+    and more.size == basin.places.size
+    and less.size == more.size
+  require every from in 0..count {
+    if basin.downstream[from] == to {
+      delivery(basin, less, from, step) <= delivery(basin, more, from, step)
+    }
+  }
+
+  decreases count
+  claim arrivals(basin, less, to, step, count) <= arrivals(basin, more, to, step, count)
+
+  if count > 0 { fewer_arrivals(basin, more, less, to, step, count - 1) }
+}
