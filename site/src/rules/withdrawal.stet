@@ -33,6 +33,15 @@ pub fn Withdrawal.asks(self, place_id: Int, month: Int) -> Units {
   if is_due and place_id == @place_id { @amount } else { 0 }
 }
 
+// The first month in which it asks for any water, or none if it never does.
+pub fn Withdrawal.first_draw(self) -> Int? {
+  for month in @first..=@last {
+    if @asks(@place_id, month) > 0 { return month }
+  }
+
+  none
+}
+
 test "a withdrawal asks only at its place, between its dates and in its season" {
   pump = Withdrawal { id: 1, place_id: 7, amount: 5, first: 1, last: 12, season: :winter }
   months = List.filled_by(calendar.month_count, month => month)

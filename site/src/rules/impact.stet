@@ -1,0 +1,88 @@
+// Who feels the proposed withdrawals: the same basin, run without them and with them.
+import ./basin { Basin }
+import ./calendar
+import ./causality { could_arrive, differ_by, is_no_better, never_felt_early, nobody_gains }
+import ./river { River }
+import ./withdrawal { Withdrawal }
+
+pub type Impact { pub readonly before: River, pub readonly after: River }
+  claim @before.withdrawals.is_empty() and differ_by(@before, @after, @after.withdrawals)
+  claim every at in 0..@after.flows.size { is_fair_to(@before, @after, at) }
+
+// The place is never better off, and nothing changes there until the water could have arrived.
+pub spec fn is_fair_to(before: River, after: River, at: Int) -> Bool {
+  require differ_by(before, after, after.withdrawals) and 0 <= at < after.flows.size
+
+  every step in 0..after.lead_in + calendar.month_count {
+    is_no_better(before.flows[at][step], after.flows[at][step])
+      and (identical(before.flows[at][step], after.flows[at][step])
+        or any each in after.withdrawals {
+          could_arrive(after.basin, each, at, step - after.lead_in)
+        })
+  }
+}
+
+pub fn Impact.new(basin: Basin, withdrawals: [Withdrawal]) -> Impact {
+  claim identical(result.after.basin, basin) and identical(result.after.withdrawals, withdrawals)
+
+  before = River(basin, [])
+  after = River(basin, withdrawals)
+  prove every at in 0..after.flows.size { is_fair_to(before, after, at) } by {
+    always_fair(before, after, at)
+  }
+
+  Impact { before, after }
+}
+
+proof fn always_fair(before: River, after: River, at: Int) {
+  require differ_by(before, after, after.withdrawals) and 0 <= at < after.flows.size
+  claim is_fair_to(before, after, at)
+
+  added = after.withdrawals
+  prove every step in 0..after.lead_in + calendar.month_count {
+    is_no_better(before.flows[at][step], after.flows[at][step])
+  } by {
+    nobody_gains(before, after, added, at, step)
+  }
+
+  prove every step in 0..after.lead_in + calendar.month_count {
+    if every each in added {
+      not could_arrive(after.basin, each, at, step - after.lead_in)
+    } {
+      identical(before.flows[at][step], after.flows[at][step])
+    }
+  } by {
+    never_felt_early(before, after, added, at, step)
+  }
+}
+
+// How much more a place goes short because of the withdrawals.
+pub fn Impact.extra_shortfall(self, at: Int, month: Int) -> Int {
+  @after.flow(at, month).shortfall() - @before.flow(at, month).shortfall()
+}
+
+// How much less water a place is left with, whether it was taken upstream, earlier or right there.
+pub fn Impact.missing(self, at: Int, month: Int) -> Int {
+  now = @after.flow(at, month)
+  @before.flow(at, month).supply.total() - now.supply.total() + now.withdrawn
+}
+
+// The first month in which withdrawn water could have got to a place, or none if it never could.
+pub fn Impact.earliest(self, at: Int) -> Int? {
+  basin = @after.basin
+  arrivals = @after.withdrawals.filter_map(withdrawal => {
+    from = try basin.find(withdrawal.place_id)
+    (try withdrawal.first_draw()) + (try basin.travel_time(from, at))
+  })
+
+  arrivals.min()
+}
+
+pub data Loss { key month: Int, units: Int }
+
+// The months in which a place goes shorter because of the withdrawals.
+pub fn Impact.losses(self, at: Int) -> List<Loss> {
+  List
+    .filled_by(calendar.month_count, month => Loss { month, units: @extra_shortfall(at, month) })
+    .filter(loss => loss.units > 0)
+}

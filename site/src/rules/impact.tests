@@ -1,0 +1,37 @@
+import ./fixtures { Growth, fork, grown, mill, orchard, peak, port, spring }
+
+test "a withdrawal at the orchard is felt at the mill and then at the port" {
+  basin = fork()
+  pump = Withdrawal { id: 1, place_id: basin.places[orchard].id, amount: 45, first: 3, last: 4 }
+  impact = Impact(basin, [pump])
+  expect impact.losses(mill) == [Loss { month: 5, units: 5 }, Loss { month: 6, units: 5 }]
+  expect impact.losses(port) == [Loss { month: 6, units: 30 }, Loss { month: 7, units: 30 }]
+  expect [peak, orchard, spring].all(at => impact.losses(at).is_empty())
+  expect [4, 5, 6, 7].map(month => impact.missing(mill, month)) == [0, 45, 45, 0]
+  expect impact.earliest(port) == 6
+  expect impact.earliest(spring) is none
+}
+
+test "a seasonal withdrawal can't be felt until its season has begun" {
+  basin = fork()
+  pump = Withdrawal { id: 1, place_id: basin.places[orchard].id, amount: 5, season: :summer }
+  expect Impact(basin, [pump]).earliest(mill) == 3 + 2
+}
+
+test "nothing changes before the earliest month that's reported" (
+  growth: List<Growth>,
+  wishes: List<Withdrawal>,
+) {
+  basin = grown(growth)
+  count = basin.places.size
+  impact = Impact(basin, wishes.map(wish => Withdrawal {
+    ..wish,
+    place_id: basin.places[wish.place_id.floor_mod(count)].id,
+  }))
+
+  for at in 0..count {
+    for month in 0..min(impact.earliest(at) else 36, 36) {
+      expect impact.before.flow(at, month) == impact.after.flow(at, month)
+    }
+  }
+}
