@@ -34,6 +34,11 @@ pub fn Flow.shortfall(self) -> Volume { @demand - @used }
 
 pub fn Flow.outflow(self) -> Volume { @reach_loss + @sent }
 
+// What part some `units` are of all the water that the place has.
+pub fn Flow.fraction(self, units: Int) -> F64 {
+  if units == 0 { 0.0 } else { F64(units) / F64(@supply.total()) }
+}
+
 // Evaporation comes first, then the place's own demand or release, and then the new withdrawals. A
 // reservoir keeps what it can of the rest, and all else flows on.
 pub spec fn is_shared_out(place: Place, month: Int, flow: Flow) -> Bool {
