@@ -1,0 +1,19 @@
+.map { border: 1px solid var(--border); border-radius: var(--radius); background: var(--card); overflow: hidden }
+.frame { aspect-ratio: 1202 / 474; min-height: 20rem; width: 100%; background: var(--land) }
+svg { overflow: visible; user-select: none }
+footer { display: flex; flex-wrap: wrap; gap: 0.5rem 1rem; align-items: center; justify-content: space-between; padding: 0.5rem 1rem }
+
+.reach { fill: none; stroke-linejoin: round; transition: opacity 0.2s }
+.faded { opacity: 0.3 }
+.bed { stroke: light-dark(#9c8f6b, #6f6a55); stroke-width: 2; stroke-dasharray: 2 5; stroke-linecap: round }
+.strand { stroke: var(--color) }
+.ripple { stroke: #fff; opacity: 0.6; stroke-linecap: round; stroke-dasharray: 7 22; pointer-events: none }
+
+.mouth { text-anchor: middle; font-size: 13.5px; fill: light-dark(#174a63, #b4dcf0) }
+.mouth .name { font: italic 18px var(--font-heading) }
+
+@media (prefers-reduced-motion: no-preference) {
+  .reach:not(.faded) .ripple { animation: drift 1.8s linear infinite }
+}
+
+@keyframes drift { to { stroke-dashoffset: -29 } }

@@ -1,0 +1,24 @@
+// The place and the month that the page is centered on.
+import widgets/toasts
+import ../rules/calendar { Month }
+import ./plan
+
+// The page opens on the sample's Twin Bridges, in May of the second year.
+var place_id = 3
+pub var month: Month = 16
+
+// If the place has gone, the mouth of the river stands in for it.
+pub live at = plan.basin.find(@place_id) else (plan.basin.sea() - 1)
+pub live place = plan.basin.places[@at]
+
+pub fn set_month(month: Int) { @month = month.clamp(0, calendar.month_count - 1) }
+
+pub fn go_to(at: Int, month: Int) {
+  @place_id = plan.basin.places[at].id
+  set_month(month)
+  if month != @month {
+    toasts.show(
+      "{calendar.long_name(month)} is off the calendar, so this is {calendar.long_name(@month)}."
+    )
+  }
+}
