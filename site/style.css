@@ -22,6 +22,13 @@ html, body { background: light-dark(#faf8f2, #101413) }
 
 .desk { display: grid; gap: 1rem; grid-template-columns: minmax(0, 1fr); align-items: start }
 
+.panel { display: grid; gap: 0.8rem; grid-template-columns: minmax(0, 1fr); padding: 1rem; border: 1px solid var(--border); border-radius: var(--radius); background: var(--card) }
+
+@media (min-width: 66rem) {
+  .desk { grid-template: auto 1fr / minmax(0, 1fr) 24.5rem }
+  .panel { grid-area: 1 / 2 / 3 }
+}
+
 /* Each headwater's water has a color wherever it's drawn. Red and brown are kept for shortfalls. */
 .source-0 { --color: light-dark(#2f7fd6, #4d9bf0) }
 .source-1 { --color: light-dark(#17a088, #2cc0a4) }

@@ -1,6 +1,7 @@
 import widgets/toasts
 import widgets/tooltips
 import ./map/map { BasinMap }
+import ./panel/panel { Panel }
 
 view Page() {
   <div class="app">
@@ -12,6 +13,7 @@ view Page() {
     </header>
     <main class="desk">
       <BasinMap/>
+      <Panel/>
     </main>
     <toasts.ToastList/>
     <tooltips.Tooltips/>

@@ -1,0 +1,52 @@
+import test_tabs { BrowserTab, css, open_tab, wait }
+
+with test_tabs
+
+fn where_and_when(tab: BrowserTab) -> Text { tab.texts(css(".panel h2, #month")).join(", ") }
+
+test "moving along the river shifts the calendar by the travel time" {
+  tab = open_tab("/")
+  expect where_and_when(tab) == "Twin Bridges, May 2028"
+  tab.click("Downstream to Barley Plain")
+  expect where_and_when(tab) == "Barley Plain, May 2028"
+  tab.click("Downstream to Sunder Dam")
+  expect where_and_when(tab) == "Sunder Dam, June 2028"
+  tab.click("Upstream to Lantern Ferry")
+  expect where_and_when(tab) == "Lantern Ferry, May 2028"
+  tab.click("Center Heron Delta")
+  expect where_and_when(tab) == "Heron Delta, August 2028"
+  expect tab.is_visible("The sea, same month")
+}
+
+test "a move that would leave the calendar stops at its edge, and says so" {
+  tab = open_tab("/")
+  tab.type("Month", "0")
+  expect tab.is_disabled("Previous month")
+  tab.click("Upstream to Ashford")
+  expect where_and_when(tab) == "Ashford, January 2027"
+  expect tab.is_visible("December 2026 is off the calendar, so this is January 2027.")
+}
+
+test "the months play until they're paused or run out" {
+  tab = open_tab("/")
+  tab.click("Play the months")
+  wait(1500ms)
+  tab.click("Pause")
+  wait(5s)
+  expect where_and_when(tab) == "Twin Bridges, July 2028"
+  tab.click("Play the months")
+  wait(1m)
+  expect where_and_when(tab) == "Twin Bridges, December 2029"
+  tab.click("Play the months")
+  expect where_and_when(tab) == "Twin Bridges, January 2027"
+}
+
+// Cider Vale gets the 120 of Larch Fells' March, less 1%. In July it gets 30 and needs 25.
+test "the bars and the demand line are drawn to one scale" {
+  tab = open_tab("/")
+  tab.click("Center Cider Vale")
+  expect tab.is_visible("Water here each month, 0 to 119")
+  expect tab.attribute(css("[data-month='6'] .source-1"), "height")?.starts_with("25.2") == true
+  levels = (tab.attribute(css(".demand"), "d") else "").split_text("h1V").list()
+  expect levels[6] == "79.0"
+}

@@ -1,0 +1,8 @@
+// The panel beside the map, which is all about the centered place.
+import ./heading { Heading }
+
+pub view Panel() {
+  <aside class="panel" aria-label="The centered place">
+    <Heading/>
+  </aside>
+}
