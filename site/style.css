@@ -12,6 +12,8 @@
 
 html, body { background: light-dark(#faf8f2, #101413) }
 
+h3 { margin: 0 0 0.3rem; font: 600 0.72rem var(--font-sans); letter-spacing: 0.07em; text-transform: uppercase; color: var(--muted-foreground) }
+
 .app { max-width: 110rem; margin-inline: auto; padding: 0 1rem 2rem }
 
 .masthead { display: flex; flex-wrap: wrap; gap: 0.25rem 1rem; align-items: center; justify-content: space-between; padding-block: 0.7rem }

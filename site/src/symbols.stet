@@ -5,6 +5,8 @@ import ./rules/place { Kind }
 // This is how many `source-` classes style.css has.
 const color_count = 8
 
+pub const withdrawal = icons.arrow_up_from_line
+
 pub fn color_of(source: Int) -> Int { source % color_count }
 
 pub table icon_of(kind: Kind) -> icons.Drawing {
