@@ -1,4 +1,5 @@
 // Phrases that several views use.
+import ./rules/calendar
 
 pub fn units(count: Int) -> Text { count.with_noun("unit", "units") }
 
@@ -10,4 +11,19 @@ pub fn shift(count: Int) -> Text {
   "{months(count.abs())} {if count < 0 { "earlier" } else { "later" }}"
 }
 
+// Names some months, which are in order, joining those that follow one another.
+pub fn spans(sorted: [Int]) -> Text {
+  starts = sorted.filter(month => not sorted.has(month - 1))
+  ends = sorted.filter(month => not sorted.has(month + 1))
+  List.filled_by(starts.size, i => span(starts[i], ends[i])).join(", ")
+}
+
+fn span(first: Int, last: Int) -> Text {
+  end = calendar.short_name(last)
+  if first == last { return end }
+  if calendar.year(first) == calendar.year(last) { return "{calendar.abbreviation(first)}–{end}" }
+  "{calendar.short_name(first)}–{end}"
+}
+
+expect spans([1, 3, 4, 5, 11, 12]) == "Feb 2027, Apr–Jun 2027, Dec 2027–Jan 2028"
 expect [-2, 0, 1].map(shift) == ["2 months earlier", "same month", "1 month later"]

@@ -20,3 +20,7 @@ text { text-anchor: middle; paint-order: stroke; stroke: var(--land); stroke-opa
 .name { font-size: 14.5px; font-weight: 600; fill: var(--foreground) }
 .figure { font-size: 13.5px; fill: light-dark(#4d5850, #aab8b2) }
 .short .figure { fill: var(--ring); font-weight: 700 }
+
+.pump path { stroke: var(--harm); stroke-width: 4 }
+.pump rect { fill: var(--harm) }
+.pump text { fill: var(--card); stroke: none; font-size: 13.5px; font-weight: 700 }

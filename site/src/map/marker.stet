@@ -42,6 +42,22 @@ pub view Marker(at: Int, month: Int, point: Point, has_label_above: Bool, is_fad
       <text class="name">{@place.name}</text>
       <text class="figure" y="16">{caption(at, month)}</text>
     </g>
+    if @is_known and plan.withdrawals.any(each => each.is_on and each.place_id == @place.id) {
+      <Pump withdrawn={plan.river.flow(at, month).withdrawn} is_below={has_label_above}/>
+    }
+  </g>
+}
+
+// A pipe out of the river, with what it takes this month.
+view Pump(withdrawn: Int, is_below: Bool) {
+  live side = if is_below { 1 } else { -1 }
+  live label = if withdrawn == 0 { "idle" } else { "−{withdrawn.with_commas()}" }
+  live half_width = 8 + 4 * @label.char_count()
+
+  <g class="pump">
+    <path d="M0 {16 * @side}V{30 * @side}"/>
+    <rect x={-@half_width} y={38 * @side - 10} width={2 * @half_width} height="20" rx="10"/>
+    <text y={38 * @side + 5}>{@label}</text>
   </g>
 }
 

@@ -2,7 +2,7 @@ header { display: grid; gap: 0.7rem; grid-template-columns: minmax(0, 1fr) }
 .title { display: flex; gap: 0.65rem; align-items: center }
 .emblem { display: grid; flex: none; place-items: center; width: 2.5rem; height: 2.5rem; border-radius: 50%; background: var(--foreground); color: var(--card); font-size: 1.15rem }
 hgroup { flex: 1; gap: 0; min-width: 0 }
-h2 { margin: 0; font-size: 1.45rem; line-height: 1.15; overflow-wrap: anywhere }
+h2 { margin: 0; font-family: var(--font-heading); font-size: 1.5rem; line-height: 1.15; overflow-wrap: anywhere }
 p { margin: 0; color: var(--muted-foreground) }
 strong { color: var(--foreground); white-space: nowrap }
 .months { display: flex }

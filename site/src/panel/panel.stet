@@ -1,10 +1,47 @@
 // The panel beside the map, which is all about the centered place.
+import icons { Icon }
+import widgets/tabs
+import ../state/plan
+import ../symbols
 import ./heading { Heading }
 import ./water { Water }
+import ./withdrawals { Withdrawals }
+
+table Topic   | label: Str {
+  water       | "Its water"
+  withdrawals | "Withdrawals"
+}
 
 pub view Panel() {
+  var topic = Topic.water
+
+  fn propose() {
+    withdrawals.add_here()
+    @topic = :withdrawals
+  }
+
   <aside class="panel" aria-label="The centered place">
     <Heading/>
-    <Water/>
+    <button class="primary" on.click={propose()}>
+      <Icon name={symbols.withdrawal}/>"Add a withdrawal here"
+    </button>
+    <tabs.Tabs
+      id="topics"
+      aria-label="Topics"
+      items={Topic.all}
+      selected={@topic}
+      on.select={@topic = value}
+    >
+      view label(item) {
+        {item.label}
+        if item == :withdrawals and not plan.withdrawals.is_empty() { " ({plan.withdrawals.size})" }
+      }
+    </tabs.Tabs>
+    <tabs.Panel id="topics">
+      match @topic {
+        :water => <Water/>
+        :withdrawals => <Withdrawals/>
+      }
+    </tabs.Panel>
   </aside>
 }

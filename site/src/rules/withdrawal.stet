@@ -4,8 +4,8 @@ import ./place { Units }
 
 pub table Season | label: Str {
   all_year       | "All year"
-  summer         | "April to September"
-  winter         | "October to March"
+  summer         | "Apr–Sep"
+  winter         | "Oct–Mar"
 }
 
 pub fn Season.has(self, month: Int) -> Bool {

@@ -1,10 +1,19 @@
-// The basin and the withdrawals that are being discussed, and all that follows from them.
+// The scenario that's being discussed, and all that follows from it.
 import ../rules/impact { Impact }
 import ../rules/origins { Origins }
 import ../rules/sample
+import ../rules/scenario { Scenario }
 
-pub var basin = sample.basin()
+var current = Scenario { basin: sample.basin() }
 
-pub live impact = Impact(@basin, [])
+pub live basin = @current.basin
+pub live withdrawals = @current.withdrawals
+pub live impact = Impact(@basin, @withdrawals)
 pub live river = @impact.after
 pub live origins = Origins(@river)
+
+pub fn change(make_change: fn(edit Scenario)) {
+  var next = @current
+  make_change(edit next)
+  @current = next
+}

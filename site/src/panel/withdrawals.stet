@@ -1,0 +1,150 @@
+// The proposed withdrawals, each of which can be changed while its effects are in view.
+import icons { Icon }
+import ../rules/calendar { Month }
+import ../rules/withdrawal { Season, Withdrawal }
+import ../state/center
+import ../state/plan
+import ../words
+
+const usual_amount = 30
+const slider_end = 150
+
+pub fn add_here() {
+  (at, month) = (center.at, center.month)
+  plan.change(it => it.add_withdrawal(at, usual_amount, month))
+}
+
+pub view Withdrawals() {
+  for withdrawal in plan.withdrawals {
+    at = plan.basin.find(withdrawal.place_id) else continue
+    <Card withdrawal={withdrawal} at={at}/>
+  }
+  if plan.withdrawals.is_empty() {
+    <p class="muted">
+      "Nothing has been proposed yet. Add a withdrawal to see which places fall short, when, and by how much."
+    </p>
+  } else {
+    <Verdict/>
+  }
+}
+
+fn save(changed: Withdrawal) { plan.change(it => it.set_withdrawal(changed)) }
+
+view Card(withdrawal: Withdrawal, at: Int) {
+  live name = plan.basin.places[at].name
+
+  <div class="withdrawal" role="group" aria-label="Withdrawal at {@name}">
+    <header>
+      <label>
+        <input
+          type="checkbox"
+          role="switch"
+          checked={withdrawal.is_on}
+          on.change={save(Withdrawal { ..withdrawal, is_on: checked })}
+        />
+        <strong>"Withdraw at {@name}"</strong>
+      </label>
+      <button
+        class="ghost icon small"
+        aria-label="Remove the withdrawal at {@name}"
+        on.click={plan.change(it => it.withdrawals.retain(each => each.id != withdrawal.id))}
+      >
+        <Icon name={icons.trash_2}/>
+      </button>
+    </header>
+    <Amount withdrawal={withdrawal}/>
+    <Period withdrawal={withdrawal}/>
+    <small class="supplied">{supplied(withdrawal, at)}</small>
+  </div>
+}
+
+view Amount(withdrawal: Withdrawal) {
+  <div class="amount">
+    <input
+      type="range"
+      aria-label="Amount"
+      min="0"
+      max={slider_end}
+      value={withdrawal.amount}
+      on.input={save(Withdrawal { ..withdrawal, amount: value })}
+    />
+    <input
+      inputmode="numeric"
+      aria-label="Units a month"
+      value={withdrawal.amount}
+      on.change={save(Withdrawal { ..withdrawal, amount: value })}
+    />
+    <span>"a month"</span>
+  </div>
+}
+
+// Moving one end past the other takes the other along.
+view Period(withdrawal: Withdrawal) {
+  <div class="period">
+    <MonthChoice
+      label="From"
+      month={withdrawal.first}
+      on.choose={save(Withdrawal { ..withdrawal, first: value, last: max(withdrawal.last, value) })}
+    />
+    <MonthChoice
+      label="Through"
+      month={withdrawal.last}
+      on.choose={save(Withdrawal {
+        ..withdrawal,
+        first: min(withdrawal.first, value),
+        last: value,
+      })}
+    />
+    <label>
+      "Season"
+      <select
+        value={withdrawal.season}
+        on.change={save(Withdrawal { ..withdrawal, season: value })}
+      >
+        for season in Season.all { <option value={season.name}>{season.label}</option> }
+      </select>
+    </label>
+  </div>
+}
+
+view MonthChoice(label: Str, month: Month, on.choose: Month) {
+  <label>
+    {label}
+    <select value={month} on.change={on.choose(value)}>
+      for each in 0..calendar.month_count {
+        <option value={each}>{calendar.short_name(each)}</option>
+      }
+    </select>
+  </label>
+}
+
+// Withdrawals at the same place share its water, so they're reported together.
+fn supplied(withdrawal: Withdrawal, at: Int) -> Text {
+  if not withdrawal.is_on { return "It's switched off." }
+  if withdrawal.first_draw() is none { return "It asks for no water in these months." }
+  flows = plan.river.flows[at][plan.river.lead_in..]
+  (got, asked) = (flows.sum(flow => flow.withdrawn), flows.sum(flow => flow.asked))
+  is_shared =
+    plan.withdrawals.count(each => each.is_on and each.place_id == withdrawal.place_id) > 1
+  who = if is_shared { "Together, those here get" } else { "It gets" }
+  "{who} {got.with_commas()} of the {words.units(asked)} asked for."
+}
+
+view Verdict() {
+  live losses = List.filled_by(plan.basin.sea(), at => plan.impact.losses(at))
+
+  <section id="verdict">
+    <h3>"Who falls short"</h3>
+    if @losses.all(row => row.is_empty()) {
+      <p class="muted">"Nobody goes any shorter before the calendar ends."</p>
+    }
+    for at, place in plan.basin.places {
+      first = @losses[at].first() else continue
+      <button class="plain loser" on.click={center.go_to(at, first.month)}>
+        <strong>"{place.name} "</strong>
+        <b>"{@losses[at].sum(loss => loss.units).with_commas()} short "</b>
+        <small>{words.spans(@losses[at].map(loss => loss.month))}</small>
+      </button>
+    }
+  </section>
+}

@@ -1,0 +1,68 @@
+import test_tabs { css, open_tab }
+import ../steps { enter, withdraw_for_one_month }
+
+with test_tabs
+
+const nobody = "Nobody goes any shorter before the calendar ends."
+
+test "a withdrawal shows who falls short, when, and by how much" {
+  tab = open_tab("/")
+  withdraw_for_one_month(tab)
+  expect tab.texts(css(".loser")) == ["Meridian 20 short Jun 2027", "Heron Delta 20 short Jul 2027"]
+  expect tab.texts(css(".marker.harmed .figure")) == ["Jun · 20 short", "Jul · 20 short"]
+  expect tab.texts(css(".marker .pump")) == ["−60"]
+
+  tab.click(css(".loser:last-child"))
+  tab.click("Its water")
+  expect tab.is_visible("It's 20 short, 20 of that from withdrawals.")
+}
+
+test "a withdrawal gets no more than the place has left" {
+  tab = open_tab("/")
+  withdraw_for_one_month(tab)
+  enter(tab, "Units a month", "5000")
+  expect tab.texts(css(".supplied")) == ["It gets 75 of the 5,000 units asked for."]
+  tab.click("Its water")
+  expect tab.texts(css("#destinations li"))[1] == "Withdrawn at Cotton Flats Jun 2027 75"
+}
+
+test "one that's small, switched off or removed leaves nobody short" {
+  tab = open_tab("/")
+  withdraw_for_one_month(tab)
+  tab.click("Withdraw at Cotton Flats")
+  expect tab.is_visible(nobody) and tab.is_visible("It's switched off.")
+  tab.click("Withdraw at Cotton Flats")
+  expect not tab.is_visible(nobody)
+  tab.type("Amount", "10")
+  expect tab.is_visible(nobody)
+  tab.click("Remove the withdrawal at Cotton Flats")
+  expect tab.count(css(".withdrawal, .pump")) == 0
+}
+
+test "the dates can't cross, and a season that misses them is pointed out" {
+  tab = open_tab("/")
+  withdraw_for_one_month(tab)
+  tab.type("From", "Aug 2027")
+  expect tab.value("Through") == "7"
+  tab.type("Through", "May 2027")
+  expect tab.value("From") == "4"
+  tab.type("Season", "Oct–Mar")
+  expect tab.texts(css(".supplied")) == ["It asks for no water in these months."]
+}
+
+test "an amount that isn't a whole number of units changes nothing" {
+  tab = open_tab("/")
+  withdraw_for_one_month(tab)
+  for text in ["-5", "2.5", "lots", "", "100000"] {
+    enter(tab, "Units a month", text)
+    expect tab.texts(css(".supplied")) == ["It gets 60 of the 60 units asked for."]
+  }
+}
+
+test "two withdrawals at one place are changed apart, and share its water" {
+  tab = open_tab("/")
+  withdraw_for_one_month(tab)
+  tab.click("Add a withdrawal here")
+  tab.type(css(".withdrawal:first-child label:nth-child(2) select"), "Jun 2027")
+  expect tab.texts(css(".supplied"))[1] == "Together, those here get 75 of the 90 units asked for."
+}

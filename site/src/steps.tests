@@ -1,0 +1,17 @@
+// Steps that several files' page tests share.
+import test_tabs { BrowserTab }
+
+pub fn enter(tab: BrowserTab, field: Str, text: Str) {
+  tab.type(field, text)
+  tab.press_in(field, "enter")
+}
+
+// Takes 60 at Cotton Flats in June 2027 alone. It has 130 and uses 55, so 15 go on, and with Date
+// Oasis's 10, Meridian has 25 of the 45 it needs. In July, Heron Delta gets none of its 20.
+pub fn withdraw_for_one_month(tab: BrowserTab) {
+  tab.click("Center Cotton Flats")
+  tab.type("Month", "5")
+  tab.click("Add a withdrawal here")
+  tab.type("Through", "Jun 2027")
+  enter(tab, "Units a month", "60")
+}
