@@ -24,7 +24,7 @@ h3 { margin: 0 0 0.3rem; font: 600 0.72rem var(--font-sans); letter-spacing: 0.0
 
 .desk { display: grid; gap: 1rem; grid-template-columns: minmax(0, 1fr); align-items: start }
 
-.panel { display: grid; gap: 0.8rem; grid-template-columns: minmax(0, 1fr); padding: 1rem; border: 1px solid var(--border); border-radius: var(--radius); background: var(--card) }
+.panel, .reports { display: grid; gap: 0.8rem; grid-template-columns: minmax(0, 1fr); padding: 1rem; border: 1px solid var(--border); border-radius: var(--radius); background: var(--card) }
 
 [role="tabpanel"] { display: grid; gap: 0.8rem; grid-template-columns: minmax(0, 1fr); margin: 0; padding: 0 }
 

@@ -2,6 +2,7 @@ import widgets/toasts
 import widgets/tooltips
 import ./map/map { BasinMap }
 import ./panel/panel { Panel }
+import ./reports/reports { Reports }
 
 view Page() {
   <div class="app">
@@ -14,6 +15,7 @@ view Page() {
     <main class="desk">
       <BasinMap/>
       <Panel/>
+      <Reports/>
     </main>
     <toasts.ToastList/>
     <tooltips.Tooltips/>

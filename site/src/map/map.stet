@@ -58,7 +58,7 @@ view Drawing() {
   <svg viewBox="0 0 {@layout.width} {@layout.height}" role="group" aria-label="Places">
     <Terrain basin={plan.basin} layout={@layout}/>
     for at, place in plan.basin.places {
-      <Reach at={at} strands={@braids[at]} is_faded={not is_linked(at)}/>
+      <Reach at={at} strands={@braids[at]} is_faded={center.month_passing(at) is none}/>
     }
     for at, place in plan.basin.places {
       <Marker
@@ -66,16 +66,11 @@ view Drawing() {
         month={@months[at]}
         point={@layout.points[at]}
         has_label_above={@layout.has_label_above(plan.basin, at)}
-        is_faded={not is_linked(at)}
+        is_faded={center.month_passing(at) is none}
       />
     }
     <Mouth/>
   </svg>
-}
-
-// Whether a place is upstream or downstream of the center.
-fn is_linked(at: Int) -> Bool {
-  plan.basin.travel_time(min(at, center.at), max(at, center.at)) is not none
 }
 
 view Reach(at: Int, strands: [Strand], is_faded: Bool) {

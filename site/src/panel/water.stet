@@ -49,7 +49,7 @@ view Sources() {
           class="source-{symbols.color_of(source)}"
           icon={icons.mountain_snow}
           name={plan.basin.places[at].name}
-          when={departure(at)}
+          when={passing(at)}
           units={units}
         />
       }
@@ -67,7 +67,7 @@ view Destinations() {
       <Share
         icon={icons.sailboat}
         name="The sea"
-        when={if @ends.to_sea > 0 { arrival(plan.basin.sea()) } else { "" }}
+        when={if @ends.to_sea > 0 { passing(plan.basin.sea()) } else { "" }}
         units={@ends.to_sea}
       />
       <Share icon={icons.sun} name="Evaporates" units={@ends.lost}/>
@@ -90,7 +90,7 @@ view Taker(stop: Stop) {
     <Share
       icon={symbols.icon_of(@place.kind)}
       name={@place.name}
-      when={arrival(stop.at)}
+      when={passing(stop.at)}
       units={stop.used}
     />
   }
@@ -99,7 +99,7 @@ view Taker(stop: Stop) {
       class="withdrawn"
       icon={symbols.withdrawal}
       name="Withdrawn at {@place.name}"
-      when={arrival(stop.at)}
+      when={passing(stop.at)}
       units={stop.withdrawn}
     />
   }
@@ -114,17 +114,12 @@ view Share(icon: icons.Drawing, name: Str, when: Str = "", units: Int, ...li) {
   </li>
 }
 
-fn departure(from: Int) -> Text {
-  month = center.month - (plan.basin.time_to_sea(from) - plan.basin.time_to_sea(center.at))
-  "{calendar.short_name(month)}{if may_linger(from, center.at) { " or before" } else { "" }}"
-}
-
-fn arrival(to: Int) -> Text {
-  month = center.month + (plan.basin.time_to_sea(center.at) - plan.basin.time_to_sea(to))
-  "{calendar.short_name(month)}{if may_linger(center.at, to) { " or after" } else { "" }}"
-}
-
-// A reservoir on the way can hold water for longer than the travel time.
-fn may_linger(from: Int, to: Int) -> Bool {
-  plan.basin.course(from).any(at => at <= to and plan.basin.places[at].capacity() > 0)
+// When the water is at another place. A reservoir on the way can hold it for longer than the travel
+// time.
+fn passing(other: Int) -> Text {
+  month = calendar.short_name(center.month_passing(other) else return "")
+  (from, to) = (min(other, center.at), max(other, center.at))
+  may_linger = plan.basin.course(from).any(at => at <= to and plan.basin.places[at].capacity() > 0)
+  if not may_linger { return month }
+  "{month} or {if other < center.at { "before" } else { "after" }}"
 }

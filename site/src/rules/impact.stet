@@ -67,15 +67,22 @@ pub fn Impact.missing(self, at: Int, month: Int) -> Int {
   @before.flow(at, month).supply.total() - now.supply.total() + now.withdrawn
 }
 
-// The first month in which withdrawn water could have got to a place, or none if it never could.
-pub fn Impact.earliest(self, at: Int) -> Int? {
+// Withdrawals upstream begin in `from`, but none of their water could arrive until `until`.
+pub data Wait { from: Int, until: Int }
+
+// It's none if no withdrawal's water would ever have got to the place.
+pub fn Impact.wait(self, at: Int) -> Wait? {
   basin = @after.basin
-  arrivals = @after.withdrawals.filter_map(withdrawal => {
-    from = try basin.find(withdrawal.place_id)
-    (try withdrawal.first_draw()) + (try basin.travel_time(from, at))
+  waits = @after.withdrawals.filter_map(withdrawal => {
+    travel = try basin.travel_time(try basin.find(withdrawal.place_id), at)
+    from = try withdrawal.first_draw()
+    Wait { from, until: from + travel }
   })
 
-  arrivals.min()
+  Wait {
+    from: try waits.map(each => each.from).min(),
+    until: try waits.map(each => each.until).min(),
+  }
 }
 
 pub data Loss { key month: Int, units: Int }
@@ -85,4 +92,14 @@ pub fn Impact.losses(self, at: Int) -> List<Loss> {
   List
     .filled_by(calendar.month_count, month => Loss { month, units: @extra_shortfall(at, month) })
     .filter(loss => loss.units > 0)
+}
+
+// How a place is doing in a month. The first that applies counts.
+pub type Condition = harmed | short | lower | too_early | untouched
+
+pub fn Impact.condition(self, at: Int, month: Int) -> Condition {
+  if @extra_shortfall(at, month) > 0 { return :harmed }
+  if @after.flow(at, month).shortfall() > 0 { return :short }
+  if @missing(at, month) > 0 { return :lower }
+  if @wait(at) is some(wait) and wait.from <= month < wait.until { :too_early } else { :untouched }
 }

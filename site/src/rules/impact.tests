@@ -8,14 +8,14 @@ test "a withdrawal at the orchard is felt at the mill and then at the port" {
   expect impact.losses(port) == [Loss { month: 6, units: 30 }, Loss { month: 7, units: 30 }]
   expect [peak, orchard, spring].all(at => impact.losses(at).is_empty())
   expect [4, 5, 6, 7].map(month => impact.missing(mill, month)) == [0, 45, 45, 0]
-  expect impact.earliest(port) == 6
-  expect impact.earliest(spring) is none
+  expect impact.wait(port) == Wait { from: 3, until: 6 }
+  expect impact.wait(spring) is none
 }
 
 test "a seasonal withdrawal can't be felt until its season has begun" {
   basin = fork()
   pump = Withdrawal { id: 1, place_id: basin.places[orchard].id, amount: 5, season: :summer }
-  expect Impact(basin, [pump]).earliest(mill) == 3 + 2
+  expect Impact(basin, [pump]).wait(mill) == Wait { from: 3, until: 5 }
 }
 
 test "nothing changes before the earliest month that's reported" (
@@ -30,7 +30,7 @@ test "nothing changes before the earliest month that's reported" (
   }))
 
   for at in 0..count {
-    for month in 0..min(impact.earliest(at) else 36, 36) {
+    for month in 0..min(impact.wait(at)?.until else 36, 36) {
       expect impact.before.flow(at, month) == impact.after.flow(at, month)
     }
   }

@@ -22,3 +22,10 @@ pub fn go_to(at: Int, month: Int) {
     )
   }
 }
+
+// When the center's water passes a place if no reservoir holds it, or none if that's on another
+// branch.
+pub fn month_passing(other: Int) -> Int? {
+  months = try plan.basin.travel_time(min(other, @at), max(other, @at))
+  if other < @at { @month - months } else { @month + months }
+}
