@@ -1,5 +1,5 @@
 // Steps that several files' page tests share.
-import test_tabs { BrowserTab }
+import test_tabs { BrowserTab, css }
 
 pub fn enter(tab: BrowserTab, field: Str, text: Str) {
   tab.type(field, text)
@@ -14,4 +14,9 @@ pub fn withdraw_for_one_month(tab: BrowserTab) {
   tab.click("Add a withdrawal here")
   tab.type("Through", "Jun 2027")
   enter(tab, "Units a month", "60")
+}
+
+pub fn table_rows(tab: BrowserTab, columns: Int) -> List<Text> {
+  cells = tab.texts(css("tbody tr > *"))
+  List.filled_by(cells.size / columns, row => cells[row * columns..(row + 1) * columns].join("|"))
 }

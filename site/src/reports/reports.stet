@@ -1,6 +1,31 @@
 // The views of the whole basin that go under the map.
+import widgets/tabs
+import ./shortfalls { Shortfalls }
 import ./timeline { Timeline }
 
+table Report | label: Str {
+  timeline   | "Who feels it"
+  shortfalls | "Every shortfall"
+}
+
 pub view Reports() {
-  <section class="reports" aria-label="The whole basin"><Timeline/></section>
+  var report = Report.timeline
+
+  <section class="reports" aria-label="The whole basin">
+    <tabs.Tabs
+      id="reports"
+      aria-label="Reports"
+      items={Report.all}
+      selected={@report}
+      on.select={@report = value}
+    >
+      view label(item) { {item.label} }
+    </tabs.Tabs>
+    <tabs.Panel id="reports">
+      match @report {
+        :timeline => <Timeline/>
+        :shortfalls => <Shortfalls/>
+      }
+    </tabs.Panel>
+  </section>
 }

@@ -1,0 +1,18 @@
+import test_tabs { css, open_tab }
+import ../steps { table_rows, withdraw_for_one_month }
+
+with test_tabs
+
+// In the dry July, Cider Vale gets 75% of Larch Fells' 30.
+test "the table tells a withdrawal's shortfalls from the dry year's" {
+  tab = open_tab("/")
+  withdraw_for_one_month(tab)
+  tab.click("Every shortfall")
+  listed = table_rows(tab, 6)
+  expect listed[..2] == ["Meridian|Jun 2027|45|25|20|20", "Heron Delta|Jul 2027|20|0|20|20"]
+  expect listed.has("Cider Vale|Jul 2029|25|22|3|0")
+  expect listed[2..].all(row => row.contains("2029") and row.ends_with("|0"))
+
+  tab.click(css("tbody button", text: "Cider Vale"))
+  expect tab.texts(css(".panel h2, #month")) == ["Cider Vale", "July 2029"]
+}
