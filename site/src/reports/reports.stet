@@ -1,11 +1,13 @@
 // The views of the whole basin that go under the map.
 import widgets/tabs
+import ./balance { Balance }
 import ./shortfalls { Shortfalls }
 import ./timeline { Timeline }
 
 table Report | label: Str {
   timeline   | "Who feels it"
   shortfalls | "Every shortfall"
+  balance    | "Water balance"
 }
 
 pub view Reports() {
@@ -25,6 +27,7 @@ pub view Reports() {
       match @report {
         :timeline => <Timeline/>
         :shortfalls => <Shortfalls/>
+        :balance => <Balance/>
       }
     </tabs.Panel>
   </section>

@@ -1,0 +1,28 @@
+import test_tabs { css, open_tab }
+import ../steps { table_rows, withdraw_for_one_month }
+
+with test_tabs
+
+// Of the 60 units, Meridian and Heron Delta would have used 40, 3 and then 1 would have
+// evaporated, and 16 would have got to the sea.
+test "the balance shows where the withdrawn water would have gone" {
+  tab = open_tab("/")
+  withdraw_for_one_month(tab)
+  tab.click("Water balance")
+  expect tab.texts(css("tbody td:last-child")) == ["−20", "+60", "−4", "0", "−36", "0", "0"]
+  tab.click("Next month")
+  expect tab.texts(css("tbody td:last-child")) == ["−40", "+60", "−4", "0", "0", "−16", "0"]
+  expect table_rows(tab, 4)[1] == "Used by new withdrawals|0|60|+60"
+}
+
+// January's inflows are 30, 90, 15 and 24, and its demands add up to 137.
+test "the first month's balance adds up" {
+  tab = open_tab("/")
+  tab.type("Month", "0")
+  tab.click("Water balance")
+  expect tab.has_text(css("#income"), "and 159 more entered by the end of January 2027.")
+  figures =
+    tab.texts(css("tbody tr > :nth-child(3)")).map(text => text.replace(",", "").to_int() else -1)
+  expect figures[0] == 137 and figures[..6].sum() == figures[6]
+  expect tab.is_visible("Here is where all {figures[6].with_commas()} are.")
+}
