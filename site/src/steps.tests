@@ -20,3 +20,8 @@ pub fn table_rows(tab: BrowserTab, columns: Int) -> List<Text> {
   cells = tab.texts(css("tbody tr > *"))
   List.filled_by(cells.size / columns, row => cells[row * columns..(row + 1) * columns].join("|"))
 }
+
+// What the map says under a place's name.
+pub fn figure(tab: BrowserTab, name: Str) -> Text {
+  tab.texts(css("[aria-label='Center {name}'] .figure")).join("")
+}

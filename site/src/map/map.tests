@@ -1,23 +1,22 @@
 import test_tabs { css, open_tab }
+import ../steps { figure }
 
 with test_tabs
-
-fn figure(name: Str) -> Text { css("[aria-label='Center {name}'] .figure") }
 
 // The glacier's 45 from March get to the dam in April, when it releases 90. Ashford sends on 74 of
 // those. Larch Fells has 100 in April, of which Cider Vale sends on 83.
 test "the map follows the same water from the headwaters down" {
   tab = open_tab("/")
-  expect tab.texts(figure("Kestrel Glacier")) == ["Mar · 45"]
-  expect tab.texts(figure("Ashford")) == ["Apr · 90"]
-  expect tab.texts(figure("Twin Bridges")) == ["May · 157"]
+  expect figure(tab, "Kestrel Glacier") == "Mar · 45"
+  expect figure(tab, "Ashford") == "Apr · 90"
+  expect figure(tab, "Twin Bridges") == "May · 157"
 
   // Twin Bridges uses 25, and 2 more evaporate.
   expect tab.attribute(css("[data-from='5'] .source-0"), "data-tip") == "61 from Kestrel Glacier"
   expect tab.attribute(css("[data-from='5'] .source-1"), "data-tip") == "69 from Larch Fells"
 
   tab.click("Same month everywhere")
-  expect tab.texts(figure("Kestrel Glacier")) == ["May · 190"]
+  expect figure(tab, "Kestrel Glacier") == "May · 190"
 }
 
 test "places that are neither upstream nor downstream fade" {

@@ -1,8 +1,10 @@
 // The panel beside the map, which is all about the centered place.
 import icons { Icon }
 import widgets/tabs
+import ../state/center
 import ../state/plan
 import ../symbols
+import ./editor { Editor }
 import ./heading { Heading }
 import ./water { Water }
 import ./withdrawals { Withdrawals }
@@ -10,6 +12,7 @@ import ./withdrawals { Withdrawals }
 table Topic   | label: Str {
   water       | "Its water"
   withdrawals | "Withdrawals"
+  editor      | "Edit"
 }
 
 pub view Panel() {
@@ -41,6 +44,7 @@ pub view Panel() {
       match @topic {
         :water => <Water/>
         :withdrawals => <Withdrawals/>
+        :editor => <Editor key={center.place.id} at={center.at}/>
       }
     </tabs.Panel>
   </aside>

@@ -1,0 +1,123 @@
+// The fields that describe a place. Each change takes effect as soon as it's entered.
+import ../rules/calendar
+import ../rules/place { Kind, Percent, Place }
+import ../state/plan
+import ../words
+
+table monthly_title(kind: Kind) -> Str {
+  :headwater => "Inflow"
+  :dam       => "Release"
+  :farm      => "Irrigation demand"
+  else       => "Demand"
+}
+
+fn change(at: Int, make_change: fn(edit Place)) {
+  var changed = plan.basin.places[at]
+  make_change(edit changed)
+  plan.change(it => it.basin.set_place(at, changed))
+}
+
+pub view Editor(at: Int) {
+  live shown = plan.basin.places[at]
+
+  <label>
+    "Name"
+    <input
+      value={@shown.name}
+      maxlength="24"
+      on.change={if not value.is_blank() { change(at, it => it.name = value.trim()) }}
+    />
+  </label>
+  <MonthlyFields at={at} shown={@shown}/>
+  if @shown.kind == :dam { <ReservoirFields at={at} shown={@shown}/> }
+  <ReachFields at={at} shown={@shown}/>
+  <RainfallFields/>
+}
+
+view MonthlyFields(at: Int, shown: Place) {
+  live largest = max(shown.monthly.max() else 0, 1)
+
+  <section>
+    <h3 id="yearly">"{monthly_title(shown.kind)} · {words.units(shown.monthly.sum())} a year"</h3>
+    <div class="months">
+      for month, units in shown.monthly key month {
+        <label>
+          {calendar.abbreviation(month)}
+          <input
+            inputmode="numeric"
+            aria-label={calendar.month_names[month]}
+            style.background-size="100% {100 * units / @largest}%"
+            value={units}
+            on.change={change(at, it => it.monthly[month] = value)}
+          />
+        </label>
+      }
+    </div>
+  </section>
+}
+
+view ReservoirFields(at: Int, shown: Place) {
+  <section>
+    <h3>"Reservoir"</h3>
+    <div class="fields">
+      <label>
+        "Capacity"
+        <input
+          inputmode="numeric"
+          value={shown.reservoir.capacity}
+          on.change={change(at, it => it.reservoir.capacity = value)}
+        />
+      </label>
+      <PercentField
+        label="Evaporation, % a month"
+        percent={shown.reservoir.evaporation}
+        on.enter={change(at, it => it.reservoir.evaporation = value)}
+      />
+    </div>
+  </section>
+}
+
+view ReachFields(at: Int, shown: Place) {
+  <section>
+    <h3>"The reach to {plan.basin.places.get(plan.basin.downstream[at])?.name else "the sea"}"</h3>
+    <div class="fields">
+      <label>
+        "Travel time"
+        <select value={shown.reach.delay} on.change={change(at, it => it.reach.delay = value)}>
+          for delay in 0..=place.longest_delay {
+            <option value={delay}>
+              if delay == 0 { "Same month" } else { {words.months(delay)} }
+            </option>
+          }
+        </select>
+      </label>
+      <PercentField
+        label="Evaporation on the way, %"
+        percent={shown.reach.evaporation}
+        on.enter={change(at, it => it.reach.evaporation = value)}
+      />
+    </div>
+  </section>
+}
+
+view PercentField(label: Str, percent: Percent, on.enter: Percent) {
+  <label>{label}<input inputmode="numeric" value={percent} on.change={on.enter(value)}/></label>
+}
+
+view RainfallFields() {
+  <section>
+    <h3>"Rain over the whole basin, % of normal"</h3>
+    <div class="fields">
+      for year, rainfall in plan.basin.rainfall key year {
+        <label>
+          "Rain in {calendar.first_year + year}"
+          <input
+            inputmode="numeric"
+            value={rainfall}
+            on.change={plan.change(it => it.basin.rainfall[year] = value)}
+          />
+        </label>
+      }
+    </div>
+  </section>
+}
