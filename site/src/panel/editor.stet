@@ -3,6 +3,7 @@ import ../rules/calendar
 import ../rules/place { Kind, Percent, Place }
 import ../state/plan
 import ../words
+import ./reshape { Reshape }
 
 table monthly_title(kind: Kind) -> Str {
   :headwater => "Inflow"
@@ -31,6 +32,7 @@ pub view Editor(at: Int) {
   <MonthlyFields at={at} shown={@shown}/>
   if @shown.kind == :dam { <ReservoirFields at={at} shown={@shown}/> }
   <ReachFields at={at} shown={@shown}/>
+  <Reshape at={at}/>
   <RainfallFields/>
 }
 

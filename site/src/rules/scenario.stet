@@ -1,8 +1,11 @@
 // All that a person can change: a basin, and the withdrawals that are proposed in it.
 import ./basin { Basin }
 import ./calendar { Month }
-import ./place { Units }
+import ./place { Kind, Monthly, Place, Reach, Reservoir, Units, all_year }
 import ./withdrawal { Withdrawal }
+
+// Past this, the map is too crowded to read.
+pub const max_places = 40
 
 pub data Scenario { basin: Basin, withdrawals: List<Withdrawal> = [] }
 
@@ -16,4 +19,41 @@ pub fn Scenario.set_withdrawal(edit self, changed: Withdrawal) {
   for edit each in @withdrawals {
     if each.id == changed.id { each = changed }
   }
+}
+
+// Returns the position of a new headwater, which is a month upstream of `at`.
+pub fn Scenario.add_tributary(edit self, at: Int) -> Int {
+  @basin.add_branch(at, Place { ..@new_place(:headwater), reach: Reach { delay: 1 } })
+}
+
+// Returns the position of a new place at the far end of the reach from `at`. Its own reach takes no
+// time, so no journey gets longer.
+pub fn Scenario.add_downstream(edit self, at: Int, kind: Kind) -> Int {
+  @basin.add_below(at, @new_place(kind))
+}
+
+// A place's withdrawals go with it.
+pub fn Scenario.remove_place(edit self, at: Int) {
+  id = @basin.places[at].id
+  @withdrawals.retain(each => each.place_id != id)
+  @basin.remove(at)
+}
+
+table usual_figures(kind: Kind) -> Monthly {
+  :headwater => [30, 35, 45, 50, 40, 25, 15, 15, 20, 25, 30, 30]
+  :farm      => [0, 0, 5, 10, 20, 25, 25, 20, 10, 5, 0, 0]
+  :dam       => all_year(60)
+  else       => all_year(10)
+}
+
+fn Scenario.new_place(self, kind: Kind) -> Place {
+  stem = "New {kind.label.lower_ascii()}"
+  var name = stem, count = 1
+  while @basin.places.any(each => each.name == name) {
+    count += 1
+    name = "{stem} {count}"
+  }
+
+  reservoir = if kind == :dam { Reservoir { capacity: 200, evaporation: 2 } } else { Reservoir {} }
+  Place { id: 0, name, kind, monthly: usual_figures(kind), reservoir }
 }

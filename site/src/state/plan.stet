@@ -12,8 +12,9 @@ pub live impact = Impact(@basin, @withdrawals)
 pub live river = @impact.after
 pub live origins = Origins(@river)
 
-pub fn change(make_change: fn(edit Scenario)) {
+pub fn change<R: Owned>(make_change: fn(edit Scenario) -> R) -> R {
   var next = @current
-  make_change(edit next)
+  answer = make_change(edit next)
   @current = next
+  answer
 }

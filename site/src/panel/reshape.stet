@@ -1,0 +1,47 @@
+// Buttons that add places to the basin and take them away. A new place becomes the center.
+import icons { Icon }
+import widgets/menus
+import ../rules/place { Kind }
+import ../rules/scenario
+import ../state/center
+import ../state/plan
+import ../symbols
+
+pub view Reshape(at: Int) {
+  live is_full = plan.basin.places.size >= scenario.max_places
+
+  <div class="row">
+    <menus.Menu disabled={@is_full}>
+      view label() { <Icon name={icons.plus}/>"Add a place" }
+      <menus.MenuItem on.click={add_tributary(at)}>
+        <Icon name={symbols.icon_of(:headwater)}/>"Tributary that joins here"
+      </menus.MenuItem>
+      for kind in Kind.all {
+        if kind == :headwater { continue }
+        <menus.MenuItem on.click={add_downstream(at, kind)}>
+          <Icon name={symbols.icon_of(kind)}/>"{kind.label} just downstream"
+        </menus.MenuItem>
+      }
+    </menus.Menu>
+    <button class="ghost end" disabled={plan.basin.places.size == 1} on.click={remove(at)}>
+      <Icon name={icons.trash_2}/>"Remove this place"
+    </button>
+  </div>
+  if @is_full {
+    <small class="muted">"A basin has room for {scenario.max_places} places."</small>
+  }
+}
+
+fn add_tributary(at: Int) {
+  center.go_to(plan.change(it => it.add_tributary(at)), center.month)
+}
+
+fn add_downstream(at: Int, kind: Kind) {
+  center.go_to(plan.change(it => it.add_downstream(at, kind)), center.month)
+}
+
+fn remove(at: Int) {
+  below = plan.basin.downstream[at]
+  if below < plan.basin.sea() { center.go_to(below, center.month) }
+  plan.change(it => it.remove_place(at))
+}
