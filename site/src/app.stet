@@ -3,6 +3,7 @@ import widgets/tooltips
 import ./map/map { BasinMap }
 import ./panel/panel { Panel }
 import ./reports/reports { Reports }
+import ./toolbar { Toolbar }
 
 view Page() {
   <div class="app">
@@ -11,6 +12,7 @@ view Page() {
         <h1>"Upstream " <em>"and"</em> " Downstream"</h1>
         <p>"Pick a place to see whose water it gets. Add a withdrawal to see who feels it."</p>
       </hgroup>
+      <Toolbar/>
     </header>
     <main class="desk">
       <BasinMap/>

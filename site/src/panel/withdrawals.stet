@@ -66,7 +66,12 @@ view Amount(withdrawal: Withdrawal) {
       min="0"
       max={slider_end}
       value={withdrawal.amount}
-      on.input={save(Withdrawal { ..withdrawal, amount: value })}
+      on.input={plan.change(
+        it => it.set_withdrawal(Withdrawal { ..withdrawal, amount: value }),
+        is_slide: true,
+      )}
+      on.change={plan.end_slide()}
+      on.pointerdown={plan.end_slide()}
     />
     <input
       inputmode="numeric"

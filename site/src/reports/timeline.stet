@@ -74,6 +74,7 @@ view Cell(at: Int, month: Int, is_followed: Bool) {
   <span
     class="cell is-{@condition.name}"
     class.followed={is_followed}
+    role="presentation"
     data-month={month}
     data-tip="{plan.basin.places[at].name}, {calendar.short_name(month)}: {@detail}"
     on.click={center.go_to(at, month)}

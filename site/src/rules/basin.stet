@@ -1,4 +1,5 @@
 // The places of a basin, and which flows into which. A place is known here by its position.
+import json { Json }
 import ./calendar
 import ./place { Place }
 
@@ -15,9 +16,12 @@ pub type Basin {
   claim @places.size > 0 and @downstream.size == @places.size
   // Water only runs downhill, so it never goes in a circle, and every place drains to the sea.
   claim every at in 0..@downstream.size { at < @downstream[at] <= @places.size }
+  // allow(slow-guard): the page refuses a large file before it reads one.
   claim every at in 0..@places.size {
     every other in 0..at { @places[other].id != @places[at].id }
   }
+
+pub Basin is Json
 
 // A basin whose only place is on the coast.
 pub fn Basin.new(take mouth: Place) -> Basin { Basin { places: [mouth], downstream: [1] } }

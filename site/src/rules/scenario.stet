@@ -1,4 +1,5 @@
 // All that a person can change: a basin, and the withdrawals that are proposed in it.
+import json { Json }
 import ./basin { Basin }
 import ./calendar { Month }
 import ./place { Kind, Monthly, Place, Reach, Reservoir, Units, all_year }
@@ -8,6 +9,17 @@ import ./withdrawal { Withdrawal }
 pub const max_places = 40
 
 pub data Scenario { basin: Basin, withdrawals: List<Withdrawal> = [] }
+
+pub Scenario is Json
+
+// Reads saved text, which may have been written by hand. The types check their own limits.
+pub fn read(text: Str) -> Scenario? {
+  found = try json.try_decode<Scenario>(text)
+  is_sound = found.basin.places.size <= max_places
+    and found.withdrawals.all(each => found.basin.find(each.place_id) is not none)
+    and Set.of(found.withdrawals.map(each => each.id)).size == found.withdrawals.size
+  if is_sound { found } else { none }
+}
 
 // The newest withdrawal goes first, where it will be seen.
 pub fn Scenario.add_withdrawal(edit self, at: Int, amount: Units, first: Month) {

@@ -1,0 +1,42 @@
+import test_tabs { css, open_tab }
+import ../steps { withdraw_for_one_month }
+
+with test_tabs
+
+test "Undo brings back a removed place with its withdrawal, and a reload keeps them" {
+  tab = open_tab("/")
+  withdraw_for_one_month(tab)
+  tab.click("Edit")
+  tab.click("Remove this place")
+  tab.click("Undo")
+  tab.click("Redo")
+  expect tab.count(css(".marker")) == 15
+  tab.click("Undo")
+  tab.reload()
+  expect tab.texts(css(".cell.is-harmed")) == ["20", "20"]
+}
+
+test "each drag of the slider is one step" {
+  tab = open_tab("/")
+  tab.click("Add a withdrawal here")
+  var amounts = List<Text>()
+  for end in [100, 150] {
+    tab.point_at("Amount", 60, 8)
+    tab.pointer_down()
+    for x in [70, 80, end] { tab.point_at("Amount", F64(x), 8) }
+    tab.pointer_up()
+    amounts.push(tab.value("Units a month"))
+  }
+
+  tab.click("Undo")
+  expect tab.value("Units a month") == amounts[0] and amounts[0] != "30"
+  tab.click("Undo")
+  expect tab.value("Units a month") == "30"
+}
+
+test "two tabs share the scenario, and neither can undo the other's work" {
+  (first, second) = (open_tab("/"), open_tab("/"))
+  first.click("Add a withdrawal here")
+  second.click("Add a withdrawal here")
+  expect first.is_visible("Withdrawals (2)") and first.is_disabled("Undo")
+}
