@@ -1,6 +1,15 @@
 // The commands that act on the whole scenario.
+import browser
 import icons { Icon }
+import json
+import uploads
+import widgets/toasts
+import ./rules/sample
+import ./rules/scenario { Scenario }
 import ./state/plan
+
+// A full basin's file is a small fraction of this.
+const largest_file = 200_000
 
 pub view Toolbar() {
   <div class="toolbar">
@@ -22,5 +31,43 @@ pub view Toolbar() {
     >
       <Icon name={icons.redo_2}/>
     </button>
+    <button
+      class="ghost"
+      data-tip="Save this scenario as a file"
+      on.click={Files.download(File([json.encode(plan.current)], "basin.json"))}
+    >
+      "Save"
+    </button>
+    <uploads.FileButton
+      class="ghost"
+      accept=".json"
+      multiple={false}
+      on.files={for file in value { open(file) }}
+    >
+      "Open"
+    </uploads.FileButton>
+    <button
+      class="ghost"
+      on.click={replace_with(Scenario { basin: sample.basin() }, "the sample basin")}
+    >
+      "Start over"
+    </button>
   </div>
+}
+
+action open(file: File) {
+  queue if running
+
+  text = if Files.size(file) <= largest_file { await Files.read_text(file) } else { none }
+  if scenario.read(text else "") is some(found) {
+    replace_with(found, Files.name(file))
+  } else {
+    toasts.show("{Files.name(file)} isn't a basin that this page can read.", kind: :error)
+  }
+}
+
+fn replace_with(next: Scenario, name: Str) {
+  if next == plan.current { return toasts.show("You already have {name}.") }
+  plan.change(it => it = copy next)
+  toasts.show("Opened {name}. Undo brings back what you had.")
 }

@@ -1,0 +1,46 @@
+import test_tabs { BrowserTab, css, open_tab }
+import ./rules/basin { Basin }
+import ./rules/fixtures { steady }
+import ./steps { withdraw_for_one_month }
+
+with test_tabs
+
+fn choose_file(tab: BrowserTab, name: Str, bytes: [u8]) {
+  tab.add_file(name, "application/json", bytes)
+  tab.type(css("input[type=file]"), name)
+}
+
+test "a saved file brings a scenario back after starting over" {
+  tab = open_tab("/")
+  withdraw_for_one_month(tab)
+  tab.click("Save")
+  tab.click("Start over")
+  expect tab.count(css(".cell.is-harmed")) == 0
+  choose_file(tab, "ours.json", tab.downloads()[0].body)
+  expect tab.texts(css(".cell.is-harmed")) == ["20", "20"]
+  tab.click("Undo")
+  expect tab.count(css(".cell.is-harmed")) == 0
+}
+
+test "a file that isn't a basin changes nothing" {
+  tab = open_tab("/")
+  choose_file(tab, "notes.json", `{"basin": 3}`)
+  expect tab.is_visible("notes.json isn't a basin that this page can read.")
+  expect tab.is_disabled("Undo")
+}
+
+test "the largest basin opens, adds up and takes no more places" {
+  set_time_limit(120s)
+  var largest = Scenario { basin: Basin(steady("Source", :headwater, 99_999, delay: 6)) }
+  for at in 0..39 {
+    largest.basin.add_below(at, steady("Spring {at}", :headwater, 99_999, delay: 6))
+  }
+
+  tab = open_tab("/")
+  choose_file(tab, "largest.json", json.encode(largest))
+  tab.press_in("Center Spring 38", "enter")
+  expect tab.is_visible("3,999,960 units")
+  expect tab.texts(css("#sources b")) == List.filled(40, "99,999")
+  tab.click("Edit")
+  expect tab.is_disabled("Add a place")
+}
