@@ -4,6 +4,7 @@ import icons { Icon }
 import json
 import uploads
 import widgets/toasts
+import ./guide { GuideButton }
 import ./rules/sample
 import ./rules/scenario { Scenario }
 import ./state/plan
@@ -52,6 +53,7 @@ pub view Toolbar() {
     >
       "Start over"
     </button>
+    <GuideButton/>
   </div>
 }
 

@@ -1,0 +1,3 @@
+.guide { width: min(38rem, 100% - 2rem) }
+h2 { outline: none }
+p { margin: 0 }
