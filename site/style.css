@@ -27,6 +27,9 @@ h3 { margin: 0 0 0.3rem; font: 600 0.72rem var(--font-sans); letter-spacing: 0.0
 
 .panel, .reports { display: grid; gap: 0.8rem; grid-template-columns: minmax(0, 1fr); padding: 1rem; border: 1px solid var(--border); border-radius: var(--radius); background: var(--card) }
 
+.reports tr { --row-background: var(--card) }
+.reports th { background: var(--card) }
+.reports { gap: 0.5rem; padding-top: 0.1rem }
 [role="tabpanel"] { display: grid; gap: 0.8rem; grid-template-columns: minmax(0, 1fr); margin: 0; padding: 0 }
 
 @media (min-width: 66rem) {

@@ -9,3 +9,15 @@ test "the guide opens and closes" {
   tab.press("escape")
   expect tab.count(css("dialog")) == 0
 }
+
+test "every part fits a phone, and the timeline opens at the centered month" {
+  set_time_limit(120s)
+  tab = open_tab("/")
+  tab.resize(390, 800)
+  tab.reload()
+  expect 130.0 < tab.bounding_box(css(".centered .followed")).x < 350.0
+  for part in ["Add a withdrawal here", "Edit", "Every shortfall", "Water balance"] {
+    tab.click(part)
+    expect not tab.overflows_horizontally(css("html"))
+  }
+}

@@ -5,7 +5,14 @@ import widgets/dialog
 pub view GuideButton() {
   var is_open = false
 
-  <button class="ghost icon" aria-label="How it works" data-tip="How it works" on.click={@is_open = true}><Icon name={icons.circle_question_mark}/></button>
+  <button
+    class="ghost icon"
+    aria-label="How it works"
+    data-tip="How it works"
+    on.click={@is_open = true}
+  >
+    <Icon name={icons.circle_question_mark}/>
+  </button>
   if @is_open {
     <dialog.Dialog class="guide" aria-label="How the river works" on.close={@is_open = false}>
       <h2 tabindex="-1" autofocus>"How the river works"</h2>

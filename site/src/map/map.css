@@ -1,5 +1,5 @@
 .map { border: 1px solid var(--border); border-radius: var(--radius); background: var(--card); overflow: hidden }
-.frame { aspect-ratio: 1202 / 474; min-height: 20rem; width: 100%; background: var(--land) }
+.frame { min-height: 20rem; max-height: 75vh; width: 100%; background: var(--land) }
 svg { overflow: visible; user-select: none }
 footer { display: flex; flex-wrap: wrap; gap: 0.5rem 1rem; align-items: center; justify-content: space-between; padding: 0.5rem 1rem }
 

@@ -32,7 +32,7 @@ pub view BasinMap() {
   }
 
   <section class="map" aria-label="Map">
-    <div class="frame">
+    <div class="frame" style.aspect-ratio={@layout.width / @layout.height}>
       <Zoomable label="Map of the basin" zoom={edit @zoom} fills={true}><Drawing/></Zoomable>
     </div>
     <footer>

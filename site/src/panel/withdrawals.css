@@ -3,6 +3,7 @@ small { color: var(--muted-foreground) }
 
 .withdrawal { display: grid; gap: 0.5rem; padding: 0.5rem 0.7rem; border: 1px solid var(--border); border-radius: var(--radius) }
 header { display: flex; align-items: center; justify-content: space-between; overflow-wrap: anywhere }
+header label { display: flex; gap: 0.5rem; align-items: center }
 .amount { display: grid; gap: 0.5rem; grid-template-columns: minmax(0, 1fr) 4.2rem auto; align-items: center }
 .period { display: grid; gap: 0.35rem; grid-template-columns: repeat(auto-fit, minmax(6.3rem, 1fr)) }
 .period label { gap: 0.15rem; font-size: 0.8rem }

@@ -76,7 +76,8 @@ view Outcomes() {
           <strong>"Total"</strong>
         }
         "change" => "{if row.change > 0 { "+" } else { "" }}{row.change.with_commas().replace("-", "−")}"
-        else => "{@table.cell_text(row, field)}"
+        "before" => "{row.before.with_commas()}"
+        else => "{row.after.with_commas()}"
       }
     }
   </data_table.Table>

@@ -46,7 +46,9 @@ pub view Shortfalls() {
         </button>
         "month" => "{calendar.short_name(row.month)}"
         "extra" => <span class.danger={row.extra > 0}>{row.extra.with_commas()}</span>
-        else => "{@table.cell_text(row, field)}"
+        "needed" => "{row.needed.with_commas()}"
+        "got" => "{row.got.with_commas()}"
+        else => "{row.short.with_commas()}"
       }
     }
   </data_table.Table>

@@ -2,6 +2,7 @@
 import icons { Icon }
 import ../rules/calendar
 import ../rules/impact { Condition }
+import ../rules/place { Place }
 import ../state/center
 import ../state/plan
 import ../symbols
@@ -14,8 +15,18 @@ table label_of(condition: Condition) -> Str {
   :untouched => "No change"
 }
 
+// This is about how many pixels wide a month is, when the chart is too narrow to show them all.
+const narrowest_month = 18
+
 pub view Timeline() {
-  <div class="scroller">
+  task keep_month_in_view {
+    restart on center.month
+
+    Window.scroll("timeline", max(center.month - 4, 0) * narrowest_month, 0)
+  }
+
+  <Legend/>
+  <div id="timeline" class="scroller">
     <div
       class="timeline"
       role="img"
@@ -37,20 +48,14 @@ pub view Timeline() {
           <span>{calendar.abbreviation(month).first_bytes(1)}</span>
         }
       </div>
-      for at, place in plan.basin.places {
-        <div class="line" class.centered={at == center.at} data-place={at}>
-          <span class="place">
-            <Icon name={symbols.icon_of(place.kind)}/><span>{place.name}</span>
-          </span>
-          passing = center.month_passing(at)
-          for month in 0..calendar.month_count {
-            <Cell at={at} month={month} is_followed={passing == month}/>
-          }
-        </div>
-      }
+      for at, place in plan.basin.places { <Line at={at} place={place}/> }
     </div>
   </div>
+}
+
+view Legend() {
   <ul class="legend">
+    <li><i class="swatch flowing"></i>"Low to high water"</li>
     for condition in Condition.all {
       if condition != :untouched {
         <li><i class="swatch is-{condition.name}"></i>{label_of(condition)}</li>
@@ -60,7 +65,27 @@ pub view Timeline() {
   </ul>
 }
 
-view Cell(at: Int, month: Int, is_followed: Bool) {
+view Line(at: Int, place: Place) {
+  live passing = center.month_passing(at)
+  live water =
+    List.filled_by(calendar.month_count, month => plan.river.flow(at, month).supply.total())
+  live highest = max(@water.max() else 0, 1)
+
+  <div class="line" class.centered={at == center.at} data-place={at}>
+    <span class="place"><Icon name={symbols.icon_of(place.kind)}/><span>{place.name}</span></span>
+    for month, units in @water key month {
+      <Cell
+        at={at}
+        month={month}
+        level={F64(units) / F64(@highest)}
+        is_followed={@passing == month}
+      />
+    }
+  </div>
+}
+
+// `level` is the water here, as a fraction of the most that the place ever has.
+view Cell(at: Int, month: Int, level: F64, is_followed: Bool) {
   live condition = plan.impact.condition(at, month)
   live anyway = plan.impact.before.flow(at, month).shortfall()
   live extra = plan.impact.extra_shortfall(at, month)
@@ -74,6 +99,7 @@ view Cell(at: Int, month: Int, is_followed: Bool) {
   <span
     class="cell is-{@condition.name}"
     class.followed={is_followed}
+    style.--level={level}
     role="presentation"
     data-month={month}
     data-tip="{plan.basin.places[at].name}, {calendar.short_name(month)}: {@detail}"
