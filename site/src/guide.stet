@@ -41,7 +41,7 @@ view Sections() {
     "Water that meets mixes completely. Its shares are rounded to whole units that still add up."
   </Section>
   <Section title="The calendar">
-    "The river has been running through ordinary years before 2027, so it doesn't start empty. "
+    "The river has been running through 20 ordinary years before 2027, so it doesn't start empty. "
     "Nothing is worked out past 2029, when a late withdrawal may still be on its way to someone."
   </Section>
 }

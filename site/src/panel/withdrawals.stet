@@ -127,7 +127,7 @@ view MonthChoice(label: Str, month: Month, on.choose: Month) {
 fn supplied(withdrawal: Withdrawal, at: Int) -> Text {
   if not withdrawal.is_on { return "It's switched off." }
   if withdrawal.first_draw() is none { return "It asks for no water in these months." }
-  flows = plan.river.flows[at][plan.river.lead_in..]
+  flows = plan.river.flows[at][calendar.lead_in..]
   (got, asked) = (flows.sum(flow => flow.withdrawn), flows.sum(flow => flow.asked))
   is_shared =
     plan.withdrawals.count(each => each.is_on and each.place_id == withdrawal.place_id) > 1

@@ -5,6 +5,14 @@ pub const first_year = 2027
 pub const year_count = 3
 pub const month_count = 36
 
+// The river runs for this many months first, which is longer than the journey through the largest
+// basin. It's the same for every basin, or a longer reach would give a lake above it longer to
+// fill.
+pub const lead_in = 240
+
+// A step is a month that's counted from the start of the lead-in.
+pub const step_count = lead_in + month_count
+
 // A month that's on the calendar.
 pub type Month = Int where 0 <= it < month_count
 

@@ -1,7 +1,7 @@
 // What adding withdrawals to a river can and can't do. Nothing here runs: it's all proved, for
 // every basin, by induction down the river and through the months.
 import ./basin { Basin, drains_to, months_to_sea }
-import ./calendar
+import ./calendar { lead_in, step_count }
 import ./flow { Flow, is_shared_out }
 import ./place { Place }
 import ./river { River, arrivals, delivery, is_settled }
@@ -17,13 +17,11 @@ pub spec fn could_arrive(basin: Basin, withdrawal: Withdrawal, at: Int, month: I
 }
 
 pub spec fn differ_by(before: River, after: River, added: [Withdrawal]) -> Bool {
-  identical(after.basin, before.basin)
-    and after.lead_in == before.lead_in
-    and identical(after.withdrawals, before.withdrawals + added)
+  identical(after.basin, before.basin) and identical(after.withdrawals, before.withdrawals + added)
 }
 
 pub spec fn is_in_run(river: River, at: Int, step: Int) -> Bool {
-  0 <= at < river.flows.size and 0 <= step < river.lead_in + calendar.month_count
+  0 <= at < river.flows.size and 0 <= step < step_count
 }
 
 // A withdrawal changes nothing at a place before its water could have arrived there. So it never
@@ -36,15 +34,13 @@ pub proof fn never_felt_early(
   step: Int,
 ) {
   require differ_by(before, after, added) and is_in_run(before, at, step)
-  require every each in added {
-    not could_arrive(before.basin, each, at, step - before.lead_in)
-  }
+  require every each in added { not could_arrive(before.basin, each, at, step - lead_in) }
 
   decreases at + step
   claim identical(after.flows[at][step], before.flows[at][step])
 
   basin = before.basin
-  month = step - before.lead_in
+  month = step - lead_in
   if step > 0 { never_felt_early(before, after, added, at, step - 1) }
   prove every from in 0..at {
     if basin.downstream[from] == at {
@@ -68,8 +64,8 @@ pub proof fn never_felt_early(
   fewer_arrivals(basin, after.flows, before.flows, at, step, at)
   prove drains_to(basin, at, at)
   prove every each in added { each.asks(basin.places[at].id, month) == 0 }
-  prove is_settled(basin, before.withdrawals, at, before.flows[at], step, before.lead_in)
-  prove is_settled(basin, after.withdrawals, at, after.flows[at], step, before.lead_in)
+  prove is_settled(basin, before.withdrawals, at, before.flows[at], step)
+  prove is_settled(basin, after.withdrawals, at, after.flows[at], step)
   prove after.flows[at][step].asked == before.flows[at][step].asked
   prove identical(after.flows[at][step].supply, before.flows[at][step].supply)
 }
@@ -90,14 +86,9 @@ pub proof fn nobody_gains(before: River, after: River, added: [Withdrawal], at: 
   }
 
   fewer_arrivals(basin, before.flows, after.flows, at, step, at)
-  prove is_settled(basin, before.withdrawals, at, before.flows[at], step, before.lead_in)
-  prove is_settled(basin, after.withdrawals, at, after.flows[at], step, before.lead_in)
-  less_in_less_out(
-    basin.places[at],
-    step - before.lead_in,
-    before.flows[at][step],
-    after.flows[at][step],
-  )
+  prove is_settled(basin, before.withdrawals, at, before.flows[at], step)
+  prove is_settled(basin, after.withdrawals, at, after.flows[at], step)
+  less_in_less_out(basin.places[at], step - lead_in, before.flows[at][step], after.flows[at][step])
 }
 
 pub spec fn is_no_better(before: Flow, after: Flow) -> Bool {

@@ -40,6 +40,12 @@ pub fn follow(river: River, from: Int, month: Month) -> Fate {
   }
 
   end = 2 * course.size
+
+  // These steps spare the prover a long search.
+  prove units.size == end + 3
+  prove units[..end + 1].sum() == units[..end].sum() + units[end]
+  prove units[..end + 2].sum() == units[..end + 1].sum() + units[end + 1]
+  prove units.sum() == units[..end + 2].sum() + units[end + 2]
   Fate { stops, lost: units[end], remaining: units[end + 1], to_sea: units[end + 2] }
 }
 

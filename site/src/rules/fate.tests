@@ -36,7 +36,7 @@ test "no place is said to take more of the water than it took in all" (
     fate = follow(river, from, month)
     expect fate.stops[0].used == river.flow(from, month).used
     for stop in fate.stops {
-      expect stop.used <= river.flows[stop.at][river.lead_in + month..].sum(flow => flow.used)
+      expect stop.used <= river.flows[stop.at][calendar.lead_in + month..].sum(flow => flow.used)
     }
   }
 }

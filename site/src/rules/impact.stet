@@ -1,6 +1,6 @@
 // Who feels the proposed withdrawals: the same basin, run without them and with them.
 import ./basin { Basin }
-import ./calendar
+import ./calendar { lead_in, step_count }
 import ./causality { could_arrive, differ_by, is_no_better, never_felt_early, nobody_gains }
 import ./river { River }
 import ./withdrawal { Withdrawal }
@@ -13,12 +13,10 @@ pub type Impact { pub readonly before: River, pub readonly after: River }
 pub spec fn is_fair_to(before: River, after: River, at: Int) -> Bool {
   require differ_by(before, after, after.withdrawals) and 0 <= at < after.flows.size
 
-  every step in 0..after.lead_in + calendar.month_count {
+  every step in 0..step_count {
     is_no_better(before.flows[at][step], after.flows[at][step])
       and (identical(before.flows[at][step], after.flows[at][step])
-        or any each in after.withdrawals {
-          could_arrive(after.basin, each, at, step - after.lead_in)
-        })
+        or any each in after.withdrawals { could_arrive(after.basin, each, at, step - lead_in) })
   }
 }
 
@@ -39,16 +37,14 @@ proof fn always_fair(before: River, after: River, at: Int) {
   claim is_fair_to(before, after, at)
 
   added = after.withdrawals
-  prove every step in 0..after.lead_in + calendar.month_count {
+  prove every step in 0..step_count {
     is_no_better(before.flows[at][step], after.flows[at][step])
   } by {
     nobody_gains(before, after, added, at, step)
   }
 
-  prove every step in 0..after.lead_in + calendar.month_count {
-    if every each in added {
-      not could_arrive(after.basin, each, at, step - after.lead_in)
-    } {
+  prove every step in 0..step_count {
+    if every each in added { not could_arrive(after.basin, each, at, step - lead_in) } {
       identical(before.flows[at][step], after.flows[at][step])
     }
   } by {

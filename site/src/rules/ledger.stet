@@ -1,5 +1,5 @@
 // The basin's account of its water. Each figure is added up by itself, and none is a remainder.
-import ./calendar { Month }
+import ./calendar { Month, lead_in, step_count }
 import ./river { River, arrivals, delivery }
 
 // `opening` was already in the reservoirs and reaches when the period began. `stored` and
@@ -20,8 +20,7 @@ pub type Ledger {
 pub fn Ledger.through(river: River, last: Month) -> Ledger {
   var total = Ledger.for_month(river, 0)
   for month in 1..last + 1 {
-    invariant total.stored + total.in_transit
-      == held(river, river.lead_in + month, river.flows.size)
+    invariant total.stored + total.in_transit == held(river, lead_in + month, river.flows.size)
 
     next = Ledger.for_month(river, month)
     total = Ledger {
@@ -41,11 +40,10 @@ pub fn Ledger.through(river: River, last: Month) -> Ledger {
 // A month of the lead-in has an account too, and the first opens with nothing.
 pub fn Ledger.for_month(river: River, month: Int) -> Ledger {
   require river.covers(month)
-  claim result.opening == held(river, river.lead_in + month, river.flows.size)
-  claim result.stored + result.in_transit
-    == held(river, river.lead_in + month + 1, river.flows.size)
+  claim result.opening == held(river, lead_in + month, river.flows.size)
+  claim result.stored + result.in_transit == held(river, lead_in + month + 1, river.flows.size)
 
-  step = river.lead_in + month
+  step = lead_in + month
   var opening = 0, entered = 0, used = 0, withdrawn = 0, lost = 0, stored = 0, in_transit = 0
   for at, row in river.flows {
     invariant opening == held(river, step, at) and stored + in_transit == held(river, step + 1, at)
@@ -94,7 +92,7 @@ spec fn travelling(river: River, at: Int, step: Int) -> Int {
 
 // What's in the reservoirs and reaches of the first `count` places, as `step` begins.
 pub spec fn held(river: River, step: Int, count: Int) -> Int {
-  require count <= river.flows.size and 0 <= step <= river.lead_in + calendar.month_count
+  require count <= river.flows.size and 0 <= step <= step_count
   decreases count
 
   if count <= 0 { return 0 }

@@ -24,5 +24,5 @@ test "a full lake counts as stored, and what it loses as lost" {
 
 test "the run begins with an empty river" {
   river = River(fork(), [])
-  expect Ledger.for_month(river, -river.lead_in).opening == 0
+  expect Ledger.for_month(river, -lead_in).opening == 0
 }

@@ -1,5 +1,6 @@
 // Whose water is where. Water that meets, in a river or a reservoir, is taken to mix completely.
 import ./basin { Basin }
+import ./calendar { lead_in }
 import ./river { River }
 import ./shares
 
@@ -8,14 +9,10 @@ type Blend = List<F64>
 
 // `headwaters` are positions, oldest first, so that adding one doesn't renumber the others.
 // `blends` has a row for each place, with a blend for each step of the river's run.
-pub type Origins { pub readonly headwaters: List<Int>, lead_in: Int, blends: List<List<Blend>> }
+pub type Origins { pub readonly headwaters: List<Int>, blends: List<List<Blend>> }
 
 pub fn Origins.new(river: River) -> Origins {
-  var origins = Origins {
-    headwaters: headwaters_of(river.basin),
-    lead_in: river.lead_in,
-    blends: [],
-  }
+  var origins = Origins { headwaters: headwaters_of(river.basin), blends: [] }
 
   for at in 0..river.flows.size {
     row = origins.trace_place(river, at)
@@ -30,7 +27,7 @@ pub fn Origins.divide(self, at: Int, month: Int, units: Int) -> List<Int> {
   require units >= 0
   claim result.sum() == units
 
-  shares.by_fractions(units, @blends[at][@lead_in + month])
+  shares.by_fractions(units, @blends[at][lead_in + month])
 }
 
 fn headwaters_of(basin: Basin) -> List<Int> {

@@ -1,4 +1,3 @@
-import ./calendar
 import ./fixtures { Growth, fork, grown, mill, orchard, peak, port, spring, steady }
 import ./place { Place, Reservoir }
 import ./withdrawal { Withdrawal }

@@ -1,28 +1,24 @@
 // Runs a basin month by month, from an empty river to the end of the calendar.
 import ./basin { Basin }
-import ./calendar
+import ./calendar { lead_in, step_count }
 import ./flow { Flow, Supply, is_shared_out, settle }
 import ./withdrawal { Withdrawal }
 
-// `flows` has a row for each place, with a flow for each step. A step is a month that's counted
-// from the start of the run, which is `lead_in` months before the calendar opens.
+// `flows` has a row for each place, with a flow for each step of the run.
 pub type River {
   pub readonly basin: Basin,
   pub readonly withdrawals: List<Withdrawal>,
-  pub readonly lead_in: Size,
   pub readonly flows: List<List<Flow>>,
 }
   claim @flows.size == @basin.places.size
-  claim every at in 0..@flows.size { @flows[at].size == @lead_in + calendar.month_count }
+  claim every at in 0..@flows.size { @flows[at].size == step_count }
   // Each place settles what it has.
   claim every at in 0..@flows.size {
-    every step in 0..@lead_in + calendar.month_count {
-      is_settled(@basin, @withdrawals, at, @flows[at], step, @lead_in)
-    }
+    every step in 0..step_count { is_settled(@basin, @withdrawals, at, @flows[at], step) }
   }
   // What arrives at a place is just what the places above it sent, a reach's delay ago.
   claim every at in 0..@flows.size {
-    every step in 0..@lead_in + calendar.month_count {
+    every step in 0..step_count {
       @flows[at][step].supply.arrived == arrivals(@basin, @flows, at, step, at)
     }
   }
@@ -33,7 +29,6 @@ pub spec fn is_settled(
   at: Int,
   row: [Flow],
   step: Int,
-  lead_in: Size,
 ) -> Bool {
   require 0 <= at < basin.places.size and 0 <= step < row.size
 
@@ -67,32 +62,27 @@ pub spec fn arrivals(basin: Basin, flows: [List<Flow>], to: Int, step: Int, coun
 
 pub fn River.new(take basin: Basin, take withdrawals: List<Withdrawal>) -> River {
   claim identical(result.basin, basin) and identical(result.withdrawals, withdrawals)
-  claim result.lead_in == lead_in_for(basin)
 
-  lead_in = lead_in_for(basin)
-  spec steps = lead_in + calendar.month_count
   var flows = List<List<Flow>>()
   for at in 0..basin.places.size {
     invariant flows.size == at
-    invariant every done in 0..at { flows[done].size == steps }
+    invariant every done in 0..at { flows[done].size == step_count }
     invariant every done in 0..at {
-      every step in 0..steps {
-        is_settled(basin, withdrawals, done, flows[done], step, lead_in)
-      }
+      every step in 0..step_count { is_settled(basin, withdrawals, done, flows[done], step) }
     }
 
     invariant every done in 0..at {
-      every step in 0..steps {
+      every step in 0..step_count {
         flows[done][step].supply.arrived == arrivals(basin, flows, done, step, done)
       }
     }
 
     spec above = flows
-    flows.push(run_place(basin, withdrawals, flows, lead_in))
+    flows.push(run_place(basin, withdrawals, flows))
     proof later_rows_change_nothing(basin, above, flows, at)
   }
 
-  River { basin, withdrawals, lead_in, flows }
+  River { basin, withdrawals, flows }
 }
 
 proof fn later_rows_change_nothing(
@@ -115,25 +105,11 @@ proof fn later_rows_change_nothing(
   if most > 0 { later_rows_change_nothing(basin, above, all, most - 1) }
 }
 
-// It's long enough for the farthest water to have been reaching the sea for two years.
-pub fn lead_in_for(basin: Basin) -> Size {
-  var longest = 0
-  for at in 0..basin.places.size { longest = max(longest, basin.time_to_sea(at)) }
-  longest + 24
-}
-
 // Works out the row of the next place, given the rows of all those `above` it.
-fn run_place(
-  basin: Basin,
-  withdrawals: [Withdrawal],
-  above: [List<Flow>],
-  lead_in: Size,
-) -> List<Flow> {
+fn run_place(basin: Basin, withdrawals: [Withdrawal], above: [List<Flow>]) -> List<Flow> {
   require above.size < basin.places.size
-  claim result.size == lead_in + calendar.month_count
-  claim every step in 0..result.size {
-    is_settled(basin, withdrawals, above.size, result, step, lead_in)
-  }
+  claim result.size == step_count
+  claim every step in 0..result.size { is_settled(basin, withdrawals, above.size, result, step) }
 
   claim every step in 0..result.size {
     result[step].supply.arrived == arrivals(basin, above, above.size, step, above.size)
@@ -142,9 +118,9 @@ fn run_place(
   at = above.size
   place = basin.places[at]
   var row = List<Flow>(), carried = 0
-  for step in 0..lead_in + calendar.month_count {
+  for step in 0..step_count {
     invariant row.size == step and carried == if step == 0 { 0 } else { row[step - 1].stored }
-    invariant every done in 0..step { is_settled(basin, withdrawals, at, row, done, lead_in) }
+    invariant every done in 0..step { is_settled(basin, withdrawals, at, row, done) }
     invariant every done in 0..step {
       row[done].supply.arrived == arrivals(basin, above, at, done, at)
     }
@@ -180,8 +156,8 @@ fn arriving(basin: Basin, above: [List<Flow>], step: Int) -> Int {
   total
 }
 
-pub fn River.covers(self, month: Int) -> Bool { -@lead_in <= month < calendar.month_count }
+pub fn River.covers(self, month: Int) -> Bool { -lead_in <= month < calendar.month_count }
 
-pub fn River.flow(self, at: Int, month: Int) -> read Flow { @flows[at][@lead_in + month] }
+pub fn River.flow(self, at: Int, month: Int) -> read Flow { @flows[at][lead_in + month] }
 
-pub fn River.to_sea(self, month: Int) -> Int { arriving(@basin, @flows, @lead_in + month) }
+pub fn River.to_sea(self, month: Int) -> Int { arriving(@basin, @flows, lead_in + month) }

@@ -1,4 +1,5 @@
-import ./fixtures { Growth, fork, grown, mill, orchard, peak, port, spring }
+import ./fixtures { Growth, fork, grown, mill, orchard, peak, port, spring, steady }
+import ./place { Place, Reservoir }
 
 test "the river is already running when the calendar opens" {
   river = River(fork(), [])
@@ -36,7 +37,7 @@ test "the river matches a plain model" (
   river = River(land, withdrawals)
 
   var due = Map<(Int, Int), Int>(), lakes = List.filled(count, 0)
-  for month in -river.lead_in..36 {
+  for month in -lead_in..36 {
     for at, place in land.places {
       figure = place.monthly[month.floor_mod(12)]
       var water =
@@ -62,4 +63,16 @@ test "the river matches a plain model" (
 
     expect river.to_sea(month) == (due.get((count, month)) else 0)
   }
+}
+
+test "a longer reach downstream changes nothing upstream, even in a lake that's still filling" {
+  var near = fork()
+  near.add_below(peak, Place {
+    ..steady("Lake", :dam, 80),
+    reservoir: Reservoir { capacity: 99_999 },
+  })
+
+  var far = copy near
+  far.set_place(port + 1, steady("Port", :town, 30, delay: 6))
+  expect River(far, []).flow(peak + 1, 0).stored == River(near, []).flow(peak + 1, 0).stored
 }

@@ -1,8 +1,9 @@
+import ./calendar
 import ./river { River }
 
 test "nobody goes short until the dry year, and then someone does" {
   river = River(basin(), [])
-  dry_year = river.lead_in + 24
-  expect river.flows.all(row => row[river.lead_in..dry_year].all(flow => flow.shortfall() == 0))
+  dry_year = calendar.lead_in + 24
+  expect river.flows.all(row => row[calendar.lead_in..dry_year].all(flow => flow.shortfall() == 0))
   expect river.flows.any(row => row[dry_year..].any(flow => flow.shortfall() > 0))
 }
