@@ -21,3 +21,13 @@ test "every part fits a phone, and the timeline opens at the centered month" {
     expect not tab.overflows_horizontally(css("html"))
   }
 }
+
+test "the page survives being pressed at random" {
+  set_time_limit(120s)
+  tab = open_tab("/")
+  tab.click("Add a withdrawal here")
+  tab.run_random_steps(30)
+  tab.reload()
+  tab.click("Edit")
+  tab.run_random_steps(30)
+}

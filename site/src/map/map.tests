@@ -27,3 +27,18 @@ test "places that are neither upstream nor downstream fade" {
   tab.press_in("Center Meridian", "enter")
   expect tab.count(css(".marker.faded")) == 0
 }
+
+// Highgate Dam holds 125 of its 400 in April, and the square root of that fraction of 42 is 23.48.
+test "a lake's area shows how full it is, and the sea shows what gets there" {
+  tab = open_tab("/")
+  radius = tab.attribute(css("[aria-label='Center Highgate Dam'] .lake"), "rx") else ""
+  expect radius.starts_with("23.4")
+  expect tab.texts(css(".mouth text")) == ["Sea", "Aug · 16"]
+}
+
+test "places that the water gets to after the calendar ends show no figures" {
+  tab = open_tab("/")
+  tab.type("Month", "35")
+  expect figure(tab, "Meridian") == "after 2029"
+  expect tab.texts(css(".mouth text")) == ["Sea"]
+}

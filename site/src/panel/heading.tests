@@ -50,3 +50,15 @@ test "the bars and the demand line are drawn to one scale" {
   levels = (tab.attribute(css(".demand"), "d") else "").split_text("h1V").list()
   expect levels[6] == "79.0"
 }
+
+test "pressing a bar picks that bar's month" {
+  set_time_limit(120s)
+  tab = open_tab("/")
+  bar_width = tab.bounding_box("Month").width / 36.0
+  for month in [0, 4, 20, 31, 35] {
+    tab.point_at("Month", (F64(month) + 0.5) * bar_width, 30)
+    tab.pointer_down()
+    tab.pointer_up()
+    expect tab.value("Month") == "{month}"
+  }
+}

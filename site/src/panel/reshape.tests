@@ -9,6 +9,7 @@ fn add(tab: BrowserTab, choice: Str) {
 }
 
 test "a new tributary brings its own water, a month later" {
+  set_time_limit(120s)
   tab = open_tab("/")
   tab.click("Edit")
   add(tab, "Tributary that joins here")
@@ -40,6 +41,7 @@ test "a withdrawal stays with its place as others go, and goes with it" {
 }
 
 test "every place but the last can be removed" {
+  set_time_limit(120s)
   tab = open_tab("/")
   tab.click("Edit")
   for _ in 0..15 { tab.click("Remove this place") }

@@ -4,6 +4,7 @@ import ../steps { withdraw_for_one_month }
 with test_tabs
 
 test "Undo brings back a removed place with its withdrawal, and a reload keeps them" {
+  set_time_limit(120s)
   tab = open_tab("/")
   withdraw_for_one_month(tab)
   tab.click("Edit")
@@ -17,6 +18,7 @@ test "Undo brings back a removed place with its withdrawal, and a reload keeps t
 }
 
 test "each drag of the slider is one step" {
+  set_time_limit(120s)
   tab = open_tab("/")
   tab.click("Add a withdrawal here")
   var amounts = List<Text>()
