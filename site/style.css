@@ -32,7 +32,7 @@ h3 { margin: 0 0 0.3rem; font: 600 0.72rem var(--font-sans); letter-spacing: 0.0
 .reports { gap: 0.5rem; padding-top: 0.1rem }
 [role="tabpanel"] { display: grid; gap: 0.8rem; grid-template-columns: minmax(0, 1fr); margin: 0; padding: 0 }
 
-@media (min-width: 66rem) {
+@media (min-width: 74rem) {
   .desk { grid-template: auto 1fr / minmax(0, 1fr) 24.5rem }
   .panel { grid-area: 1 / 2 / 3 }
 }

@@ -1,8 +1,10 @@
 // The fields that describe a place. Each change takes effect as soon as it's entered.
+import ../rules/basin
 import ../rules/calendar
 import ../rules/place { Kind, Percent, Place }
 import ../state/plan
 import ../words
+import ./number_field { NumberField }
 import ./reshape { Reshape }
 
 table monthly_title(kind: Kind) -> Str {
@@ -45,12 +47,12 @@ view MonthlyFields(at: Int, shown: Place) {
       for month, units in shown.monthly key month {
         <label>
           {calendar.abbreviation(month)}
-          <input
-            inputmode="numeric"
+          <NumberField
             aria-label={calendar.month_names[month]}
             style.background-size="100% {100 * units / @largest}%"
-            value={units}
-            on.change={change(at, it => it.monthly[month] = value)}
+            most={place.most_units}
+            number={units}
+            on.enter={change(at, it => it.monthly[month] = value)}
           />
         </label>
       }
@@ -64,10 +66,10 @@ view ReservoirFields(at: Int, shown: Place) {
     <div class="fields">
       <label>
         "Capacity"
-        <input
-          inputmode="numeric"
-          value={shown.reservoir.capacity}
-          on.change={change(at, it => it.reservoir.capacity = value)}
+        <NumberField
+          most={place.most_units}
+          number={shown.reservoir.capacity}
+          on.enter={change(at, it => it.reservoir.capacity = value)}
         />
       </label>
       <PercentField
@@ -103,7 +105,7 @@ view ReachFields(at: Int, shown: Place) {
 }
 
 view PercentField(label: Str, percent: Percent, on.enter: Percent) {
-  <label>{label}<input inputmode="numeric" value={percent} on.change={on.enter(value)}/></label>
+  <label>{label}<NumberField most={100} number={percent} on.enter={on.enter(value)}/></label>
 }
 
 view RainfallFields() {
@@ -113,10 +115,10 @@ view RainfallFields() {
       for year, rainfall in plan.basin.rainfall key year {
         <label>
           "Rain in {calendar.first_year + year}"
-          <input
-            inputmode="numeric"
-            value={rainfall}
-            on.change={plan.change(it => it.basin.rainfall[year] = value)}
+          <NumberField
+            most={basin.most_rainfall}
+            number={rainfall}
+            on.enter={plan.change(it => it.basin.rainfall[year] = value)}
           />
         </label>
       }

@@ -53,6 +53,8 @@ test "a blank name or a number out of range is turned down" {
   enter(tab, "Name", "  ")
   expect tab.value("Name") == "Oakford"
   enter(tab, "Evaporation on the way, %", "101")
+  expect tab.is_visible("Use a whole number from 0 to 100. It's still 2.")
+  expect tab.value("Evaporation on the way, %") == "2"
   enter(tab, "April", "-1")
   expect figure(tab, "Twin Bridges") == "May · 157"
 }

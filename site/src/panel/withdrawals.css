@@ -7,7 +7,7 @@ header label { display: flex; gap: 0.5rem; align-items: center }
 .amount { display: grid; gap: 0.5rem; grid-template-columns: minmax(0, 1fr) 4.2rem auto; align-items: center }
 .period { display: grid; gap: 0.35rem; grid-template-columns: repeat(auto-fit, minmax(6.3rem, 1fr)) }
 .period label { gap: 0.15rem; font-size: 0.8rem }
-.amount input, select { width: 100%; min-width: 0 }
+.amount :global(input), select { width: 100%; min-width: 0 }
 
 .loser { display: grid; gap: 0 0.5rem; grid-template-columns: 1fr auto; width: 100%; margin-top: 3px; padding: 0.3rem 0.6rem; border-radius: 6px; background: color-mix(in srgb, var(--harm) 8%, transparent); text-align: start }
 .loser:hover { background: color-mix(in srgb, var(--harm) 16%, transparent) }

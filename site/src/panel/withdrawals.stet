@@ -1,10 +1,12 @@
 // The proposed withdrawals, each of which can be changed while its effects are in view.
 import icons { Icon }
 import ../rules/calendar { Month }
+import ../rules/place
 import ../rules/withdrawal { Season, Withdrawal }
 import ../state/center
 import ../state/plan
 import ../words
+import ./number_field { NumberField }
 
 const usual_amount = 30
 const slider_end = 150
@@ -73,11 +75,11 @@ view Amount(withdrawal: Withdrawal) {
       on.change={plan.end_slide()}
       on.pointerdown={plan.end_slide()}
     />
-    <input
-      inputmode="numeric"
+    <NumberField
       aria-label="Units a month"
-      value={withdrawal.amount}
-      on.change={save(Withdrawal { ..withdrawal, amount: value })}
+      most={place.most_units}
+      number={withdrawal.amount}
+      on.enter={save(Withdrawal { ..withdrawal, amount: value })}
     />
     <span>"a month"</span>
   </div>
@@ -143,10 +145,10 @@ view Verdict() {
     if @losses.all(row => row.is_empty()) {
       <p class="muted">"Nobody goes any shorter before the calendar ends."</p>
     }
-    for at, place in plan.basin.places {
+    for at, loser in plan.basin.places {
       first = @losses[at].first() else continue
       <button class="plain loser" on.click={center.go_to(at, first.month)}>
-        <strong>"{place.name} "</strong>
+        <strong>"{loser.name} "</strong>
         <b>"{@losses[at].sum(loss => loss.units).with_commas()} short "</b>
         <small>{words.spans(@losses[at].map(loss => loss.month))}</small>
       </button>

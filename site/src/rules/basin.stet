@@ -3,8 +3,10 @@ import json { Json }
 import ./calendar
 import ./place { Place }
 
+pub const most_rainfall = 200
+
 // A year's inflow, as a percentage of an ordinary year's.
-pub type Rainfall = Int where 0 <= it <= 200, "Use a whole number from 0 to 200."
+pub type Rainfall = Int where 0 <= it <= most_rainfall
 pub type Years = [Rainfall; calendar.year_count]
 
 pub type Basin {

@@ -1,11 +1,12 @@
 // A place on the river, and the reach of river that leaves it.
 import ./calendar
 
+pub const most_units = 99_999
 pub const longest_delay = 6
 
-pub type Units = Int where 0 <= it <= 99_999, "Use a whole number from 0 to 99,999."
-pub type Percent = Int where 0 <= it <= 100, "Use a whole number from 0 to 100."
-pub type Delay = Int where 0 <= it <= longest_delay, "Use a whole number from 0 to 6."
+pub type Units = Int where 0 <= it <= most_units
+pub type Percent = Int where 0 <= it <= 100
+pub type Delay = Int where 0 <= it <= longest_delay
 
 // A figure for each month of the year, from January on.
 pub type Monthly = [Units; 12]
