@@ -62,3 +62,10 @@ test "pressing a bar picks that bar's month" {
     expect tab.value("Month") == "{month}"
   }
 }
+
+// In May 2028 there are 74 and 83 units, on a scale that goes up to 181.
+test "a bar's headwaters are stacked" {
+  tab = open_tab("/")
+  expect tab.attribute(css("g[data-month='16'] .source-0"), "y")?.starts_with("59.1") == true
+  expect tab.attribute(css("g[data-month='16'] .source-1"), "y")?.starts_with("13.2") == true
+}

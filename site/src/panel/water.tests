@@ -11,6 +11,7 @@ test "a confluence shows both headwaters, and when their water set out" {
     == ["Twin Bridges May 2028 25", "Barley Plain May 2028 80"]
   expect tab.texts(css("#destinations small"))[2] == "Jul 2028 or after"
   expect tab.texts(css("#destinations b")).sum(text => text.to_int() else 0) == 157
+  expect tab.attribute(css("#sources .source-0 .bar"), "style")?.contains("47.1") == true
 }
 
 // Sunder Dam releases 135 in May. Cotton Flats gets 130 and sends on 72, and Date Oasis sends 10.

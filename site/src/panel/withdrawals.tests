@@ -66,3 +66,14 @@ test "two withdrawals at one place are changed apart, and share its water" {
   tab.type(css(".withdrawal:first-child label:nth-child(2) select"), "Jun 2027")
   expect tab.texts(css(".supplied"))[1] == "Together, those here get 75 of the 90 units asked for."
 }
+
+// Heron Delta would be 2 short in November anyway, and now gets none of its 20 for two months.
+test "a place's total covers all its months, but not what it would have lacked anyway" {
+  tab = open_tab("/")
+  tab.click("Center Meridian")
+  tab.type("Month", "33")
+  tab.click("Add a withdrawal here")
+  enter(tab, "Units a month", "100")
+  expect tab.texts(css(".loser")) == ["Heron Delta 38 short Nov–Dec 2029"]
+  expect tab.texts(css(".cell.is-harmed")) == ["18", "20"]
+}

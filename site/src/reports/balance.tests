@@ -13,6 +13,7 @@ test "the balance shows where the withdrawn water would have gone" {
   tab.click("Next month")
   expect tab.texts(css("tbody td:last-child")) == ["−40", "+60", "−4", "0", "0", "−16", "0"]
   expect table_rows(tab, 4)[1] == "Used by new withdrawals|0|60|+60"
+  expect tab.attribute(css(".parts .is-withdrawn"), "style")?.contains("60") == true
 }
 
 // January's inflows are 30, 90, 15 and 24, and its demands add up to 137.
