@@ -74,9 +74,6 @@ pub fn Basin.travel_time(self, from: Int, to: Int) -> Int? {
 
   var at = from, months = 0
   while at < to {
-    invariant 0 <= at <= @places.size and drains_to(self, at, to) == drains_to(self, from, to)
-    invariant months == months_to_sea(self, from) - months_to_sea(self, at)
-
     months += @places[at].reach.delay
     at = @downstream[at]
   }

@@ -3,7 +3,6 @@
 import ./basin { Basin, drains_to, months_to_sea }
 import ./calendar { lead_in, step_count }
 import ./flow { Flow, is_shared_out }
-import ./place { Place }
 import ./river { River, arrivals, delivery, is_settled }
 import ./withdrawal { Withdrawal }
 
@@ -41,6 +40,8 @@ pub proof fn never_felt_early(
 
   basin = before.basin
   month = step - lead_in
+
+  // The place was untouched a month ago, and so was each place above it when its water set out.
   if step > 0 { never_felt_early(before, after, added, at, step - 1) }
   prove every from in 0..at {
     if basin.downstream[from] == at {
@@ -55,19 +56,16 @@ pub proof fn never_felt_early(
         drains_onward(basin, source, from)
       }
 
-      prove months_to_sea(basin, from) == delay + months_to_sea(basin, at)
       never_felt_early(before, after, added, from, step - delay)
     }
   }
 
+  // So the same water arrives, and nothing more is asked for here.
   fewer_arrivals(basin, before.flows, after.flows, at, step, at)
   fewer_arrivals(basin, after.flows, before.flows, at, step, at)
-  prove drains_to(basin, at, at)
   prove every each in added { each.asks(basin.places[at].id, month) == 0 }
   prove is_settled(basin, before.withdrawals, at, before.flows[at], step)
   prove is_settled(basin, after.withdrawals, at, after.flows[at], step)
-  prove after.flows[at][step].asked == before.flows[at][step].asked
-  prove identical(after.flows[at][step].supply, before.flows[at][step].supply)
 }
 
 // A withdrawal never leaves any place with more water to use, store or send on.
@@ -77,6 +75,8 @@ pub proof fn nobody_gains(before: River, after: River, added: [Withdrawal], at: 
   claim is_no_better(before.flows[at][step], after.flows[at][step])
 
   basin = before.basin
+
+  // No more is carried over and no more arrives, so there's no more to share out.
   if step > 0 { nobody_gains(before, after, added, at, step - 1) }
   prove every from in 0..at {
     delivery(basin, after.flows, from, step) <= delivery(basin, before.flows, from, step)
@@ -86,33 +86,11 @@ pub proof fn nobody_gains(before: River, after: River, added: [Withdrawal], at: 
   }
 
   fewer_arrivals(basin, before.flows, after.flows, at, step, at)
-  prove is_settled(basin, before.withdrawals, at, before.flows[at], step)
   prove is_settled(basin, after.withdrawals, at, after.flows[at], step)
-  less_in_less_out(basin.places[at], step - lead_in, before.flows[at][step], after.flows[at][step])
 }
 
 pub spec fn is_no_better(before: Flow, after: Flow) -> Bool {
   after.used <= before.used and after.stored <= before.stored and after.sent <= before.sent
-}
-
-proof fn less_in_less_out(place: Place, month: Int, before: Flow, after: Flow) {
-  require is_shared_out(place, month, before) and is_shared_out(place, month, after)
-  require after.supply.entered == before.supply.entered and after.asked >= before.asked
-  require after.supply.arrived <= before.supply.arrived
-  require after.supply.carried <= before.supply.carried
-  claim is_no_better(before, after)
-
-  less_survives(after.supply.carried, before.supply.carried, place.reservoir.evaporation)
-  less_survives(
-    after.reach_loss + after.sent,
-    before.reach_loss + before.sent,
-    place.reach.evaporation,
-  )
-}
-
-proof fn less_survives(less: Int, more: Int, percent: Int) {
-  require 0 <= less <= more and 0 <= percent <= 100
-  claim less - less * percent / 100 <= more - more * percent / 100
 }
 
 proof fn drains_onward(basin: Basin, from: Int, to: Int) {

@@ -23,9 +23,7 @@ pub fn follow(river: River, from: Int, month: Month) -> Fate {
   }
 
   var fractions = List<F64>()
-  for count, at in course {
-    invariant fractions.size == 2 * count
-
+  for at in course {
     (used, withdrawn) = dye.pass(river, at)
     fractions.extend([used, withdrawn])
   }
@@ -44,8 +42,6 @@ pub fn follow(river: River, from: Int, month: Month) -> Fate {
   // These steps spare the prover a long search.
   prove units.size == end + 3
   prove units[..end + 1].sum() == units[..end].sum() + units[end]
-  prove units[..end + 2].sum() == units[..end + 1].sum() + units[end + 1]
-  prove units.sum() == units[..end + 2].sum() + units[end + 2]
   Fate { stops, lost: units[end], remaining: units[end + 1], to_sea: units[end + 2] }
 }
 

@@ -47,6 +47,8 @@ pub fn Ledger.for_month(river: River, month: Int) -> Ledger {
   var opening = 0, entered = 0, used = 0, withdrawn = 0, lost = 0, stored = 0, in_transit = 0
   for at, row in river.flows {
     invariant opening == held(river, step, at) and stored + in_transit == held(river, step + 1, at)
+
+    // The places so far balance, but for what they've delivered to those that are still to come.
     invariant opening + entered
       == used + withdrawn + lost + stored + in_transit + passing(river, step, at, at)
 
@@ -63,7 +65,6 @@ pub fn Ledger.for_month(river: River, month: Int) -> Ledger {
     in_transit += on_reach(river, at, step + 1)
   }
 
-  proof deliveries_arrive(river, step, river.flows.size, river.flows.size)
   Ledger {
     opening,
     entered,

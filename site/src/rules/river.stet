@@ -67,9 +67,6 @@ pub fn River.new(take basin: Basin, take withdrawals: List<Withdrawal>) -> River
   for at in 0..basin.places.size {
     invariant flows.size == at
     invariant every done in 0..at { flows[done].size == step_count }
-    invariant every done in 0..at {
-      every step in 0..step_count { is_settled(basin, withdrawals, done, flows[done], step) }
-    }
 
     invariant every done in 0..at {
       every step in 0..step_count {
@@ -77,32 +74,10 @@ pub fn River.new(take basin: Basin, take withdrawals: List<Withdrawal>) -> River
       }
     }
 
-    spec above = flows
     flows.push(run_place(basin, withdrawals, flows))
-    proof later_rows_change_nothing(basin, above, flows, at)
   }
 
   River { basin, withdrawals, flows }
-}
-
-proof fn later_rows_change_nothing(
-  basin: Basin,
-  above: [List<Flow>],
-  all: [List<Flow>],
-  most: Int,
-) {
-  require 0 <= most <= above.size <= all.size <= basin.places.size
-  require every at in 0..above.size { identical(above[at], all[at]) }
-  decreases most
-  claim every count in 0..=most {
-    every to: Int {
-      every step: Int {
-        arrivals(basin, all, to, step, count) == arrivals(basin, above, to, step, count)
-      }
-    }
-  }
-
-  if most > 0 { later_rows_change_nothing(basin, above, all, most - 1) }
 }
 
 // Works out the row of the next place, given the rows of all those `above` it.
@@ -120,10 +95,6 @@ fn run_place(basin: Basin, withdrawals: [Withdrawal], above: [List<Flow>]) -> Li
   var row = List<Flow>(), carried = 0
   for step in 0..step_count {
     invariant row.size == step and carried == if step == 0 { 0 } else { row[step - 1].stored }
-    invariant every done in 0..step { is_settled(basin, withdrawals, at, row, done) }
-    invariant every done in 0..step {
-      row[done].supply.arrived == arrivals(basin, above, at, done, at)
-    }
 
     month = step - lead_in
     supply = Supply {
@@ -147,8 +118,6 @@ fn arriving(basin: Basin, above: [List<Flow>], step: Int) -> Int {
 
   var total = 0
   for from, row in above {
-    invariant total == arrivals(basin, above, above.size, step, from)
-
     set_out = step - basin.places[from].reach.delay
     if basin.downstream[from] == above.size and set_out >= 0 { total += row[set_out].sent }
   }

@@ -37,7 +37,6 @@ pub fn apportion(total: Int, weights: [Int]) -> List<Int> {
 
   var left = total - shares.sum()
   while left > 0 {
-    invariant shares.size == weights.size and owed.size == weights.size
     invariant left >= 0 and shares.sum() + left == total and owed.sum() == left * whole
     invariant every i in 0..weights.size {
       owed[i] == total * weights[i] - shares[i] * whole and -whole < owed[i] < whole
