@@ -1,6 +1,8 @@
-// A basin that's small enough to work out by hand, and a way to grow any other.
-import ./basin { Basin }
-import ./place { Delay, Kind, Percent, Place, Reach, Units, all_year }
+// A basin that's small enough to work out by hand, a way to grow any other, and some hard cases.
+import ./basin { Basin, Years }
+import ./place { Delay, Kind, Percent, Place, Reach, Reservoir, Units, all_year }
+import ./sample
+import ./withdrawal { Withdrawal }
 
 pub fn steady(
   name: Str,
@@ -48,3 +50,58 @@ pub fn grown(steps: [Growth]) -> Basin {
 
   basin
 }
+
+// What a test generates in order to get any basin, with withdrawals at its places.
+pub data Sketch { growth: List<Growth>, rainfall: Years, wishes: List<Withdrawal> }
+
+pub fn Sketch.build(self) -> (Basin, List<Withdrawal>) {
+  var basin = grown(@growth)
+  basin.rainfall = @rainfall
+  withdrawals = @wishes.map(wish => Withdrawal {
+    ..wish,
+    place_id: basin.places[wish.place_id.floor_mod(basin.places.size)].id,
+  })
+
+  (basin, withdrawals)
+}
+
+// The sample basin, with withdrawals of every kind: at a headwater and at a lake, two at one place,
+// dated from before their season, switched off, and for nothing.
+pub fn busy() -> (Basin, List<Withdrawal>) {
+  basin = sample.basin()
+  withdrawals: List<Withdrawal> = [
+    Withdrawal { ..pump(basin, 1, "Kestrel Glacier", 20), season: :summer },
+    Withdrawal { ..pump(basin, 2, "Sunder Dam", 15), first: 16, season: :winter },
+    Withdrawal { ..pump(basin, 3, "Tea Terraces", 40), first: 7, last: 14 },
+    Withdrawal { ..pump(basin, 4, "Tea Terraces", 9), first: 12, last: 30 },
+    Withdrawal { ..pump(basin, 5, "Larch Fells", 50), is_on: false },
+    pump(basin, 6, "Blue Springs", 0),
+  ]
+
+  (basin, withdrawals)
+}
+
+fn pump(basin: Basin, id: Int, name: Str, amount: Units) -> Withdrawal {
+  site = basin.places.first_where(each => each.name == name) else panic("there's no such place")
+  Withdrawal { id, place_id: site.id, amount }
+}
+
+// Forty places in a row, with every reach and inflow at its limit. The first `sources` are
+// headwaters, and then the largest lakes and farms take turns.
+fn largest(sources: Int) -> (Basin, List<Withdrawal>) {
+  var basin = Basin(steady("0", :headwater, 99_999, delay: 6))
+  for at in 1..40 {
+    kind: Kind = if at < sources { :headwater } else if at % 2 == 0 { :dam } else { :farm }
+    basin.add_below(at - 1, Place {
+      ..steady("{at}", kind, 99_999, delay: 6, evaporation: at % 2),
+      reservoir: Reservoir { capacity: 99_999, evaporation: 3 },
+    })
+  }
+
+  basin.rainfall = [200, 200, 200]
+  withdrawals = List.filled_by(14, id => pump(basin, id, "{3 * id}", 99_999))
+  (basin, withdrawals)
+}
+
+// Generated basins are seldom as busy or as large as these.
+pub fn hard_cases() -> List<(Basin, List<Withdrawal>)> { [busy(), largest(12), largest(38)] }

@@ -1,4 +1,5 @@
-import ./fixtures { Growth, fork, grown, mill, orchard, peak, port, spring, steady }
+import ./fixtures { Sketch, fork, hard_cases, mill, orchard, peak, port, spring, steady }
+import ./model { Model, Turn }
 import ./place { Place, Reservoir }
 
 test "the river is already running when the calendar opens" {
@@ -19,50 +20,35 @@ test "one month's withdrawal passes down the river as a single gap" {
   }
 }
 
-// The model goes a month at a time, where the river goes a place at a time, and it posts each
-// parcel of water to the place and month that it's due.
-test "the river matches a plain model" (
-  growth: List<Growth>,
-  wishes: List<Withdrawal>,
-  rainfall: basin.Years,
-) {
-  var land = grown(growth)
-  land.rainfall = rainfall
-  count = land.places.size
-  withdrawals = wishes.map(wish => Withdrawal {
-    ..wish,
-    place_id: land.places[wish.place_id.floor_mod(count)].id,
-  })
-
-  river = River(land, withdrawals)
-
-  var due = Map<(Int, Int), Int>(), lakes = List.filled(count, 0)
-  for month in -lead_in..36 {
-    for at, place in land.places {
-      figure = place.monthly[month.floor_mod(12)]
-      var water =
-        (due.get((at, month)) else 0) + lakes[at] - lakes[at] * place.reservoir.evaporation / 100
-      var used = 0, released = 0
-      match place.kind {
-        :headwater => water += if month < 0 { figure } else { figure * rainfall[month / 12] / 100 }
-        :dam => released = min(water, figure)
-        else => used = min(water, figure)
-      }
-
-      withdrawn = min(water - used - released, withdrawals.sum(each => each.asks(place.id, month)))
-      water -= used + withdrawn
-      if place.kind == :dam { lakes[at] = min(water - released, place.reservoir.capacity) }
-      water -= lakes[at]
-      water -= water * place.reach.evaporation / 100
-      due.get_or_insert((land.downstream[at], month + place.reach.delay), 0) += water
-
+fn expect_as_modeled(basin: Basin, withdrawals: [Withdrawal]) {
+  (river, plain) = (River(basin, withdrawals), Model(basin, withdrawals))
+  for month in model.start..model.end {
+    for at in 0..basin.places.size {
       flow = river.flow(at, month)
-      expect [flow.used, flow.withdrawn, flow.stored, flow.sent]
-        == [used, withdrawn, lakes[at], water]
+      expect plain.turn(at, month) == Turn {
+        entered: flow.supply.entered,
+        had: flow.supply.total(),
+        short: flow.shortfall(),
+        asked: flow.asked,
+        used: flow.used,
+        withdrawn: flow.withdrawn,
+        lost: flow.lake_loss + flow.reach_loss,
+        stored: flow.stored,
+        sent: flow.sent,
+      }
     }
 
-    expect river.to_sea(month) == (due.get((count, month)) else 0)
+    expect river.to_sea(month) == plain.to_sea(month)
   }
+}
+
+test "the river matches a plain model" (sketch: Sketch) {
+  (basin, withdrawals) = sketch.build()
+  expect_as_modeled(basin, withdrawals)
+}
+
+test "a busy river and the largest ones match it too" {
+  for (basin, withdrawals) in hard_cases() { expect_as_modeled(basin, withdrawals) }
 }
 
 test "a longer reach downstream changes nothing upstream, even in a lake that's still filling" {

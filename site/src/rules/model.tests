@@ -1,0 +1,85 @@
+// A slow, plain river for tests to compare with, written from README.md's "The model". It reads the
+// fields of a basin and its withdrawals, and calls none of the code that it checks.
+import ./basin { Basin }
+import ./withdrawal { Withdrawal }
+
+// The river starts 20 years before January 2027, and stops as 2030 begins.
+pub const start = -240
+pub const end = 36
+
+// All that a place `had` in one month, and what became of it.
+pub data Turn {
+  entered: Int,
+  had: Int,
+  short: Int,
+  asked: Int,
+  used: Int,
+  withdrawn: Int,
+  lost: Int,
+  stored: Int,
+  sent: Int,
+}
+
+// The keys are a position and a month. `due` has what gets there then, even after the run stops.
+pub type Model { basin: Basin, turns: Map<(Int, Int), Turn>, due: Map<(Int, Int), Int> }
+
+// It goes a month at a time, where the river goes a place at a time, and it posts each parcel of
+// water to the place and month that it's due.
+pub fn Model.new(basin: Basin, withdrawals: [Withdrawal]) -> Model {
+  var turns = Map<(Int, Int), Turn>(), due = Map<(Int, Int), Int>()
+  var lakes = List.filled(basin.places.size, 0)
+  for month in start..end {
+    for at, place in basin.places {
+      figure: Int = place.monthly[month.floor_mod(12)]
+      rain = if month < 0 { 100 } else { basin.rainfall[month / 12] }
+      var entered = 0, needed = 0, release = 0, room = 0
+      match place.kind {
+        :headwater => entered = figure * rain / 100
+        :dam => (release, room) = (figure, place.reservoir.capacity)
+        :town | :farm | :wetland => needed = figure
+      }
+
+      had = entered + (due.get((at, month)) else 0) + lakes[at]
+      lake_loss = lakes[at] * place.reservoir.evaporation / 100
+      var water = had - lake_loss
+      used = min(water, needed)
+      released = min(water, release)
+      asked = asked_for(withdrawals, place.id, month)
+      withdrawn = min(water - used - released, asked)
+      water -= used + withdrawn
+      stored = min(water - released, room)
+      reach_loss = (water - stored) * place.reach.evaporation / 100
+      sent = water - stored - reach_loss
+
+      lakes[at] = stored
+      due.get_or_insert((basin.downstream[at], month + place.reach.delay), 0) += sent
+      (short, lost) = (needed - used, lake_loss + reach_loss)
+      turns[(at, month)] = Turn { entered, had, short, asked, used, withdrawn, lost, stored, sent }
+    }
+  }
+
+  Model { basin, turns, due }
+}
+
+fn asked_for(withdrawals: [Withdrawal], place_id: Int, month: Int) -> Int {
+  var total = 0
+  for each in withdrawals {
+    if not each.is_on or each.place_id != place_id { continue }
+    if month < each.first or month > each.last { continue }
+    year = match each.season {
+      :all_year => "JFMAMJJASOND"
+      :summer => "...AMJJAS..."
+      :winter => "JFM......OND"
+    }
+
+    if year[month % 12] != '.' { total += each.amount }
+  }
+
+  total
+}
+
+pub fn Model.turn(self, at: Int, month: Int) -> Turn {
+  @turns.get((at, month)) else panic("that's outside the run")
+}
+
+pub fn Model.to_sea(self, month: Int) -> Int { @due.get((@basin.places.size, month)) else 0 }
