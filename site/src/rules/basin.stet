@@ -53,7 +53,9 @@ pub fn Basin.course(self, from: Int) -> List<Int> {
 
 pub spec fn drains_to(basin: Basin, from: Int, to: Int) -> Bool {
   decreases basin.places.size - from
-  claim if result { from <= to }
+  claim if result {
+    from <= to and months_to_sea(basin, to) <= months_to_sea(basin, from)
+  }
 
   from == to or (0 <= from < basin.places.size and drains_to(basin, basin.downstream[from], to))
 }

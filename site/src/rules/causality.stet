@@ -4,14 +4,19 @@ import ./basin { Basin, drains_to, months_to_sea }
 import ./calendar { lead_in, step_count }
 import ./flow { Flow, is_shared_out }
 import ./river { River, arrivals, delivery, is_settled }
-import ./withdrawal { Withdrawal }
+import ./withdrawal { Withdrawal, draws_in }
 
-// Whether water that a withdrawal takes could have got to the place `at` by `month`.
+// Whether water that a withdrawal takes could have got to the place `at` by `month`. Only a month
+// in which it really draws counts, so this is never true of one that's switched off or for no
+// water.
 pub spec fn could_arrive(basin: Basin, withdrawal: Withdrawal, at: Int, month: Int) -> Bool {
   any from in 0..basin.places.size {
     basin.places[from].id == withdrawal.place_id
       and drains_to(basin, from, at)
-      and withdrawal.first + months_to_sea(basin, from) - months_to_sea(basin, at) <= month
+      and any drawn in 0..calendar.month_count {
+        draws_in(withdrawal, drawn)
+          and drawn + months_to_sea(basin, from) - months_to_sea(basin, at) <= month
+      }
   }
 }
 

@@ -1,7 +1,9 @@
 // Who feels the proposed withdrawals: the same basin, run without them and with them.
 import ./basin { Basin }
 import ./calendar { lead_in, step_count }
-import ./causality { could_arrive, differ_by, is_no_better, never_felt_early, nobody_gains }
+import ./causality {
+  could_arrive, differ_by, is_in_run, is_no_better, never_felt_early, nobody_gains,
+}
 import ./river { River }
 import ./withdrawal { Withdrawal }
 
@@ -30,6 +32,25 @@ pub fn Impact.new(basin: Basin, withdrawals: [Withdrawal]) -> Impact {
   }
 
   Impact { before, after }
+}
+
+// Nobody feels a withdrawal that takes no water. These don't mention `could_arrive`, so they stop
+// it from being loosened.
+pub proof fn idle_withdrawals_go_unfelt(impact: Impact, at: Int, step: Int) {
+  require is_in_run(impact.after, at, step)
+
+  spec proposed = impact.after.withdrawals
+  spec is_unchanged = identical(impact.before.flows[at][step], impact.after.flows[at][step])
+  claim if every each in proposed { not each.is_on or each.amount == 0 } { is_unchanged }
+
+  // Whatever their dates, those for April to September aren't felt before the first April.
+  claim if step < lead_in + 3 and every each in proposed { each.season == :summer } { is_unchanged }
+
+  prove every each in proposed {
+    if each.season == :summer and step < lead_in + 3 {
+      not could_arrive(impact.after.basin, each, at, step - lead_in)
+    }
+  }
 }
 
 proof fn always_fair(before: River, after: River, at: Int) {

@@ -15,7 +15,23 @@ test "a withdrawal at the orchard is felt at the mill and then at the port" {
 test "a seasonal withdrawal can't be felt until its season has begun" {
   basin = fork()
   pump = Withdrawal { id: 1, place_id: basin.places[orchard].id, amount: 5, season: :summer }
-  expect Impact(basin, [pump]).wait(mill) == Wait { from: 3, until: 5 }
+  impact = Impact(basin, [pump])
+  expect impact.wait(mill) == Wait { from: 3, until: 5 }
+  expect List.filled_by(6, month => impact.missing(mill, month)) == [0, 0, 0, 0, 0, 5]
+}
+
+test "a withdrawal that's off, for nothing or never in season changes nothing" {
+  basin = fork()
+  pump = Withdrawal { id: 1, place_id: basin.places[peak].id, amount: 50 }
+  idle = each(
+    Withdrawal { ..pump, is_on: false },
+    Withdrawal { ..pump, amount: 0 },
+    Withdrawal { ..pump, last: 2, season: :summer },
+  )
+
+  impact = Impact(basin, [idle])
+  expect impact.after.flows == impact.before.flows
+  expect impact.wait(port) is none
 }
 
 test "nothing changes before the earliest month that's reported" (

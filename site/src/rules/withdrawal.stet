@@ -28,13 +28,33 @@ pub data Withdrawal {
   is_on: Bool = true,
 } where first <= last
 
+// Whether a withdrawal wants any water in a month. This is what the claims go by, so it shares no
+// code with `asks`.
+pub spec fn draws_in(withdrawal: Withdrawal, month: Int) -> Bool {
+  is_in_season = match withdrawal.season {
+    :all_year => true
+    :summer => month % 12 is 3 | 4 | 5 | 6 | 7 | 8
+    :winter => month % 12 is 9 | 10 | 11 | 0 | 1 | 2
+  }
+
+  withdrawal.is_on
+    and withdrawal.amount > 0
+    and withdrawal.first <= month <= withdrawal.last
+    and is_in_season
+}
+
 pub fn Withdrawal.asks(self, place_id: Int, month: Int) -> Units {
+  claim result == if place_id == @place_id and draws_in(self, month) { @amount } else { 0 }
+
   is_due = @is_on and @first <= month <= @last and @season.has(month)
   if is_due and place_id == @place_id { @amount } else { 0 }
 }
 
 // The first month in which it asks for any water, or none if it never does.
 pub fn Withdrawal.first_draw(self) -> Int? {
+  claim if result is some(month) { draws_in(self, month) }
+  claim every month in 0..(result else calendar.month_count) { not draws_in(self, month) }
+
   for month in @first..=@last {
     if @asks(@place_id, month) > 0 { return month }
   }
