@@ -20,8 +20,10 @@ pub spec fn could_arrive(basin: Basin, withdrawal: Withdrawal, at: Int, month: I
   }
 }
 
+// The added withdrawals may be anywhere in the list, since the page puts a new one first.
 pub spec fn differ_by(before: River, after: River, added: [Withdrawal]) -> Bool {
-  identical(after.basin, before.basin) and identical(after.withdrawals, before.withdrawals + added)
+  identical(after.basin, before.basin)
+    and is_permutation(after.withdrawals, before.withdrawals + added)
 }
 
 pub spec fn is_in_run(river: River, at: Int, step: Int) -> Bool {
@@ -68,6 +70,7 @@ pub proof fn never_felt_early(
   // So the same water arrives, and nothing more is asked for here.
   fewer_arrivals(basin, before.flows, after.flows, at, step, at)
   fewer_arrivals(basin, after.flows, before.flows, at, step, at)
+  asks_add_up(before, after, added, basin.places[at].id, month)
   prove every each in added { each.asks(basin.places[at].id, month) == 0 }
   prove is_settled(basin, before.withdrawals, at, before.flows[at], step)
   prove is_settled(basin, after.withdrawals, at, after.flows[at], step)
@@ -96,6 +99,14 @@ pub proof fn nobody_gains(before: River, after: River, added: [Withdrawal], at: 
 
 pub spec fn is_no_better(before: Flow, after: Flow) -> Bool {
   after.used <= before.used and after.stored <= before.stored and after.sent <= before.sent
+}
+
+// The order of the withdrawals doesn't change what they ask for together.
+proof fn asks_add_up(before: River, after: River, added: [Withdrawal], place_id: Int, month: Int) {
+  require differ_by(before, after, added)
+  claim after.withdrawals.sum(each => each.asks(place_id, month))
+    == before.withdrawals.sum(each => each.asks(place_id, month))
+      + added.sum(each => each.asks(place_id, month))
 }
 
 proof fn drains_onward(basin: Basin, from: Int, to: Int) {
