@@ -73,8 +73,37 @@ proof fn always_fair(before: River, after: River, at: Int) {
   }
 }
 
+// What a place would have used, and doesn't get.
+pub spec fn forgone(impact: Impact, at: Int, month: Int) -> Int {
+  require impact.has(at, month)
+
+  impact.before.flows[at][lead_in + month].used - impact.after.flows[at][lead_in + month].used
+}
+
+// What the basin says that a place needs, less what it gets.
+pub spec fn unmet(river: River, at: Int, month: Int) -> Int {
+  require is_in_run(river, at, lead_in + month)
+
+  river.basin.places[at].demand(month) - river.flows[at][lead_in + month].used
+}
+
+pub spec fn could_be_felt(impact: Impact, at: Int, month: Int) -> Bool {
+  any each in impact.after.withdrawals { could_arrive(impact.after.basin, each, at, month) }
+}
+
+pub fn Impact.has(self, at: Int, month: Int) -> Bool {
+  0 <= at < @after.flows.size and @after.covers(month)
+}
+
 // How much more a place goes short because of the withdrawals.
 pub fn Impact.extra_shortfall(self, at: Int, month: Int) -> Int {
+  require @has(at, month)
+  claim result == forgone(self, at, month)
+
+  // The withdrawals are never blamed for more than the place lacks, or before they could be felt.
+  claim 0 <= result <= unmet(@after, at, month)
+  claim if result > 0 { could_be_felt(self, at, month) }
+
   @after.flow(at, month).shortfall() - @before.flow(at, month).shortfall()
 }
 
@@ -106,6 +135,24 @@ pub data Loss { key month: Int, units: Int }
 
 // The months in which a place goes shorter because of the withdrawals.
 pub fn Impact.losses(self, at: Int) -> List<Loss> {
+  require 0 <= at < @after.flows.size
+
+  // Each loss is real, and has the right size.
+  claim every loss in result {
+    0 <= loss.month < calendar.month_count
+      and loss.units == forgone(self, at, loss.month)
+      and loss.units > 0
+  }
+
+  // None is left out or counted twice, and the earliest comes first.
+  claim every month in 0..calendar.month_count {
+    if forgone(self, at, month) != 0 {
+      any loss in result { loss.month == month }
+    }
+  }
+
+  claim every i in 1..result.size { result[i - 1].month < result[i].month }
+
   List
     .filled_by(calendar.month_count, month => Loss { month, units: @extra_shortfall(at, month) })
     .filter(loss => loss.units > 0)

@@ -1,4 +1,5 @@
-import ./fixtures { Growth, fork, grown, mill, orchard, peak, port, spring }
+import ./fixtures { Growth, Sketch, fork, grown, hard_cases, mill, orchard, peak, port, spring }
+import ./model { Model }
 
 test "a withdrawal at the orchard is felt at the mill and then at the port" {
   basin = fork()
@@ -50,4 +51,27 @@ test "nothing changes before the earliest month that's reported" (
       expect impact.before.flow(at, month) == impact.after.flow(at, month)
     }
   }
+}
+
+fn expect_as_modeled(basin: Basin, withdrawals: [Withdrawal]) {
+  impact = Impact(basin, withdrawals)
+  (before, after) = (Model(basin, []), Model(basin, withdrawals))
+  for at in 0..basin.places.size {
+    var losses = List<Loss>()
+    for month in 0..model.end {
+      units = after.turn(at, month).short - before.turn(at, month).short
+      if units != 0 { losses.push(Loss { month, units }) }
+    }
+
+    expect impact.losses(at) == losses
+  }
+}
+
+test "the losses match a plain model" (sketch: Sketch) {
+  (basin, withdrawals) = sketch.build()
+  expect_as_modeled(basin, withdrawals)
+}
+
+test "those of a busy river and the largest ones match it too" {
+  for (basin, withdrawals) in hard_cases() { expect_as_modeled(basin, withdrawals) }
 }
