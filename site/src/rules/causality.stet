@@ -20,6 +20,15 @@ pub spec fn could_arrive(basin: Basin, withdrawal: Withdrawal, at: Int, month: I
   }
 }
 
+// Whether a withdrawal has drawn by `month` on water that was bound for the place `at`.
+pub spec fn has_drawn_above(basin: Basin, withdrawal: Withdrawal, at: Int, month: Int) -> Bool {
+  any from in 0..basin.places.size {
+    basin.places[from].id == withdrawal.place_id
+      and drains_to(basin, from, at)
+      and any drawn in 0..calendar.month_count { draws_in(withdrawal, drawn) and drawn <= month }
+  }
+}
+
 // The added withdrawals may be anywhere in the list, since the page puts a new one first.
 pub spec fn differ_by(before: River, after: River, added: [Withdrawal]) -> Bool {
   identical(after.basin, before.basin)
@@ -98,7 +107,12 @@ pub proof fn nobody_gains(before: River, after: River, added: [Withdrawal], at: 
 }
 
 pub spec fn is_no_better(before: Flow, after: Flow) -> Bool {
-  after.used <= before.used and after.stored <= before.stored and after.sent <= before.sent
+  after.supply.entered == before.supply.entered
+    and after.supply.arrived <= before.supply.arrived
+    and after.supply.carried <= before.supply.carried
+    and after.used <= before.used
+    and after.stored <= before.stored
+    and after.sent <= before.sent
 }
 
 // The order of the withdrawals doesn't change what they ask for together.

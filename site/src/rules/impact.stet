@@ -2,8 +2,9 @@
 import ./basin { Basin }
 import ./calendar { lead_in, step_count }
 import ./causality {
-  could_arrive, differ_by, is_in_run, is_no_better, never_felt_early, nobody_gains,
+  could_arrive, differ_by, has_drawn_above, is_in_run, is_no_better, never_felt_early, nobody_gains,
 }
+import ./flow { is_shared_out }
 import ./river { River }
 import ./withdrawal { Withdrawal }
 
@@ -87,6 +88,19 @@ pub spec fn unmet(river: River, at: Int, month: Int) -> Int {
   river.basin.places[at].demand(month) - river.flows[at][lead_in + month].used
 }
 
+// All of a place's water that the withdrawals there don't take.
+pub spec fn left_with(river: River, at: Int, month: Int) -> Int {
+  require is_in_run(river, at, lead_in + month)
+
+  flow = river.flows[at][lead_in + month]
+  flow.used + flow.lake_loss + flow.stored + flow.reach_loss + flow.sent
+}
+
+// Whether a withdrawal at a place, or upstream of it, has drawn by `month`.
+pub spec fn has_begun(impact: Impact, at: Int, month: Int) -> Bool {
+  any each in impact.after.withdrawals { has_drawn_above(impact.after.basin, each, at, month) }
+}
+
 pub spec fn could_be_felt(impact: Impact, at: Int, month: Int) -> Bool {
   any each in impact.after.withdrawals { could_arrive(impact.after.basin, each, at, month) }
 }
@@ -109,6 +123,10 @@ pub fn Impact.extra_shortfall(self, at: Int, month: Int) -> Int {
 
 // How much less water a place is left with, whether it was taken upstream, earlier or right there.
 pub fn Impact.missing(self, at: Int, month: Int) -> Int {
+  require @has(at, month)
+  claim result == left_with(@before, at, month) - left_with(@after, at, month)
+  claim result >= 0 and if result > 0 { could_be_felt(self, at, month) }
+
   now = @after.flow(at, month)
   @before.flow(at, month).supply.total() - now.supply.total() + now.withdrawn
 }
@@ -118,17 +136,35 @@ pub data Wait { from: Int, until: Int }
 
 // It's none if no withdrawal's water would ever have got to the place.
 pub fn Impact.wait(self, at: Int) -> Wait? {
-  basin = @after.basin
-  waits = @after.withdrawals.filter_map(withdrawal => {
-    travel = try basin.travel_time(try basin.find(withdrawal.place_id), at)
-    from = try withdrawal.first_draw()
-    Wait { from, until: from + travel }
-  })
+  require 0 <= at < @after.flows.size
+  claim every month: Int {
+    has_begun(self, at, month) == (result is some(wait) and wait.from <= month)
+  }
 
+  claim every month: Int {
+    could_be_felt(self, at, month) == (result is some(wait) and wait.until <= month)
+  }
+
+  waits = @after.withdrawals.filter_map(withdrawal => wait_for(@after.basin, withdrawal, at))
   Wait {
     from: try waits.map(each => each.from).min(),
     until: try waits.map(each => each.until).min(),
   }
+}
+
+fn wait_for(basin: Basin, withdrawal: Withdrawal, at: Int) -> Wait? {
+  require 0 <= at < basin.places.size
+  claim every month: Int {
+    has_drawn_above(basin, withdrawal, at, month) == (result is some(wait) and wait.from <= month)
+  }
+
+  claim every month: Int {
+    could_arrive(basin, withdrawal, at, month) == (result is some(wait) and wait.until <= month)
+  }
+
+  travel = try basin.travel_time(try basin.find(withdrawal.place_id), at)
+  from = try withdrawal.first_draw()
+  Wait { from, until: from + travel }
 }
 
 pub data Loss { key month: Int, units: Int }
@@ -162,6 +198,31 @@ pub fn Impact.losses(self, at: Int) -> List<Loss> {
 pub type Condition = harmed | short | lower | too_early | untouched
 
 pub fn Impact.condition(self, at: Int, month: Int) -> Condition {
+  require @has(at, month)
+
+  spec is_served = unmet(@after, at, month) == 0
+  spec is_on_its_way = has_begun(self, at, month) and not could_be_felt(self, at, month)
+  claim (result == :harmed) == (forgone(self, at, month) > 0)
+  claim (result == :short) == (0 < unmet(@before, at, month) == unmet(@after, at, month))
+  claim (result == :lower)
+    == (is_served and left_with(@after, at, month) < left_with(@before, at, month))
+  claim (result == :too_early) == (is_served and is_on_its_way)
+
+  // A place is never told that it's too soon, or that there's no change, when it has lost water.
+  spec was = @before.flows[at][lead_in + month]
+  spec now = @after.flows[at][lead_in + month]
+  claim if result == :too_early { identical(now, was) }
+  claim if result == :untouched {
+    is_served
+      and now.withdrawn == 0
+      and now.supply == was.supply
+      and (now.used, now.stored, now.sent) == (was.used, was.stored, was.sent)
+  }
+
+  // Both runs share out the place's water by the same rule.
+  prove is_shared_out(@after.basin.places[at], month, was)
+  prove is_shared_out(@after.basin.places[at], month, now)
+
   if @extra_shortfall(at, month) > 0 { return :harmed }
   if @after.flow(at, month).shortfall() > 0 { return :short }
   if @missing(at, month) > 0 { return :lower }
