@@ -16,10 +16,29 @@ pub type Ledger {
 }
   claim @opening + @entered == @used + @withdrawn + @lost + @stored + @in_transit + @to_sea
 
+// Each figure is the river's own, for the steps from `start` up to `end`.
+pub spec fn is_account_of(account: Ledger, river: River, start: Int, end: Int) -> Bool {
+  require 0 <= start < end <= step_count
+
+  (steps, sea) = (range_list(start, end), river.flows.size)
+  account.opening == held(river, start, sea)
+    and account.entered == steps.sum(step => river.flows.sum(row => row[step].supply.entered))
+    and account.used == steps.sum(step => river.flows.sum(row => row[step].used))
+    and account.withdrawn == steps.sum(step => river.flows.sum(row => row[step].withdrawn))
+    and account.lost
+      == steps.sum(step => river.flows.sum(row => row[step].lake_loss + row[step].reach_loss))
+    and account.to_sea == steps.sum(step => arrivals(river.basin, river.flows, sea, step, sea))
+    and account.stored == river.flows.sum(row => row[end - 1].stored)
+    and account.in_transit == range_list(0, sea).sum(at => travelling(river, at, end))
+}
+
 // The account from the start of the calendar to the end of `last`.
 pub fn Ledger.through(river: River, last: Month) -> Ledger {
+  claim is_account_of(result, river, lead_in, lead_in + last + 1)
+
   var total = Ledger.for_month(river, 0)
   for month in 1..last + 1 {
+    invariant is_account_of(total, river, lead_in, lead_in + month)
     invariant total.stored + total.in_transit == held(river, lead_in + month, river.flows.size)
 
     next = Ledger.for_month(river, month)
@@ -40,6 +59,10 @@ pub fn Ledger.through(river: River, last: Month) -> Ledger {
 // A month of the lead-in has an account too, and the first opens with nothing.
 pub fn Ledger.for_month(river: River, month: Int) -> Ledger {
   require river.covers(month)
+  claim is_account_of(result, river, lead_in + month, lead_in + month + 1)
+  claim if month == -lead_in { result.opening == 0 }
+
+  // Each month opens with what the one before it closed with.
   claim result.opening == held(river, lead_in + month, river.flows.size)
   claim result.stored + result.in_transit == held(river, lead_in + month + 1, river.flows.size)
 
@@ -47,6 +70,13 @@ pub fn Ledger.for_month(river: River, month: Int) -> Ledger {
   var opening = 0, entered = 0, used = 0, withdrawn = 0, lost = 0, stored = 0, in_transit = 0
   for at, row in river.flows {
     invariant opening == held(river, step, at) and stored + in_transit == held(river, step + 1, at)
+
+    invariant entered == river.flows[..at].sum(done => done[step].supply.entered)
+    invariant used == river.flows[..at].sum(done => done[step].used)
+    invariant withdrawn == river.flows[..at].sum(done => done[step].withdrawn)
+    invariant lost == river.flows[..at].sum(done => done[step].lake_loss + done[step].reach_loss)
+    invariant stored == river.flows[..at].sum(done => done[step].stored)
+    invariant in_transit == range_list(0, at).sum(done => travelling(river, done, step + 1))
 
     // The places so far balance, but for what they've delivered to those that are still to come.
     invariant opening + entered
@@ -65,6 +95,7 @@ pub fn Ledger.for_month(river: River, month: Int) -> Ledger {
     in_transit += on_reach(river, at, step + 1)
   }
 
+  prove range_list(step, step + 1) == [step]
   Ledger {
     opening,
     entered,
@@ -85,7 +116,7 @@ fn on_reach(river: River, at: Int, step: Int) -> Int {
   river.flows[at][max(step - river.basin.places[at].reach.delay, 0)..step].sum(flow => flow.sent)
 }
 
-spec fn travelling(river: River, at: Int, step: Int) -> Int {
+pub spec fn travelling(river: River, at: Int, step: Int) -> Int {
   require 0 <= at < river.flows.size and 0 <= step <= river.flows[at].size
 
   river.flows[at][max(step - river.basin.places[at].reach.delay, 0)..step].sum(flow => flow.sent)

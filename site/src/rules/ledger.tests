@@ -1,4 +1,6 @@
-import ./fixtures { fork, peak, steady }
+import ./basin { Basin }
+import ./fixtures { Sketch, fork, hard_cases, peak, steady }
+import ./model { Model, Turn }
 import ./place { Place, Reservoir }
 import ./withdrawal { Withdrawal }
 
@@ -25,4 +27,27 @@ test "a full lake counts as stored, and what it loses as lost" {
 test "the run begins with an empty river" {
   river = River(fork(), [])
   expect Ledger.for_month(river, -lead_in).opening == 0
+}
+
+fn expect_as_modeled(basin: Basin, withdrawals: [Withdrawal], last: Month) {
+  account = Ledger.through(River(basin, withdrawals), last)
+  plain = Model(basin, withdrawals)
+  expect account.opening == plain.total(-1, -1, turn => turn.stored) + plain.in_transit(-1)
+  expect account.entered == plain.total(0, last, turn => turn.entered)
+  expect account.used == plain.total(0, last, turn => turn.used)
+  expect account.withdrawn == plain.total(0, last, turn => turn.withdrawn)
+  expect account.lost == plain.total(0, last, turn => turn.lost)
+  expect account.stored == plain.total(last, last, turn => turn.stored)
+  expect account.in_transit == plain.in_transit(last)
+  expect account.to_sea == List.filled_by(last + 1, month => plain.to_sea(month)).sum()
+}
+
+test "every figure matches a plain model" (sketch: Sketch, last: Month) {
+  (basin, withdrawals) = sketch.build()
+  expect_as_modeled(basin, withdrawals, last)
+}
+
+test "those of a busy river and the largest ones match it too" {
+  last = each(0, 17, 35)
+  for (basin, withdrawals) in hard_cases() { expect_as_modeled(basin, withdrawals, last) }
 }

@@ -83,3 +83,24 @@ pub fn Model.turn(self, at: Int, month: Int) -> Turn {
 }
 
 pub fn Model.to_sea(self, month: Int) -> Int { @due.get((@basin.places.size, month)) else 0 }
+
+// Adds up a figure over every place, for the months from `first` through `last`.
+pub fn Model.total(self, first: Int, last: Int, figure: fn(Turn) -> Int) -> Int {
+  var total = 0
+  for key, turn in @turns {
+    if first <= key.1 <= last { total += figure(turn) }
+  }
+
+  total
+}
+
+// What has been sent by the end of a month, and is due after it.
+pub fn Model.in_transit(self, month: Int) -> Int {
+  var total = 0
+  for key, turn in @turns {
+    (at, set_out) = key
+    if set_out <= month < set_out + @basin.places[at].reach.delay { total += turn.sent }
+  }
+
+  total
+}
