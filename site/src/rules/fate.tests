@@ -1,5 +1,6 @@
 import ./basin { Basin }
-import ./fixtures { Growth, fork, grown, orchard, peak, steady }
+import ./fixtures { Sketch, fork, hard_cases, orchard, peak, steady }
+import ./model { Model, is_rounding_of }
 import ./place { Place, Reservoir }
 import ./withdrawal { Withdrawal }
 
@@ -28,15 +29,88 @@ test "a lake lets the water go a little at a time" {
 }
 
 test "no place is said to take more of the water than it took in all" (
-  growth: List<Growth>,
+  sketch: Sketch,
   month: Month,
 ) {
-  river = River(grown(growth), [])
+  (basin, withdrawals) = sketch.build()
+  river = River(basin, withdrawals)
   for from in 0..river.flows.size {
     fate = follow(river, from, month)
     expect fate.stops[0].used == river.flow(from, month).used
     for stop in fate.stops {
-      expect stop.used <= river.flows[stop.at][calendar.lead_in + month..].sum(flow => flow.used)
+      later = river.flows[stop.at][calendar.lead_in + month..]
+      expect stop.used <= later.sum(flow => flow.used)
+      expect stop.withdrawn <= later.sum(flow => flow.withdrawn)
     }
   }
+}
+
+// The ends that a drop can come to are numbered. These are followed by two for each place.
+const evaporates = 0
+const stays = 1
+const gets_to_sea = 2
+
+fn used_at(at: Int) -> Int { 3 + 2 * at }
+
+fn withdrawn_at(at: Int) -> Int { 4 + 2 * at }
+
+// How many of the units at each place, in each month, come to each end. It works back from the sea
+// and the last month, where `follow` goes forward.
+fn endings(basin: Basin, plain: Model) -> Map<(Int, Int), List<F64>> {
+  sea = basin.places.size
+  var known = Map<(Int, Int), List<F64>>()
+  for month in reverse 0..model.end {
+    for at, place in reverse basin.places {
+      turn = plain.turn(at, month)
+      var ends = List.filled(used_at(sea), 0.0)
+      ends[evaporates] = F64(turn.lost)
+      ends[used_at(at)] = F64(turn.used)
+      ends[withdrawn_at(at)] = F64(turn.withdrawn)
+
+      moves = [
+        (turn.stored, at, month + 1),
+        (turn.sent, basin.downstream[at], month + place.reach.delay),
+      ]
+      for (units, to, when) in moves {
+        if when >= model.end {
+          ends[stays] += F64(units)
+        } else if to == sea {
+          ends[gets_to_sea] += F64(units)
+        } else if units > 0 {
+          part = F64(units) / F64(plain.turn(to, when).had)
+          onward = known.get((to, when)) else panic("it's later or further down")
+          for i, each in onward { ends[i] += part * each }
+        }
+      }
+
+      known[(at, month)] = ends
+    }
+  }
+
+  known
+}
+
+fn expect_as_modeled(basin: Basin, withdrawals: [Withdrawal]) {
+  river = River(basin, withdrawals)
+  for key, exact in endings(basin, Model(basin, withdrawals)) {
+    (from, month) = key
+    fate = follow(river, from, month)
+    var units = List.filled(exact.size, 0)
+    (units[evaporates], units[stays], units[gets_to_sea]) = (fate.lost, fate.remaining, fate.to_sea)
+    for stop in fate.stops {
+      units[used_at(stop.at)] += stop.used
+      units[withdrawn_at(stop.at)] += stop.withdrawn
+    }
+
+    expect is_rounding_of(units, exact)
+  }
+}
+
+test "each destination's share matches a plain model" (sketch: Sketch) {
+  (basin, withdrawals) = sketch.build()
+  expect_as_modeled(basin, withdrawals)
+}
+
+test "those of a busy river and the largest ones match it too" {
+  for (basin, withdrawals) in hard_cases() { expect_as_modeled(basin, withdrawals) }
 }

@@ -104,3 +104,18 @@ pub fn Model.in_transit(self, month: Int) -> Int {
 
   total
 }
+
+// Whether `units` are the `exact` shares, each rounded to a whole number next to it, with those
+// that are nearest to the next one rounded up. So a share that's whole, or 0, has to stay as it is.
+pub fn is_rounding_of(units: [Int], exact: [F64]) -> Bool {
+  if units.size != exact.size { return false }
+  errors = List.filled_by(units.size, i => F64(units[i]) - exact[i])
+
+  // The page works out each fraction to nine places, so it may break a near tie either way.
+  slack = 1e-9 * F64(units.sum() * units.size)
+  errors.all(error => error.abs() < 0.999_999 and errors.all(other => error - other <= 1.0 + slack))
+}
+
+expect is_rounding_of([2, 1, 0], [1.6, 1.4, 0.0])
+expect not is_rounding_of([1, 2, 0], [1.6, 1.4, 0.0])
+expect not is_rounding_of([1, 1, 1], [1.5, 1.5, 0.0])
