@@ -42,6 +42,9 @@ pub fn Basin.upstream(self, at: Int) -> List<Int> {
 
 // The places that water passes on its way to the sea, beginning with `from`.
 pub fn Basin.course(self, from: Int) -> List<Int> {
+  require 0 <= from <= @places.size
+  claim is_course(self, from, result)
+
   var course = List<Int>(), at = from
   while at < @sea() {
     course.push(at)
@@ -49,6 +52,14 @@ pub fn Basin.course(self, from: Int) -> List<Int> {
   }
 
   course
+}
+
+// The places begin with `from`, each flows into the next, and the last flows into the sea.
+pub spec fn is_course(basin: Basin, from: Int, positions: [Int]) -> Bool {
+  sea = basin.places.size
+  (positions.first() else sea) == from and every i in 0..positions.size {
+    0 <= positions[i] < sea and basin.downstream[positions[i]] == (positions.get(i + 1) else sea)
+  }
 }
 
 pub spec fn drains_to(basin: Basin, from: Int, to: Int) -> Bool {

@@ -1,4 +1,5 @@
 // Where the water that's at one place in one month ends up.
+import ./basin { is_course }
 import ./calendar { Month }
 import ./river { River }
 import ./shares
@@ -16,6 +17,11 @@ pub fn follow(river: River, from: Int, month: Month) -> Fate {
       + result.remaining
       + result.to_sea
     == river.flow(from, month).supply.total()
+  claim result.lost >= 0 and result.remaining >= 0 and result.to_sea >= 0
+  claim every stop in result.stops { stop.used >= 0 and stop.withdrawn >= 0 }
+
+  // None of it is put down to a place that's upstream or on another branch.
+  claim is_course(river.basin, from, result.stops.map(stop => stop.at))
 
   course = river.basin.course(from)
   var dye = Dye {
@@ -33,6 +39,7 @@ pub fn follow(river: River, from: Int, month: Month) -> Fate {
   var stops = List<Stop>()
   for i, at in course {
     invariant stops.sum(stop => stop.used + stop.withdrawn) == units[..2 * i].sum()
+    invariant stops.map(stop => stop.at) == course[..i]
 
     stops.push(Stop { at, used: units[2 * i], withdrawn: units[2 * i + 1] })
   }
@@ -40,6 +47,7 @@ pub fn follow(river: River, from: Int, month: Month) -> Fate {
   end = 2 * course.size
 
   // These steps spare the prover a long search.
+  prove stops.map(stop => stop.at) == course
   prove units.size == end + 3
   prove units[..end + 1].sum() == units[..end].sum() + units[end]
   Fate { stops, lost: units[end], remaining: units[end + 1], to_sea: units[end + 2] }

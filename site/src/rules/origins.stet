@@ -12,6 +12,10 @@ type Blend = List<F64>
 pub type Origins { pub readonly headwaters: List<Int>, blends: List<List<Blend>> }
 
 pub fn Origins.new(river: River) -> Origins {
+  claim every at, place in river.basin.places {
+    result.headwaters.has(at) == (place.kind == :headwater)
+  }
+
   var origins = Origins { headwaters: headwaters_of(river.basin), blends: [] }
 
   for at in 0..river.flows.size {
@@ -26,6 +30,7 @@ pub fn Origins.new(river: River) -> Origins {
 pub fn Origins.divide(self, at: Int, month: Int, units: Int) -> List<Int> {
   require units >= 0
   claim result.sum() == units
+  claim every share in result { share >= 0 }
 
   shares.by_fractions(units, @blends[at][lead_in + month])
 }

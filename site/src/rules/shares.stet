@@ -7,6 +7,7 @@ const precision = 1e9
 pub fn by_fractions(total: Int, fractions: [F64]) -> List<Int> {
   require total >= 0
   claim result.size == fractions.size and result.sum() == total
+  claim every share in result { share >= 0 }
 
   if total == 0 { return List.filled(fractions.size, 0) }
   apportion(total, fractions.map(part => (part * precision).round().to_int_clamped(0, 1 << 32)))
@@ -16,6 +17,7 @@ pub fn by_fractions(total: Int, fractions: [F64]) -> List<Int> {
 pub fn apportion(total: Int, weights: [Int]) -> List<Int> {
   require total >= 0 and weights.sum() > 0 and weights.all(weight => weight >= 0)
   claim result.size == weights.size and result.sum() == total
+  claim every share in result { share >= 0 }
 
   // Each share is less than one unit from its exact value.
   claim every i in 0..weights.size {
