@@ -107,6 +107,23 @@ pub fn Basin.inflow(self, at: Int, month: Int) -> Int {
   @places[at].inflow(month) * rainfall / 100
 }
 
+// Where a position goes when a place is put in at `gap`.
+pub spec fn moved(position: Int, gap: Int) -> Int {
+  if position < gap { position } else { position + 1 }
+}
+
+// `smaller` is `larger` without the place at `gap`. The others are just as they were, and flow
+// where they did, except that those which flowed into it go on to the next place down.
+pub spec fn is_without(smaller: Basin, larger: Basin, gap: Int) -> Bool {
+  0 <= gap < larger.places.size
+    and identical(smaller.places, larger.places.without(gap))
+    and smaller.rainfall == larger.rainfall
+    and every at in 0..smaller.places.size {
+      next = larger.downstream[moved(at, gap)]
+      moved(smaller.downstream[at], gap) == if next == gap { larger.downstream[gap] } else { next }
+    }
+}
+
 // Changes everything about a place but its id.
 pub fn Basin.set_place(edit self, at: Int, take place: Place) {
   @places[at] = Place { ..place, id: @places[at].id }
@@ -115,6 +132,9 @@ pub fn Basin.set_place(edit self, at: Int, take place: Place) {
 // Adds a new branch that joins the river at `at`, and returns its position. It gets a fresh id.
 pub fn Basin.add_branch(edit self, at: Int, take place: Place) -> ignorable Int {
   require 0 <= at < @places.size
+  claim is_without(old self, self, result)
+    and identical(@places[result], Place { ..place, id: @places[result].id })
+  claim @downstream[result] == moved(at, result) and not @downstream.has(result)
 
   id = @unused_id()
   @downstream = @downstream.map(next => if next >= at { next + 1 } else { next })
@@ -126,6 +146,9 @@ pub fn Basin.add_branch(edit self, at: Int, take place: Place) -> ignorable Int 
 // Adds a place between `at` and the next one down, and returns its position. It gets a fresh id.
 pub fn Basin.add_below(edit self, at: Int, take place: Place) -> ignorable Int {
   require 0 <= at < @places.size
+  claim is_without(old self, self, result)
+    and identical(@places[result], Place { ..place, id: @places[result].id })
+  claim every from, next in @downstream { (next == result) == (from == moved(at, result)) }
 
   id = @unused_id()
   @downstream = @downstream.map(next => if next > at { next + 1 } else { next })
@@ -137,6 +160,7 @@ pub fn Basin.add_below(edit self, at: Int, take place: Place) -> ignorable Int {
 // Removes a place and its reach. Whatever flowed into it goes on to the next place down.
 pub fn Basin.remove(edit self, at: Int) {
   require 0 <= at < @places.size and @places.size > 1
+  claim is_without(self, old self, at)
 
   below = @downstream[at]
   @downstream = @downstream.map(next => if next == at {

@@ -1,6 +1,6 @@
 // All that a person can change: a basin, and the withdrawals that are proposed in it.
 import json { Json }
-import ./basin { Basin }
+import ./basin { Basin, is_without }
 import ./calendar { Month }
 import ./place { Kind, Monthly, Place, Reach, Reservoir, Units, all_year }
 import ./withdrawal { Withdrawal }
@@ -46,6 +46,10 @@ pub fn Scenario.add_downstream(edit self, at: Int, kind: Kind) -> Int {
 
 // A place's withdrawals go with it.
 pub fn Scenario.remove_place(edit self, at: Int) {
+  spec removed = old @basin.places[at]
+  claim is_without(@basin, old @basin, at)
+  claim @withdrawals == (old @withdrawals).filter(each => each.place_id != removed.id)
+
   id = @basin.places[at].id
   @withdrawals.retain(each => each.place_id != id)
   @basin.remove(at)
