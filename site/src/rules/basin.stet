@@ -1,6 +1,7 @@
 // The places of a basin, and which flows into which. A place is known here by its position.
 import json { Json }
 import ./calendar
+import ./ids
 import ./place { Place }
 
 pub const most_rainfall = 200
@@ -176,9 +177,7 @@ pub fn Basin.remove(edit self, at: Int) {
 }
 
 fn Basin.unused_id(self) -> Int {
-  claim every place in @places { place.id < result }
+  claim every place in @places { place.id != result }
 
-  var highest = 0
-  for place in @places { highest = max(highest, place.id) }
-  highest + 1
+  ids.unused(@places.map(place => place.id))
 }

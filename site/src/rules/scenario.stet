@@ -2,6 +2,7 @@
 import json { Json }
 import ./basin { Basin, is_without }
 import ./calendar { Month }
+import ./ids
 import ./place { Kind, Monthly, Place, Reach, Reservoir, Units, all_year }
 import ./withdrawal { Withdrawal }
 
@@ -23,7 +24,7 @@ pub fn read(text: Str) -> Scenario? {
 
 // The newest withdrawal goes first, where it will be seen.
 pub fn Scenario.add_withdrawal(edit self, at: Int, amount: Units, first: Month) {
-  id = (@withdrawals.map(each => each.id).max() else 0) + 1
+  id = ids.unused(@withdrawals.map(each => each.id))
   @withdrawals.insert(0, Withdrawal { id, place_id: @basin.places[at].id, amount, first })
 }
 
