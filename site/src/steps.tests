@@ -6,6 +6,11 @@ pub fn enter(tab: BrowserTab, field: Str, text: Str) {
   tab.press_in(field, "enter")
 }
 
+pub fn choose_file(tab: BrowserTab, name: Str, bytes: [u8]) {
+  tab.add_file(name, "application/json", bytes)
+  tab.type(css("input[type=file]"), name)
+}
+
 // Takes 60 at Cotton Flats in June 2027 alone. It has 130 and uses 55, so 15 go on, and with Date
 // Oasis's 10, Meridian has 25 of the 45 it needs. In July, Heron Delta gets none of its 20.
 pub fn withdraw_for_one_month(tab: BrowserTab) {

@@ -1,14 +1,9 @@
-import test_tabs { BrowserTab, css, open_tab }
+import test_tabs { css, open_tab }
 import ./rules/basin { Basin }
 import ./rules/fixtures { steady }
-import ./steps { withdraw_for_one_month }
+import ./steps { choose_file, withdraw_for_one_month }
 
 with test_tabs
-
-fn choose_file(tab: BrowserTab, name: Str, bytes: [u8]) {
-  tab.add_file(name, "application/json", bytes)
-  tab.type(css("input[type=file]"), name)
-}
 
 test "a saved file brings a scenario back after starting over" {
   tab = open_tab("/")

@@ -1,0 +1,126 @@
+// No claim covers what's drawn. So these open a busy scenario, and read its figures back against
+// the plain model's.
+import json
+import test_tabs { BrowserTab, css, open_tab }
+import ../rules/calendar
+import ../rules/fixtures { busy }
+import ../rules/model { Model }
+import ../rules/scenario { Scenario }
+import ../steps { choose_file, table_rows }
+import ../words
+
+with test_tabs
+
+fn open_busy() -> BrowserTab {
+  (basin, withdrawals) = busy()
+  tab = open_tab("/")
+  choose_file(tab, "busy.json", json.encode(Scenario { basin, withdrawals }))
+  tab
+}
+
+data Shortfall { at: Int, name: Text, month: Int, got: Int, short: Int, extra: Int }
+
+// They're in order of month, and then down the river.
+fn modeled_shortfalls() -> List<Shortfall> {
+  (basin, withdrawals) = busy()
+  (before, after) = (Model(basin, []), Model(basin, withdrawals))
+  var found = List<Shortfall>()
+  for month in 0..model.end {
+    for at, place in basin.places {
+      now = after.turn(at, month)
+      if now.short == 0 { continue }
+      extra = now.short - before.turn(at, month).short
+      found.push(Shortfall { at, name: place.name, month, got: now.used, short: now.short, extra })
+    }
+  }
+
+  found
+}
+
+test "the scenario's withdrawals cause some shortfalls, add to some, and have no part in others" {
+  all = modeled_shortfalls()
+  expect all.any(each => each.extra == each.short)
+  expect all.any(each => 0 < each.extra < each.short)
+  expect all.any(each => each.extra == 0)
+}
+
+test "the chart and the panel show each loss at its place and month" {
+  set_time_limit(120s)
+  (tab, all) = (open_busy(), modeled_shortfalls())
+  var losers = List<Text>()
+  for at, place in busy().0.places {
+    here = all.filter(each => each.at == at)
+    var cells = List.filled(model.end, Text())
+    for each in here {
+      cells[each.month] = "{if each.extra > 0 { each.extra } else { each.short }}"
+    }
+
+    expect tab.texts(css("[data-place='{at}'] .cell")) == cells
+
+    losses = here.filter(each => each.extra > 0)
+    expect tab.texts(css("[data-place='{at}'] .is-harmed")) == losses.map(each => "{each.extra}")
+    if losses.is_empty() { continue }
+    months = words.spans(losses.map(each => each.month))
+    losers.push("{place.name} {losses.sum(each => each.extra)} short {months}")
+  }
+
+  tab.click("Withdrawals (6)")
+  expect tab.texts(css(".loser")) == losers
+}
+
+// The glacier's withdrawal is dated from January, but its season begins in April. Its water takes
+// two months to get to Twin Bridges, and the withdrawal on the other branch there is switched off.
+test "the chart's wait begins with a withdrawal's season" {
+  tab = open_busy()
+  tips = List.filled_by(
+    5,
+    month => tab.attribute(css("[data-place='5'] [data-month='{month}']"), "data-tip") else "",
+  )
+  expect tips == [
+    "Twin Bridges, Jan 2027: no change",
+    "Twin Bridges, Feb 2027: no change",
+    "Twin Bridges, Mar 2027: no change",
+    "Twin Bridges, Apr 2027: too soon to feel it",
+    "Twin Bridges, May 2027: too soon to feel it",
+  ]
+  expect tab.count(css("[data-place='5'] .is-too_early")) == 2
+}
+
+test "the table lists every shortfall" {
+  set_time_limit(120s)
+  tab = open_busy()
+  tab.click("Every shortfall")
+  var listed = table_rows(tab, 6)
+  while not tab.is_disabled("Next page") {
+    tab.click("Next page")
+    listed += table_rows(tab, 6)
+  }
+
+  expect listed == modeled_shortfalls().map(each => {
+    month = calendar.short_name(each.month)
+    "{each.name}|{month}|{each.got + each.short}|{each.got}|{each.short}|{each.extra}"
+  })
+}
+
+fn modeled_balance(plain: Model, last: Int) -> List<Text> {
+  figures: List<Int> = [
+    plain.total(0, last, turn => turn.used),
+    plain.total(0, last, turn => turn.withdrawn),
+    plain.total(0, last, turn => turn.lost),
+    plain.total(last, last, turn => turn.stored),
+    plain.in_transit(last),
+    List.filled_by(last + 1, month => plain.to_sea(month)).sum(),
+  ]
+
+  (figures + [figures.sum()]).map(units => units.with_commas())
+}
+
+test "the balance has each figure in its row, without the withdrawals and with them" {
+  (basin, withdrawals) = busy()
+  tab = open_busy()
+  tab.type("Month", "30")
+  tab.click("Water balance")
+  expect tab.texts(css("tbody tr > :nth-child(2)")) == modeled_balance(Model(basin, []), 30)
+  expect tab.texts(css("tbody tr > :nth-child(3)"))
+    == modeled_balance(Model(basin, withdrawals), 30)
+}
