@@ -76,8 +76,10 @@ pub proof fn never_felt_early(
     }
   }
 
-  // So the same water arrives, and nothing more is asked for here.
+  // So no more water arrives.
   fewer_arrivals(basin, before.flows, after.flows, at, step, at)
+
+  // No less does either, and nothing more is asked for here.
   fewer_arrivals(basin, after.flows, before.flows, at, step, at)
   asks_add_up(before, after, added, basin.places[at].id, month)
   prove every each in added { each.asks(basin.places[at].id, month) == 0 }

@@ -48,7 +48,6 @@ pub fn follow(river: River, from: Int, month: Month) -> Fate {
 
   // These steps spare the prover a long search.
   prove stops.map(stop => stop.at) == course
-  prove units.size == end + 3
   prove units[..end + 1].sum() == units[..end].sum() + units[end]
   Fate { stops, lost: units[end], remaining: units[end + 1], to_sea: units[end + 2] }
 }

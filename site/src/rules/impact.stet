@@ -46,12 +46,6 @@ pub proof fn idle_withdrawals_go_unfelt(impact: Impact, at: Int, step: Int) {
 
   // Whatever their dates, those for April to September aren't felt before the first April.
   claim if step < lead_in + 3 and every each in proposed { each.season == :summer } { is_unchanged }
-
-  prove every each in proposed {
-    if each.season == :summer and step < lead_in + 3 {
-      not could_arrive(impact.after.basin, each, at, step - lead_in)
-    }
-  }
 }
 
 proof fn always_fair(before: River, after: River, at: Int) {

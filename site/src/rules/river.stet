@@ -66,13 +66,6 @@ pub fn River.new(take basin: Basin, take withdrawals: List<Withdrawal>) -> River
   var flows = List<List<Flow>>()
   for at in 0..basin.places.size {
     invariant flows.size == at
-    invariant every done in 0..at { flows[done].size == step_count }
-
-    invariant every done in 0..at {
-      every step in 0..step_count {
-        flows[done][step].supply.arrived == arrivals(basin, flows, done, step, done)
-      }
-    }
 
     flows.push(run_place(basin, withdrawals, flows))
   }
