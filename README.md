@@ -26,6 +26,7 @@ The brief left these open.
 - A reservoir loses its evaporation, makes its scheduled release, supplies withdrawals, and spills what it can't hold. A missed release counts only as the shortfalls that it causes downstream.
 - Evaporation and a year's scaled inflow are rounded down. Water that meets mixes completely.
 - Rivers join and never split. A basin has up to 40 places, a reach takes up to 6 months, and a monthly figure or a capacity is at most 99,999. Colors repeat after eight headwaters.
+- With several withdrawals, a place's months are hatched only until the first one's water could have arrived. A later withdrawal's wait isn't hatched again.
 - Removing a place also removes its reach and its withdrawals.
 
 ## The rules that it keeps
@@ -34,21 +35,29 @@ These are **proved** for every basin, set of withdrawals and month. The files ar
 
 | Rule | Where |
 |-|-|
-| In whole units, all water that enters is used, lost, stored, in transit or delivered to the sea. Each figure is added up by itself, and none is a remainder. | ledger.stet |
+| In whole units, all water that enters is used, lost, stored, in transit or delivered to the sea. | ledger.stet |
+| Each figure in the water balance is the river's own total of that kind, from January 2027 through the chosen month. What's stored and what's in transit are each as that month ends. | ledger.stet |
 | No place takes more than reaches it, counting what its own reservoir kept. None goes short while water that it could have had goes by. | flow.stet |
 | What arrives at a place is exactly what the places just above it sent on, their reach's travel time earlier. | river.stet |
-| A withdrawal changes nothing at a place before its water could have arrived, and so nothing upstream or on another branch. | causality.stet, impact.stet |
-| A withdrawal never leaves a place with more water to use, store or send on. | causality.stet |
-| However a basin is edited, every place drains to the sea. | basin.stet |
-| The units under "Where it came from" add up to the water that's there, and so do those under "Where it goes next". | origins.stet, fate.stet, shares.stet |
+| A withdrawal asks for its amount at its own place, between its dates, in its season and while it's switched on, and otherwise for nothing. | withdrawal.stet |
+| Adding a withdrawal changes nothing at a place before its water could have arrived, counting from the first month in which it asks for any. So it changes nothing upstream or on another branch, and one that's off or for 0 units changes nothing at all. | causality.stet, impact.stet |
+| Adding a withdrawal never leaves a place with more water arriving, or more to use, store or send on. | causality.stet |
+| The shortfall that's put down to withdrawals is exactly what the place would have used without them and now doesn't get. It's never more than the place lacks. A place's losses list every such month of the calendar once, in order, and no other. | impact.stet |
+| A month is "too soon" just when the place isn't short, a withdrawal upstream has begun to ask, and no withdrawal's water could have arrived yet. | impact.stet |
+| A month is "short anyway" just when the place is short, and by as much without the withdrawals. It's "less water" just when the place isn't short but is left with less. Where it's "too soon" or "no change", the place gets, uses, stores and sends on what it would have. | impact.stet |
+| However a basin is edited, every place drains to the sea. A new place is joined where it was asked for, and what flowed into a removed place goes on to the next one down. The other places stay as they were. Removing a place removes its withdrawals and no others. | basin.stet, scenario.stet |
+| The units under "Where it came from" add up to the water that's there, and so do those under "Where it goes next". None is negative, and the only places that the water goes to are those on its way to the sea. | origins.stet, fate.stet, shares.stet |
 
-The proofs are about calculations that finish. That none overflows or panics is only tested, on generated basins and the largest one. These are **only tested** too:
+The proofs stop short of these, which are **only tested**. The plain model, in model.tests, calls none of the code that it checks. It's compared on generated basins with withdrawals, on a busy one and on two of the largest.
 
-- Looking up a month's inflow, demand, release and withdrawals. The whole run is compared with a plain model on generated basins.
-- Which headwater or destination each unit is put down to. That's worked out in fractions and then rounded.
-- Picking out the shortfalls and the "too soon" months from the two runs.
-- That adding or removing a place connects the right ones, and that reaches on the map don't cross.
-- All that the page draws, and its controls, saving, files and Undo.
+- That no calculation overflows, panics or fails to finish. The proofs are about those that do finish.
+- Looking up a place's inflow, demand, release and capacity. The claims use the same lookups as the code, so the whole run is compared with the plain model.
+- How many units are put down to each headwater or destination, and that those headwaters are upstream. That's worked out in fractions. Each share is compared with the model's, rounded to a whole number next to it.
+- All that the page draws, which includes passing the right run, place and month to the rules, picking the rows of "Every shortfall" and totaling "Who falls short". A busy scenario's shortfalls and balance are read back from the page and compared with the model's.
+- That reaches on the map don't cross, and the calendar's shift as you move along the river.
+- The page's controls, saving, files and Undo.
+
+A file or a saved scenario is **checked as it's read**. It's refused if a figure is out of range, water runs uphill, an id is used twice, a withdrawal has no place or crossed dates, or there are over 40 places.
 
 ## The code
 
