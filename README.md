@@ -55,7 +55,7 @@ The proofs stop short of these, which are **only tested**. The plain model, in m
 - How many units are put down to each headwater or destination, and that those headwaters are upstream. That's worked out in fractions. Each share is compared with the model's, rounded to a whole number next to it.
 - All that the page draws, which includes passing the right run, place and month to the rules, picking the rows of "Every shortfall" and totaling "Who falls short". A busy scenario's shortfalls and balance are read back from the page and compared with the model's.
 - That reaches on the map don't cross, and the calendar's shift as you move along the river.
-- The page's controls, saving, files and Undo.
+- The page's controls, including which edit each one makes, and its saving, files and Undo.
 
 A file or a saved scenario is **checked as it's read**. It's refused if a figure is out of range, water runs uphill, an id is used twice, a withdrawal has no place or crossed dates, or there are over 40 places.
 
