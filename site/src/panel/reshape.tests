@@ -1,4 +1,6 @@
+import json
 import test_tabs { BrowserTab, css, open_tab }
+import ../rules/sample
 import ../steps { figure, withdraw_for_one_month }
 
 with test_tabs
@@ -48,4 +50,20 @@ test "every place but the last can be removed" {
   expect tab.count(css(".marker")) == 1 and tab.is_disabled("Remove this place")
   tab.click("Every shortfall")
   expect tab.is_visible("Every place gets all that it needs, in every month.")
+}
+
+test "a menu that's left open while another tab fills the basin doesn't lose the scenario" {
+  set_time_limit(120s)
+  var shared = scenario.Scenario { basin: sample.basin() }
+  while shared.basin.places.size < 39 { _ = shared.add_tributary(0) }
+  tab = open_tab("/")
+  tab.store(:local, "scenario", json.encode(shared))
+  tab.click("Edit")
+  tab.click("Add a place")
+
+  _ = shared.add_tributary(0)
+  tab.store(:local, "scenario", json.encode(shared))
+  tab.click(each("Tributary that joins here", "Town just downstream"))
+  tab.reload()
+  expect tab.count(css(".marker")) == 40
 }
