@@ -47,10 +47,7 @@ pub view Toolbar() {
     >
       "Open"
     </uploads.FileButton>
-    <button
-      class="ghost"
-      on.click={replace_with(Scenario { basin: sample.basin() }, "the sample basin")}
-    >
+    <button class="ghost" on.click={replace_with(Scenario(sample.basin()), "the sample basin")}>
       "Start over"
     </button>
     <GuideButton/>

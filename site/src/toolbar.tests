@@ -1,6 +1,6 @@
 import test_tabs { css, open_tab }
 import ./rules/basin { Basin }
-import ./rules/fixtures { steady }
+import ./rules/fixtures { file_of, steady }
 import ./steps { choose_file, withdraw_for_one_month }
 
 with test_tabs
@@ -26,13 +26,13 @@ test "a file that isn't a basin changes nothing" {
 
 test "the largest basin opens, adds up and takes no more places" {
   set_time_limit(120s)
-  var largest = Scenario { basin: Basin(steady("Source", :headwater, 99_999, delay: 6)) }
+  var largest = Basin(steady("Source", :headwater, 99_999, delay: 6))
   for at in 0..39 {
-    largest.basin.add_below(at, steady("Spring {at}", :headwater, 99_999, delay: 6))
+    largest.add_below(at, steady("Spring {at}", :headwater, 99_999, delay: 6))
   }
 
   tab = open_tab("/")
-  choose_file(tab, "largest.json", json.encode(largest))
+  choose_file(tab, "largest.json", file_of(largest, []))
   tab.press_in("Center Spring 38", "enter")
   expect tab.is_visible("3,999,960 units")
   expect tab.texts(css("#sources b")) == List.filled(40, "99,999")

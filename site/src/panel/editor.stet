@@ -17,7 +17,7 @@ table monthly_title(kind: Kind) -> Str {
 fn change(at: Int, make_change: fn(edit Place)) {
   var changed = plan.basin.places[at]
   make_change(edit changed)
-  plan.change(it => it.basin.set_place(at, changed))
+  plan.change(it => it.set_place(at, changed))
 }
 
 pub view Editor(at: Int) {
@@ -118,7 +118,7 @@ view RainfallFields() {
           <NumberField
             most={basin.most_rainfall}
             number={rainfall}
-            on.enter={plan.change(it => it.basin.rainfall[year] = value)}
+            on.enter={plan.change(it => it.set_rainfall(year, value))}
           />
         </label>
       }

@@ -54,7 +54,7 @@ test "every place but the last can be removed" {
 
 test "a menu that's left open while another tab fills the basin doesn't lose the scenario" {
   set_time_limit(120s)
-  var shared = scenario.Scenario { basin: sample.basin() }
+  var shared = scenario.Scenario(sample.basin())
   while shared.basin.places.size < 39 { _ = shared.add_tributary(0) }
   tab = open_tab("/")
   tab.store(:local, "scenario", json.encode(shared))

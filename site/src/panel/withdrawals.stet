@@ -49,7 +49,7 @@ view Card(withdrawal: Withdrawal, at: Int) {
       <button
         class="ghost icon small"
         aria-label="Remove the withdrawal at {@name}"
-        on.click={plan.change(it => it.withdrawals.retain(each => each.id != withdrawal.id))}
+        on.click={plan.change(it => it.remove_withdrawal(withdrawal.id))}
       >
         <Icon name={icons.trash_2}/>
       </button>

@@ -1,11 +1,9 @@
 // No claim covers what's drawn. So these open a busy scenario, and read its figures back against
 // the plain model's.
-import json
 import test_tabs { BrowserTab, css, open_tab }
 import ../rules/calendar
-import ../rules/fixtures { busy }
+import ../rules/fixtures { busy, file_of }
 import ../rules/model { Model }
-import ../rules/scenario { Scenario }
 import ../steps { choose_file, table_rows }
 import ../words
 
@@ -14,7 +12,7 @@ with test_tabs
 fn open_busy() -> BrowserTab {
   (basin, withdrawals) = busy()
   tab = open_tab("/")
-  choose_file(tab, "busy.json", json.encode(Scenario { basin, withdrawals }))
+  choose_file(tab, "busy.json", file_of(basin, withdrawals))
   tab
 }
 

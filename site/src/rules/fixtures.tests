@@ -1,4 +1,5 @@
 // A basin that's small enough to work out by hand, a way to grow any other, and some hard cases.
+import json
 import ./basin { Basin, Years }
 import ./place { Delay, Kind, Percent, Place, Reach, Reservoir, Units, all_year }
 import ./sample
@@ -105,3 +106,11 @@ fn largest(sources: Int) -> (Basin, List<Withdrawal>) {
 
 // Generated basins are seldom as busy or as large as these.
 pub fn hard_cases() -> List<(Basin, List<Withdrawal>)> { [busy(), largest(12), largest(38)] }
+
+// A file as someone might write it by hand, whether or not the page would accept it.
+pub fn file_of(basin: Basin, withdrawals: [Withdrawal]) -> Text {
+  json.encode(Written { basin, withdrawals })
+}
+
+data Written { basin: Basin, withdrawals: List<Withdrawal> }
+Written is json.Json

@@ -1,6 +1,6 @@
 // All that a person can change: a basin, and the withdrawals that are proposed in it.
 import json { Json }
-import ./basin { Basin, is_without }
+import ./basin { Basin, Rainfall, is_without }
 import ./calendar { Month }
 import ./ids
 import ./place { Kind, Monthly, Place, Reach, Reservoir, Units, all_year }
@@ -9,18 +9,28 @@ import ./withdrawal { Withdrawal }
 // Past this, the map is too crowded to read.
 pub const max_places = 40
 
-pub data Scenario { basin: Basin, withdrawals: List<Withdrawal> = [] }
+// Every edit has to keep these claims, so none can make a scenario that `read` would refuse.
+pub type Scenario { pub readonly basin: Basin, pub readonly withdrawals: List<Withdrawal> = [] }
+  claim @basin.places.size <= max_places
+  // allow(slow-guard): there are few places.
+  claim every each in @withdrawals {
+    any place in @basin.places { place.id == each.place_id }
+  }
+  // allow(slow-guard): the page refuses a large file before it reads one.
+  claim every at in 0..@withdrawals.size {
+    every other in 0..at { @withdrawals[other].id != @withdrawals[at].id }
+  }
 
 pub Scenario is Json
 
-// Reads saved text, which may have been written by hand. The types check their own limits.
-pub fn read(text: Str) -> Scenario? {
-  found = try json.try_decode<Scenario>(text)
-  is_sound = found.basin.places.size <= max_places
-    and found.withdrawals.all(each => found.basin.find(each.place_id) is not none)
-    and Set.of(found.withdrawals.map(each => each.id)).size == found.withdrawals.size
-  if is_sound { found } else { none }
+pub fn Scenario.new(take basin: Basin) -> Scenario {
+  require basin.places.size <= max_places
+
+  Scenario { basin }
 }
+
+// Reads saved text, which may have been written by hand. The types check their own limits.
+pub fn read(text: Str) -> Scenario? { json.try_decode<Scenario>(text) }
 
 // The newest withdrawal goes first, where it will be seen.
 pub fn Scenario.add_withdrawal(edit self, at: Int, amount: Units, first: Month) {
@@ -32,6 +42,14 @@ pub fn Scenario.set_withdrawal(edit self, changed: Withdrawal) {
   for edit each in @withdrawals {
     if each.id == changed.id { each = changed }
   }
+}
+
+pub fn Scenario.remove_withdrawal(edit self, id: Int) { @withdrawals.retain(each => each.id != id) }
+
+pub fn Scenario.set_place(edit self, at: Int, take place: Place) { @basin.set_place(at, place) }
+
+pub fn Scenario.set_rainfall(edit self, year: Int, rainfall: Rainfall) {
+  @basin.rainfall[year] = rainfall
 }
 
 // Returns the position of a new headwater, which is a month upstream of `at`.

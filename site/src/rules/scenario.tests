@@ -1,13 +1,27 @@
-import ./fixtures { Growth, fork, grown, mill, steady }
+import ./fixtures { Growth, file_of, fork, grown, mill, steady }
 
 test "a scenario reads back as it was saved, unless it has too many places" (growth: List<Growth>) {
-  var saved = Scenario { basin: grown(growth) }
+  basin = grown(growth)
+  if basin.places.size > 40 {
+    expect read(file_of(basin, [])) is none
+    return
+  }
+
+  var saved = Scenario(basin)
   saved.add_withdrawal(0, 5, 3)
-  expect read(json.encode(saved)) == if saved.basin.places.size <= 40 { some(saved) } else { none }
+  expect read(json.encode(saved)) == saved
+}
+
+test "a file may have 40 places, and no more" {
+  var basin = fork()
+  while basin.places.size < 40 { basin.add_below(0, steady("Farm", :farm, 1)) }
+  expect read(file_of(basin, [])) == Scenario(basin)
+  basin.add_below(0, steady("Farm", :farm, 1))
+  expect read(file_of(basin, [])) is none
 }
 
 test "a river that runs uphill, or a withdrawal from nowhere, is refused" {
-  var saved = Scenario { basin: fork() }
+  var saved = Scenario(fork())
   saved.add_withdrawal(mill, 5, 3)
   text = json.encode(saved)
   expect read(text.replace(`"downstream":[1,3`, `"downstream":[1,0`)) is none
@@ -18,12 +32,11 @@ test "a river that runs uphill, or a withdrawal from nowhere, is refused" {
 
 test "a file whose ids are at either limit can be added to, and still reads back" {
   id = each(Int.max_value(), Int.max_value() - 1, Int.min_value())
-  written = Scenario {
-    basin: Basin(Place { ..steady("Source", :headwater, 50), id }),
-    withdrawals: [Withdrawal { id, place_id: id, amount: 5 }],
-  }
+  written = file_of(Basin(Place { ..steady("Source", :headwater, 50), id }), [
+    Withdrawal { id, place_id: id, amount: 5 },
+  ])
 
-  var opened = read(json.encode(written)) else panic("any id will do")
+  var opened = read(written) else panic("any id will do")
   for _ in 0..2 {
     at = opened.add_tributary(0)
     opened.add_withdrawal(at, 5, 0)
@@ -34,9 +47,8 @@ test "a file whose ids are at either limit can be added to, and still reads back
 }
 
 test "a file that uses an id twice is refused" {
-  var saved = Scenario { basin: fork() }
+  var saved = Scenario(fork())
   saved.add_withdrawal(mill, 5, 3)
   expect read(json.encode(saved).replace(`"id":4`, `"id":3`)) is none
-  saved.withdrawals.push(saved.withdrawals[0])
-  expect read(json.encode(saved)) is none
+  expect read(file_of(saved.basin, saved.withdrawals + saved.withdrawals)) is none
 }

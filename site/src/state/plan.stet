@@ -13,7 +13,7 @@ var is_sliding = false
 
 live saved = storage.slot(
   "scenario",
-  Scenario { basin: sample.basin() },
+  Scenario(sample.basin()),
   from_text: scenario.read,
   on.outside_change: forget(),
 )
