@@ -1,14 +1,17 @@
 // Buttons that add places to the basin and take them away. A new place becomes the center.
 import icons { Icon }
 import widgets/menus
+import widgets/toasts
 import ../rules/place { Kind }
 import ../rules/scenario
 import ../state/center
 import ../state/plan
 import ../symbols
 
+const no_room = "A basin has room for {scenario.max_places} places."
+
 pub view Reshape(at: Int) {
-  live is_full = plan.basin.places.size >= scenario.max_places
+  live is_full = plan.current.is_full()
 
   <div class="row">
     <menus.Menu disabled={@is_full}>
@@ -28,16 +31,19 @@ pub view Reshape(at: Int) {
     </button>
   </div>
   if @is_full {
-    <small class="muted">"A basin has room for {scenario.max_places} places."</small>
+    <small class="muted">{no_room}</small>
   }
 }
 
-fn add_tributary(at: Int) {
-  center.go_to(plan.change(it => it.add_tributary(at)), center.month)
-}
+fn add_tributary(at: Int) { show_added(plan.change(it => it.add_tributary(at))) }
 
 fn add_downstream(at: Int, kind: Kind) {
-  center.go_to(plan.change(it => it.add_downstream(at, kind)), center.month)
+  show_added(plan.change(it => it.add_downstream(at, kind)))
+}
+
+// Another tab may have filled the basin while the menu was open.
+fn show_added(added: Int?) {
+  if added is some(at) { center.go_to(at, center.month) } else { toasts.show(no_room) }
 }
 
 fn remove(at: Int) {

@@ -38,9 +38,10 @@ pub fn Scenario.add_withdrawal(edit self, at: Int, amount: Units, first: Month) 
   @withdrawals.insert(0, Withdrawal { id, place_id: @basin.places[at].id, amount, first })
 }
 
+// A withdrawal stays at its place.
 pub fn Scenario.set_withdrawal(edit self, changed: Withdrawal) {
   for edit each in @withdrawals {
-    if each.id == changed.id { each = changed }
+    if each.id == changed.id { each = Withdrawal { ..changed, place_id: each.place_id } }
   }
 }
 
@@ -52,14 +53,22 @@ pub fn Scenario.set_rainfall(edit self, year: Int, rainfall: Rainfall) {
   @basin.rainfall[year] = rainfall
 }
 
+pub fn Scenario.is_full(self) -> Bool { @basin.places.size == max_places }
+
 // Returns the position of a new headwater, which is a month upstream of `at`.
-pub fn Scenario.add_tributary(edit self, at: Int) -> Int {
+pub fn Scenario.add_tributary(edit self, at: Int) -> Int? {
+  claim (result is none) == (old @basin.places.size == max_places)
+
+  if @is_full() { return none }
   @basin.add_branch(at, Place { ..@new_place(:headwater), reach: Reach { delay: 1 } })
 }
 
 // Returns the position of a new place at the far end of the reach from `at`. Its own reach takes no
 // time, so no journey gets longer.
-pub fn Scenario.add_downstream(edit self, at: Int, kind: Kind) -> Int {
+pub fn Scenario.add_downstream(edit self, at: Int, kind: Kind) -> Int? {
+  claim (result is none) == (old @basin.places.size == max_places)
+
+  if @is_full() { return none }
   @basin.add_below(at, @new_place(kind))
 }
 

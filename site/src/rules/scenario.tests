@@ -38,7 +38,7 @@ test "a file whose ids are at either limit can be added to, and still reads back
 
   var opened = read(written) else panic("any id will do")
   for _ in 0..2 {
-    at = opened.add_tributary(0)
+    at = opened.add_tributary(0) else panic("there's room")
     opened.add_withdrawal(at, 5, 0)
   }
 
