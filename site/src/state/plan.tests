@@ -1,3 +1,4 @@
+import json
 import test_tabs { css, open_tab }
 import ../steps { withdraw_for_one_month }
 
@@ -41,4 +42,21 @@ test "two tabs share the scenario, and neither can undo the other's work" {
   first.click("Add a withdrawal here")
   second.click("Add a withdrawal here")
   expect first.is_visible("Withdrawals (2)") and first.is_disabled("Undo")
+}
+
+// A tab that the browser has frozen isn't told what the others save.
+test "a tab that missed another's save shows it, and doesn't write over it" {
+  set_time_limit(120s)
+  tab = open_tab("/")
+  for step in ["Add a withdrawal here", "Add a withdrawal here", "Undo", "Edit"] { tab.click(step) }
+
+  var theirs = Scenario(sample.basin())
+  theirs.remove_place(0)
+  tab.store(:local, "scenario", json.encode(theirs), is_heard: false)
+
+  steps = each("Add a withdrawal here", "Undo", "Redo", "Add a place,Town just downstream")
+  for step in steps.split(',') { tab.click(step) }
+  expect tab.count(css(".marker")) == 15
+  expect tab.stored(:local, "scenario") == json.encode(theirs)
+  expect tab.is_disabled("Undo") and tab.is_disabled("Redo")
 }
