@@ -1,6 +1,7 @@
 // The scenario that's being discussed, and all that follows from it. It's kept in the browser.
 import storage
 import extra/undo
+import widgets/toasts
 import ../rules/impact { Impact }
 import ../rules/origins { Origins }
 import ../rules/sample
@@ -27,13 +28,18 @@ pub live origins = Origins(@river)
 pub live can_undo = @history.can_undo()
 pub live can_redo = @history.can_redo()
 
-pub fn change<R: Owned>(make_change: fn(edit Scenario) -> R, is_slide: Bool = false) -> R {
-  var next = copy @current
+// Returns none if the change was turned down.
+pub fn change<R: Owned>(
+  make_change: fn(edit Scenario) -> R,
+  is_slide: Bool = false,
+) -> ignorable R? {
+  before = copy @current
+  var next = copy before
   answer = make_change(edit next)
-  if next != @current {
-    if not (is_slide and @is_sliding) { @history.record(@current) }
+  if next != before {
+    if not save(next) { return none }
+    if not (is_slide and @is_sliding) { @history.record(before) }
     @is_sliding = is_slide
-    @saved.set(next)
   }
 
   answer
@@ -44,12 +50,30 @@ pub fn end_slide() { @is_sliding = false }
 pub fn step_back() {
   end_slide()
   var next = copy @current
-  if @history.undo(edit next) { @saved.set(next) }
+  if @history.undo(edit next) { _ = save(next) }
 }
 
 pub fn step_forward() {
   var next = copy @current
-  if @history.redo(edit next) { @saved.set(next) }
+  if @history.redo(edit next) { _ = save(next) }
+}
+
+// A tab that was frozen may have missed another's save. Its change is then turned down, since it
+// was meant for places that may have moved or gone.
+fn save(next: Scenario) -> Bool {
+  shown = copy @current
+  is_saved = @saved.change(newest => {
+    if newest != shown { return false }
+    newest = copy next
+    true
+  })
+
+  if not is_saved {
+    forget()
+    toasts.show("Another tab had changed the scenario. Here it is, without your last step.")
+  }
+
+  is_saved
 }
 
 // Another tab has changed the scenario, and Undo mustn't erase its work.

@@ -60,3 +60,15 @@ test "a tab that missed another's save shows it, and doesn't write over it" {
   expect tab.stored(:local, "scenario") == json.encode(theirs)
   expect tab.is_disabled("Undo") and tab.is_disabled("Redo")
 }
+
+test "changes build on each other while the browser's storage is full" {
+  tab = open_tab("/")
+  tab.click("Add a withdrawal here")
+  tab.set_storage_full(true)
+  for _ in 0..2 { tab.click("Add a withdrawal here") }
+  expect tab.is_visible("Withdrawals (3)")
+  tab.set_storage_full(false)
+  tab.click("Add a withdrawal here")
+  tab.reload()
+  expect tab.is_visible("Withdrawals (4)")
+}
