@@ -72,3 +72,12 @@ test "changes build on each other while the browser's storage is full" {
   tab.reload()
   expect tab.is_visible("Withdrawals (4)")
 }
+
+test "a kept scenario that can't be read isn't dropped in silence" {
+  tab = open_tab("/")
+  tab.click("Add a withdrawal here")
+  from_another_version = (tab.stored(:local, "scenario") else "").replace("all_year", "spring")
+  tab.store(:local, "scenario", from_another_version)
+  tab.reload()
+  expect tab.has_text(css("body"), "can't be read")
+}
