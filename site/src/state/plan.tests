@@ -1,5 +1,7 @@
 import json
 import test_tabs { css, open_tab }
+import ../rules/fixtures { file_of, fork }
+import ../rules/withdrawal { Withdrawal }
 import ../steps { withdraw_for_one_month }
 
 with test_tabs
@@ -80,4 +82,29 @@ test "a kept scenario that can't be read isn't dropped in silence" {
   tab.store(:local, "scenario", from_another_version)
   tab.reload()
   expect tab.has_text(css("body"), "can't be read")
+}
+
+test "whatever was kept is either shown or offered as a file, until it's replaced" {
+  set_time_limit(120s)
+  kept = file_of(fork(), [Withdrawal { id: 1, place_id: 2, amount: 5 }])
+  tab = open_tab("/")
+  tab.store(:local, "scenario", kept)
+  expect tab.count(css(".marker")) == 5 and not tab.is_visible("Save it as a file")
+
+  damaged: List<Text> = [
+    kept.first_bytes(kept.size / 2),
+    kept.replace(`"amount":5`, `"amount":-5`),
+    kept.replace(`"place_id":2`, `"place_id":99`),
+    kept.replace("farm", "factory"),
+  ]
+
+  for text in damaged {
+    tab.store(:local, "scenario", text)
+    tab.reload()
+    tab.click("Save it as a file")
+    expect tab.downloads().last()?.text() == text
+  }
+
+  tab.click("Add a withdrawal here")
+  expect tab.is_visible("Withdrawals (1)") and not tab.is_visible("Save it as a file")
 }
