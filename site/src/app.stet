@@ -3,7 +3,7 @@ import widgets/tooltips
 import ./map/map { BasinMap }
 import ./panel/panel { Panel }
 import ./reports/reports { Reports }
-import ./toolbar { Toolbar }
+import ./toolbar { Toolbar, UnreadableNotice }
 
 view Page() {
   <div class="app">
@@ -14,6 +14,7 @@ view Page() {
       </hgroup>
       <Toolbar/>
     </header>
+    <UnreadableNotice/>
     <main class="desk">
       <BasinMap/>
       <Panel/>

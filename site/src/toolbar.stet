@@ -54,6 +54,24 @@ pub view Toolbar() {
   </div>
 }
 
+// What's kept may have been written by another version of the page.
+pub view UnreadableNotice() {
+  if plan.is_unreadable {
+    <p class="alert warning" role="alert">
+      <span>
+        "The scenario that this browser kept can't be read, so this is the sample basin. "
+        "Your next change replaces what was kept. "
+        <button
+          class="link"
+          on.click={Files.download(File([plan.kept_text() else return], "unreadable-basin.json"))}
+        >
+          "Save it as a file"
+        </button>
+      </span>
+    </p>
+  }
+}
+
 action open(file: File) {
   queue if running
 

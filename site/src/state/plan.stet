@@ -7,13 +7,15 @@ import ../rules/origins { Origins }
 import ../rules/sample
 import ../rules/scenario { Scenario }
 
+const storage_key = "scenario"
+
 var history = undo.History<Scenario>.new(max_steps: 200)
 
 // This is true while a slider is being dragged, so that the whole drag is one step to undo.
 var is_sliding = false
 
 live saved = storage.slot(
-  "scenario",
+  storage_key,
   Scenario(sample.basin()),
   from_text: scenario.read,
   on.outside_change: forget(),
@@ -25,8 +27,11 @@ pub live withdrawals = @current.withdrawals
 pub live impact = Impact(@basin, @withdrawals)
 pub live river = @impact.after
 pub live origins = Origins(@river)
+pub live is_unreadable = @saved.is_unreadable
 pub live can_undo = @history.can_undo()
 pub live can_redo = @history.can_redo()
+
+pub fn kept_text() -> Text? { Storage.get(:local, storage_key) }
 
 // Returns none if the change was turned down.
 pub fn change<R: Owned>(

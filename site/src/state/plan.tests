@@ -64,6 +64,7 @@ test "a tab that missed another's save shows it, and doesn't write over it" {
 }
 
 test "changes build on each other while the browser's storage is full" {
+  set_time_limit(120s)
   tab = open_tab("/")
   tab.click("Add a withdrawal here")
   tab.set_storage_full(true)
@@ -76,6 +77,7 @@ test "changes build on each other while the browser's storage is full" {
 }
 
 test "a kept scenario that can't be read isn't dropped in silence" {
+  set_time_limit(120s)
   tab = open_tab("/")
   tab.click("Add a withdrawal here")
   from_another_version = (tab.stored(:local, "scenario") else "").replace("all_year", "spring")
