@@ -1,6 +1,6 @@
 import test_tabs { css, open_tab }
 import ./rules/basin { Basin }
-import ./rules/fixtures { file_of, steady }
+import ./rules/fixtures { file_of, fork, steady }
 import ./steps { choose_file, withdraw_for_one_month }
 
 with test_tabs
@@ -38,4 +38,19 @@ test "the largest basin opens, adds up and takes no more places" {
   expect tab.texts(css("#sources b")) == List.filled(40, "99,999")
   tab.click("Edit")
   expect tab.is_disabled("Add a place")
+}
+
+test "a person's own scenario outlasts Open and Start over, unless they agree to lose it" {
+  set_time_limit(120s)
+  tab = open_tab("/")
+  tab.click("Add a withdrawal here")
+  if each(true, false) {
+    choose_file(tab, "theirs.json", file_of(fork(), []))
+  } else {
+    tab.click("Start over")
+  }
+
+  tab.press("escape")
+  tab.reload()
+  expect tab.is_visible("Withdrawals (1)")
 }
