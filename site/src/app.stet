@@ -1,9 +1,16 @@
+import widgets/dialog
 import widgets/toasts
 import widgets/tooltips
 import ./map/map { BasinMap }
 import ./panel/panel { Panel }
 import ./reports/reports { Reports }
+import ./state/plan
 import ./toolbar { Toolbar, UnreadableNotice }
+
+// Undo doesn't outlast a reload, so a person's own scenario is only replaced if they agree.
+claim before plan.replace_all(_) {
+  plan.has_own_work returned false or dialog.confirm returned true
+}
 
 view Page() {
   <div class="app">

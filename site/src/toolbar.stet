@@ -85,6 +85,5 @@ action open(file: File) {
 
 fn replace_with(next: Scenario, name: Str) {
   if next == plan.current { return toasts.show("You already have {name}.") }
-  plan.change(it => it = copy next)
-  toasts.show("Opened {name}. Undo brings back what you had.")
+  if plan.replace_all(next) { toasts.show("Opened {name}. Undo brings back what you had.") }
 }

@@ -35,7 +35,9 @@ pub view Reshape(at: Int) {
   }
 }
 
-fn add_tributary(at: Int) { show_added(plan.change(it => it.add_tributary(at)) else return) }
+fn add_tributary(at: Int) {
+  show_added(plan.change(it => it.add_tributary(at)) else return)
+}
 
 fn add_downstream(at: Int, kind: Kind) {
   show_added(plan.change(it => it.add_downstream(at, kind)) else return)

@@ -50,6 +50,12 @@ pub fn change<R: Owned>(
   answer
 }
 
+// Whether the scenario is anything but the sample, which can always be had again.
+pub fn has_own_work() -> Bool { @current != Scenario(sample.basin()) }
+
+// Returns false if it was turned down.
+pub fn replace_all(next: Scenario) -> Bool { change(it => it = copy next) is not none }
+
 pub fn end_slide() { @is_sliding = false }
 
 pub fn step_back() {
