@@ -27,6 +27,7 @@ view Page() {
       <Panel/>
       <Reports/>
     </main>
+    <dialog.ConfirmDialog/>
     <toasts.ToastList/>
     <tooltips.Tooltips/>
   </div>

@@ -3,6 +3,7 @@ import browser
 import icons { Icon }
 import json
 import uploads
+import widgets/dialog
 import widgets/toasts
 import ./guide { GuideButton }
 import ./rules/sample
@@ -47,7 +48,10 @@ pub view Toolbar() {
     >
       "Open"
     </uploads.FileButton>
-    <button class="ghost" on.click={replace_with(Scenario(sample.basin()), "the sample basin")}>
+    <button
+      class="ghost"
+      on.click={await replace_with(Scenario(sample.basin()), "the sample basin")}
+    >
       "Start over"
     </button>
     <GuideButton/>
@@ -77,7 +81,7 @@ action open(file: File) {
 
   text = if Files.size(file) <= largest_file { await Files.read_text(file) } else { none }
   if scenario.read(text else "") is some(found) {
-    replace_with(found, Files.name(file))
+    await replace_with(found, Files.name(file))
   } else {
     toasts.show("{Files.name(file)} isn't a basin that this page can read.", kind: :error)
   }
@@ -85,5 +89,15 @@ action open(file: File) {
 
 fn replace_with(next: Scenario, name: Str) {
   if next == plan.current { return toasts.show("You already have {name}.") }
-  if plan.replace_all(next) { toasts.show("Opened {name}. Undo brings back what you had.") }
+  is_agreed = not plan.has_own_work()
+    or await dialog.confirm(
+      "Replace your scenario with {name}?",
+      detail: "Undo can't bring it back once this page is closed or reloaded. To keep it, Save it first.",
+      accept: "Replace",
+      is_destructive: true,
+    )
+
+  if is_agreed and plan.replace_all(next) {
+    toasts.show("Opened {name}. Undo brings back what you had.")
+  }
 }

@@ -10,6 +10,7 @@ test "a saved file brings a scenario back after starting over" {
   withdraw_for_one_month(tab)
   tab.click("Save")
   tab.click("Start over")
+  tab.click("Replace")
   expect tab.count(css(".cell.is-harmed")) == 0
   choose_file(tab, "ours.json", tab.downloads()[0].body)
   expect tab.texts(css(".cell.is-harmed")) == ["20", "20"]
