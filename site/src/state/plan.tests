@@ -110,3 +110,16 @@ test "whatever was kept is either shown or offered as a file, until it's replace
   tab.click("Add a withdrawal here")
   expect tab.is_visible("Withdrawals (1)") and not tab.is_visible("Save it as a file")
 }
+
+test "the browser asks before the page is left, just while a change couldn't be kept" {
+  set_time_limit(120s)
+  tab = open_tab("/")
+  (was_full, is_full) = (each(true, false), each(true, false))
+  for state in [was_full, is_full] {
+    tab.set_storage_full(state)
+    tab.click("Add a withdrawal here")
+  }
+
+  tab.reload()
+  expect tab.browser_messages().has("Leave site?") == is_full
+}
