@@ -1,4 +1,5 @@
 // The scenario that's being discussed, and all that follows from it. It's kept in the browser.
+import router
 import storage
 import extra/undo
 import widgets/toasts
@@ -30,6 +31,12 @@ pub live origins = Origins(@river)
 pub live is_unreadable = @saved.is_unreadable
 pub live can_undo = @history.can_undo()
 pub live can_redo = @history.can_redo()
+
+task guard_unkept_changes {
+  run while @saved.has_failed
+
+  await router.ask_before_leaving("This browser couldn't keep your changes. Leave anyway?")
+}
 
 pub fn kept_text() -> Text? { Storage.get(:local, storage_key) }
 
