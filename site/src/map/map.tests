@@ -1,4 +1,4 @@
-import test_tabs { css, open_tab }
+import test_tabs { css, open_tab, wait }
 import ../steps { figure }
 
 with test_tabs
@@ -41,4 +41,12 @@ test "places that the water gets to after the calendar ends show no figures" {
   tab.type("Month", "35")
   expect figure(tab, "Meridian") == "after 2029"
   expect tab.texts(css(".mouth text")) == ["Sea"]
+}
+
+test "whose water gets to the sea can be read without a mouse" {
+  set_time_limit(120s)
+  tab = open_tab("/")
+  tab.press_in("Center Meridian", "tab")
+  wait(1s)
+  expect tab.has_text(css("body"), "from Kestrel Glacier")
 }

@@ -35,3 +35,9 @@ test "pressing a cell centers its place and month, and outlines that water's pat
   expect tab.attribute(css("[data-place='0'] .followed"), "data-month") == "26"
   expect tab.attribute(css("[data-place='{delta}'] .followed"), "data-month") == "31"
 }
+
+test "how much less water a place has can be read without a mouse" {
+  tab = open_tab("/")
+  withdraw_for_one_month(tab)
+  expect tab.is_visible("Cotton Flats, Jun 2027: 60 less water")
+}
