@@ -1,0 +1,52 @@
+// All that a mouse can find out on the page, a keyboard can too.
+import test_tabs { BrowserTab, css, open_tab, role, wait }
+import ./rules/sample
+import ./steps { withdraw_for_one_month }
+
+with test_tabs
+
+fn tip(tab: BrowserTab, selector: Str) -> Text {
+  tab.attribute(css(selector), "data-tip") else panic("it has a tooltip")
+}
+
+// The balance's bar only names the rows of the table under it.
+test "only cells, strands and the balance's bar have a tooltip and can't take the focus" {
+  set_time_limit(120s)
+  tab = open_tab("/")
+  for part in ["Its water", "Add a withdrawal here", "Edit", "Every shortfall", "Water balance"] {
+    tab.click(part)
+    expect tab.count(css("[data-tip]:not(button, [tabindex='0'], .cell, .strand, .parts *)")) == 0
+  }
+}
+
+test "centering a cell of any kind shows what its tooltip says" {
+  set_time_limit(120s)
+  tab = open_tab("/")
+  withdraw_for_one_month(tab)
+  var kinds = Set<Text>()
+  for (at, month) in [(11, 5), (15, 5), (15, 6), (15, 33), (0, 0)] {
+    tab.press_in("Center {sample.basin().places[at].name}", "enter")
+    tab.type("Month", "{month}")
+    cell = "[data-place='{at}'] [data-month='{month}']"
+    expect tab.is_visible(tip(tab, cell))
+    kinds.add(tab.attribute(css(cell), "class") else "")
+  }
+
+  expect kinds.size == 5
+}
+
+test "tabbing to a place shows what each strand that leaves it says" {
+  set_time_limit(120s)
+  tab = open_tab("/")
+  tab.press_in("Center Kestrel Glacier", "shift+tab")
+  for at in 0..sample.basin().places.size {
+    tab.press("tab")
+    wait(1s)
+    strands = List
+      .filled_by(4, source => "[data-from='{at}'] .source-{source}")
+      .filter(strand => tab.count(css(strand)) > 0)
+    said = tab.texts(role(:tooltip)).join("").strip_prefix("Sends on ") else ""
+    expect said.split_text(", ").list().map(part => Text(part)).sorted()
+      == strands.map(strand => tip(tab, strand)).sorted()
+  }
+}
