@@ -23,6 +23,9 @@ h3 { margin: 0 0 0.3rem; font: 600 0.72rem var(--font-sans); letter-spacing: 0.0
 .masthead p { margin: 0; color: var(--muted-foreground) }
 .toolbar { display: flex; gap: 0.15rem }
 
+/* A tooltip may lie over the next place or cell that someone wants to press. */
+.tip { pointer-events: none }
+
 .app > .alert { margin-bottom: 1rem }
 
 .desk { display: grid; gap: 1rem; grid-template-columns: minmax(0, 1fr); align-items: start }

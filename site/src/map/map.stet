@@ -67,6 +67,7 @@ view Drawing() {
         point={@layout.points[at]}
         has_label_above={@layout.has_label_above(plan.basin, at)}
         is_faded={center.month_passing(at) is none}
+        tip={describe_reach(@braids[at])}
       />
     }
     <Mouth/>
@@ -80,16 +81,26 @@ view Reach(at: Int, strands: [Strand], is_faded: Bool) {
       <path class="bed" d={bed.path()}/>
     }
     for strand in strands {
-      headwater = plan.basin.places[plan.origins.headwaters[strand.source]]
       <path
         class="strand source-{symbols.color_of(strand.source)}"
         d={strand.path}
         stroke-width={strand.width}
-        data-tip="{strand.units.with_commas()} from {headwater.name}"
+        data-tip={describe(strand)}
       />
       <path class="ripple" d={strand.path} stroke-width={min(strand.width / 2.5, 1.6)}/>
     }
   </g>
+}
+
+fn describe(strand: Strand) -> Text {
+  headwater = plan.basin.places[plan.origins.headwaters[strand.source]]
+  "{strand.units.with_commas()} from {headwater.name}"
+}
+
+// Strands don't take the focus, so the place that they leave speaks for them.
+fn describe_reach(strands: [Strand]) -> Text? {
+  if strands.is_empty() { return none }
+  "Sends on {strands.map(strand => describe(strand)).join(", ")}"
 }
 
 view Mouth() {

@@ -1,4 +1,4 @@
-import test_tabs { css, open_tab, wait }
+import test_tabs { css, open_tab, role, wait }
 import ../steps { figure }
 
 with test_tabs
@@ -49,4 +49,16 @@ test "whose water gets to the sea can be read without a mouse" {
   tab.press_in("Center Meridian", "tab")
   wait(1s)
   expect tab.has_text(css("body"), "from Kestrel Glacier")
+}
+
+test "a place's tooltip doesn't stop the mouse from pressing the place under it" {
+  set_time_limit(120s)
+  tab = open_tab("/")
+  tab.hover("Center Twin Bridges")
+  wait(1s)
+  expect tab.bounding_box(role(:tooltip)).overlaps(tab.bounding_box("Center Tea Terraces"))
+  tab.point_at("Center Tea Terraces", tab.bounding_box("Center Tea Terraces").width / 2.0, 12)
+  tab.pointer_down()
+  tab.pointer_up()
+  expect tab.texts(css(".panel h2")) == ["Tea Terraces"]
 }

@@ -6,7 +6,7 @@ import ../state/plan
 import ../symbols
 import ./curve { Point }
 
-pub view Marker(at: Int, month: Int, point: Point, has_label_above: Bool, is_faded: Bool) {
+pub view Marker(at: Int, month: Int, point: Point, has_label_above: Bool, is_faded: Bool, tip: Text?) {
   live place = plan.basin.places[at]
   live is_known = plan.river.covers(month)
   live shortfall = if @is_known { plan.river.flow(at, month).shortfall() } else { 0 }
@@ -21,6 +21,7 @@ pub view Marker(at: Int, month: Int, point: Point, has_label_above: Bool, is_fad
     tabindex="0"
     aria-label="Center {@place.name}"
     aria-pressed={at == center.at}
+    data-tip={tip}
     on.click={center.go_to(at, month)}
     on.keydown.enter={center.go_to(at, month)}
     on.keydown.space.prevent={center.go_to(at, month)}

@@ -20,3 +20,5 @@
 .is-harmed { background: var(--harm); color: var(--card) }
 .followed, .cell:hover { outline: 1px solid var(--foreground) }
 .centered .followed { outline-width: 2px }
+
+.reading { margin: 0; font-size: 0.82rem; overflow-wrap: anywhere }

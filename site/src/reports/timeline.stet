@@ -51,6 +51,11 @@ pub view Timeline() {
       for at, place in plan.basin.places { <Line at={at} place={place}/> }
     </div>
   </div>
+
+  // The cells don't take the focus, so this is how a keyboard reads one.
+  <p class="reading">
+    {describe(center.at, center.month, plan.impact.condition(center.at, center.month))}
+  </p>
 }
 
 view Legend() {
@@ -89,12 +94,6 @@ view Cell(at: Int, month: Int, level: F64, is_followed: Bool) {
   live condition = plan.impact.condition(at, month)
   live anyway = plan.impact.before.flow(at, month).shortfall()
   live extra = plan.impact.extra_shortfall(at, month)
-  live detail = match @condition {
-    :harmed => "{@extra.with_commas()} short because of withdrawals, {@anyway.with_commas()} anyway"
-    :short => "{@anyway.with_commas()} short anyway"
-    :lower => "{plan.impact.missing(at, month).with_commas()} less water"
-    :too_early | :untouched => label_of(@condition).lower_ascii()
-  }
 
   <span
     class="cell is-{@condition.name}"
@@ -102,11 +101,23 @@ view Cell(at: Int, month: Int, level: F64, is_followed: Bool) {
     style.--level={level}
     role="presentation"
     data-month={month}
-    data-tip="{plan.basin.places[at].name}, {calendar.short_name(month)}: {@detail}"
+    data-tip={describe(at, month, @condition)}
     on.click={center.go_to(at, month)}
   >
     if @extra > 0 { {compact(@extra)} } else if @anyway > 0 { {compact(@anyway)} }
   </span>
+}
+
+fn describe(at: Int, month: Int, condition: Condition) -> Text {
+  anyway = plan.impact.before.flow(at, month).shortfall().with_commas()
+  detail = match condition {
+    :harmed => "{plan.impact.extra_shortfall(at, month).with_commas()} short because of withdrawals, {anyway} anyway"
+    :short => "{anyway} short anyway"
+    :lower => "{plan.impact.missing(at, month).with_commas()} less water"
+    :too_early | :untouched => label_of(condition).lower_ascii()
+  }
+
+  "{plan.basin.places[at].name}, {calendar.short_name(month)}: {detail}"
 }
 
 // A cell has room for about three characters.
