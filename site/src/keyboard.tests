@@ -50,3 +50,17 @@ test "tabbing to a place shows what each strand that leaves it says" {
       == strands.map(strand => tip(tab, strand)).sorted()
   }
 }
+
+test "a zoomed map shows each place as it's tabbed to, forward and back" {
+  set_time_limit(120s)
+  tab = open_tab("/")
+  for _ in 0..2 { tab.press_in("Zoom in", "enter") }
+  tab.focus("Center Kestrel Glacier")
+  for key in ["tab", "shift+tab"] {
+    for _ in 1..sample.basin().places.size {
+      tab.press(key)
+      wait(500ms)
+      expect tab.bounding_box(css(".marker:focus .disc")).overlaps(tab.bounding_box(css(".frame")))
+    }
+  }
+}
