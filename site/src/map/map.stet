@@ -21,19 +21,25 @@ pub view BasinMap() {
   // The whole basin is too small to read on a phone.
   var zoom = Zoom(scale: if Window.size().0 < 700 { 2.6 } else { 1.0 })
 
-  task keep_center_in_view {
-    restart on center.at
-
-    point = @layout.points[center.at]
+  fn bring_into_view(at: Int) {
+    point = @layout.points[at]
     edge = 0.5 / @zoom.scale
     x = (point.x / @layout.width).clamp(edge, 1.0 - edge)
     y = (point.y / @layout.height).clamp(edge, 1.0 - edge)
     @zoom = Zoom(scale: @zoom.scale, x: x, y: y)
   }
 
+  task keep_center_in_view {
+    restart on center.at
+
+    bring_into_view(center.at)
+  }
+
   <section class="map" aria-label="Map">
     <div class="frame" style.aspect-ratio={@layout.width / @layout.height}>
-      <Zoomable label="Map of the basin" zoom={edit @zoom} fills={true}><Drawing/></Zoomable>
+      <Zoomable label="Map of the basin" zoom={edit @zoom} fills={true}>
+        <Drawing on.tab_to={bring_into_view(value)}/>
+      </Zoomable>
     </div>
     <footer>
       <ul class="legend" aria-label="Whose water">
@@ -54,7 +60,7 @@ pub view BasinMap() {
   </section>
 }
 
-view Drawing() {
+view Drawing(on.tab_to: Int) {
   <svg viewBox="0 0 {@layout.width} {@layout.height}" role="group" aria-label="Places">
     <Terrain basin={plan.basin} layout={@layout}/>
     for at, place in plan.basin.places {
@@ -68,6 +74,7 @@ view Drawing() {
         has_label_above={@layout.has_label_above(plan.basin, at)}
         is_faded={center.month_passing(at) is none}
         tip={describe_reach(@braids[at])}
+        on.tab_to={on.tab_to(at)}
       />
     }
     <Mouth/>

@@ -6,7 +6,17 @@ import ../state/plan
 import ../symbols
 import ./curve { Point }
 
-pub view Marker(at: Int, month: Int, point: Point, has_label_above: Bool, is_faded: Bool, tip: Text?) {
+// `on.tab_to` leaves out the focus that a press gives, or the map would move from under the
+// pointer.
+pub view Marker(
+  at: Int,
+  month: Int,
+  point: Point,
+  has_label_above: Bool,
+  is_faded: Bool,
+  tip: Text?,
+  on.tab_to,
+) {
   live place = plan.basin.places[at]
   live is_known = plan.river.covers(month)
   live shortfall = if @is_known { plan.river.flow(at, month).shortfall() } else { 0 }
@@ -23,6 +33,7 @@ pub view Marker(at: Int, month: Int, point: Point, has_label_above: Bool, is_fad
     aria-pressed={at == center.at}
     data-tip={tip}
     on.click={center.go_to(at, month)}
+    on.keyup={if event.key == "Tab" { on.tab_to() }}
     on.keydown.enter={center.go_to(at, month)}
     on.keydown.space.prevent={center.go_to(at, month)}
   >
