@@ -117,7 +117,7 @@ view Share(icon: icons.Drawing, name: Str, when: Str = "", units: Int, ...li) {
 // When the water is at another place. A reservoir on the way can hold it for longer than the travel
 // time.
 fn passing(other: Int) -> Text {
-  month = calendar.short_name(center.month_passing(other) else return "")
+  month = calendar.short_name(center.month_passing(other) else panic("it's upstream or downstream"))
   (from, to) = (min(other, center.at), max(other, center.at))
   may_linger = plan.basin.course(from).any(at => at <= to and plan.basin.places[at].capacity() > 0)
   if not may_linger { return month }

@@ -18,7 +18,7 @@ pub fn add_here() {
 
 pub view Withdrawals() {
   for withdrawal in plan.withdrawals {
-    at = plan.basin.find(withdrawal.place_id) else continue
+    at = plan.basin.find(withdrawal.place_id) else panic("every withdrawal has a place")
     <Card withdrawal={withdrawal} at={at}/>
   }
   if plan.withdrawals.is_empty() {

@@ -5,7 +5,7 @@ pub const first_year = 2027
 pub const year_count = 3
 pub const month_count = 36
 
-// The river runs for this many months first, which is longer than the journey through the largest
+// The river runs for this many months first, which is as long as the journey through the largest
 // basin. It's the same for every basin, or a longer reach would give a lake above it longer to
 // fill.
 pub const lead_in = 240

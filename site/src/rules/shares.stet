@@ -6,11 +6,15 @@ const precision = 1e9
 // Divides `total` by `fractions`, which add up to about 1 unless `total` is 0.
 pub fn by_fractions(total: Int, fractions: [F64]) -> List<Int> {
   require total >= 0
+  require total == 0 or (fractions.sum() - 1.0).abs() < 1e-6
   claim result.size == fractions.size and result.sum() == total
   claim every share in result { share >= 0 }
 
   if total == 0 { return List.filled(fractions.size, 0) }
-  apportion(total, fractions.map(part => (part * precision).round().to_int_clamped(0, 1 << 32)))
+  apportion(
+    total,
+    fractions.map(part => (part * precision).round().to_int() else panic("it's at most 1")),
+  )
 }
 
 // Each share is rounded down, and the units that are left go to those that lost the most.
