@@ -11,6 +11,14 @@ pub fn choose_file(tab: BrowserTab, name: Str, bytes: [u8]) {
   tab.type(css("input[type=file]"), name)
 }
 
+pub fn withdraw(tab: BrowserTab, name: Str, amount: Int, first: Str, last: Str) {
+  tab.click("Center {name}")
+  tab.click("Add a withdrawal here")
+  tab.type("From", first)
+  tab.type("Through", last)
+  enter(tab, "Units a month", "{amount}")
+}
+
 // Takes 60 at Cotton Flats in June 2027 alone. It has 130 and uses 55, so 15 go on, and with Date
 // Oasis's 10, Meridian has 25 of the 45 it needs. In July, Heron Delta gets none of its 20.
 pub fn withdraw_for_one_month(tab: BrowserTab) {
@@ -29,4 +37,10 @@ pub fn table_rows(tab: BrowserTab, columns: Int) -> List<Text> {
 // What the map says under a place's name.
 pub fn figure(tab: BrowserTab, name: Str) -> Text {
   tab.texts(css("[aria-label='Center {name}'] .figure")).join("")
+}
+
+// The last sentence of "Who falls short".
+pub fn ending(stored: Int, in_transit: Int) -> Text {
+  "The basin ends 2029 with {stored.with_noun("fewer unit", "fewer units")} stored and "
+    + "{in_transit.with_commas()} fewer in transit, so places may fall short later."
 }

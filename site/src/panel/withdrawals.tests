@@ -1,5 +1,5 @@
 import test_tabs { css, open_tab }
-import ../steps { enter, withdraw_for_one_month }
+import ../steps { ending, enter, withdraw, withdraw_for_one_month }
 
 with test_tabs
 
@@ -76,4 +76,27 @@ test "a place's total covers all its months, but not what it would have lacked a
   enter(tab, "Units a month", "100")
   expect tab.texts(css(".loser")) == ["Heron Delta 38 short Nov–Dec 2029"]
   expect tab.texts(css(".cell.is-harmed")) == ["18", "20"]
+}
+
+test "a late withdrawal that empties a lake doesn't look harmless, whichever month is centered" {
+  set_time_limit(120s)
+  tab = open_tab("/")
+  withdraw(tab, "Highgate Dam", 150, "Oct 2029", "Dec 2029")
+  for month in ["16", "35"] {
+    tab.type("Month", month)
+    expect tab.texts(css("#verdict p")) == [nobody, ending(168, 49)]
+  }
+
+  tab.click("Withdraw at Highgate Dam")
+  expect tab.texts(css("#verdict p")) == [nobody]
+}
+
+test "water that's missing only in transit is pointed out, but not what only the sea missed" {
+  set_time_limit(120s)
+  tab = open_tab("/")
+  withdraw(tab, "Meridian", 30, "Dec 2029", "Dec 2029")
+  expect tab.texts(css("#verdict p")) == [nobody, ending(0, 29)]
+  tab.click("Remove the withdrawal at Meridian")
+  withdraw(tab, "Heron Delta", 5, "Jan 2027", "Jan 2027")
+  expect tab.texts(css("#verdict p")) == [nobody]
 }
