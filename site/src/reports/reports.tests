@@ -1,10 +1,13 @@
 // No claim covers what's drawn. So these open a busy scenario, and read its figures back against
 // the plain model's.
 import test_tabs { BrowserTab, css, open_tab }
-import ../rules/calendar
-import ../rules/fixtures { busy, file_of }
+import ../rules/basin { Basin }
+import ../rules/calendar { Month }
+import ../rules/fixtures { busy, file_of, placed_in }
 import ../rules/model { Model }
-import ../steps { choose_file, table_rows }
+import ../rules/sample
+import ../rules/withdrawal { Withdrawal }
+import ../steps { choose_file, ending, table_rows }
 import ../words
 
 with test_tabs
@@ -121,4 +124,37 @@ test "the balance has each figure in its row, without the withdrawals and with t
   expect tab.texts(css("tbody tr > :nth-child(2)")) == modeled_balance(Model(basin, []), 30)
   expect tab.texts(css("tbody tr > :nth-child(3)"))
     == modeled_balance(Model(basin, withdrawals), 30)
+}
+
+fn expect_ending_as_modeled(basin: Basin, withdrawals: [Withdrawal], centered: Month) {
+  (before, after) = (Model(basin, []), Model(basin, withdrawals))
+  last = model.end - 1
+  stored =
+    before.total(last, last, turn => turn.stored) - after.total(last, last, turn => turn.stored)
+  in_transit = before.in_transit(last) - after.in_transit(last)
+
+  tab = open_tab("/")
+  tab.store(:local, "scenario", file_of(basin, withdrawals))
+  tab.type("Month", "{centered}")
+  tab.click("Withdrawals ({withdrawals.size})")
+  if stored + in_transit > 0 {
+    expect tab.texts(css("#verdict > :last-child")) == [ending(stored, in_transit)]
+  } else {
+    expect not tab.has_text(css("#verdict"), "The basin ends")
+  }
+}
+
+test "the verdict ends with the water that 2029 ends without, just when there is some" (
+  wishes: [Withdrawal; 3],
+  centered: Month,
+) {
+  set_time_limit(120s)
+  basin = sample.basin()
+  expect_ending_as_modeled(basin, placed_in(basin, wishes), centered)
+}
+
+test "it does so below a list of places that fall short too" {
+  set_time_limit(120s)
+  (basin, withdrawals) = busy()
+  expect_ending_as_modeled(basin, withdrawals, 0)
 }

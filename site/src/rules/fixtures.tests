@@ -58,12 +58,17 @@ pub data Sketch { growth: List<Growth>, rainfall: Years, wishes: List<Withdrawal
 pub fn Sketch.build(self) -> (Basin, List<Withdrawal>) {
   var basin = grown(@growth)
   basin.rainfall = @rainfall
-  withdrawals = @wishes.map(wish => Withdrawal {
-    ..wish,
-    place_id: basin.places[wish.place_id.floor_mod(basin.places.size)].id,
-  })
-
+  withdrawals = placed_in(basin, @wishes)
   (basin, withdrawals)
+}
+
+// Gives each generated withdrawal an id of its own, and one of the basin's places.
+pub fn placed_in(basin: Basin, wishes: [Withdrawal]) -> List<Withdrawal> {
+  List.filled_by(wishes.size, id => Withdrawal {
+    ..wishes[id],
+    id,
+    place_id: basin.places[wishes[id].place_id.floor_mod(basin.places.size)].id,
+  })
 }
 
 // The sample basin, with withdrawals of every kind: at a headwater and at a lake, two at one place,
