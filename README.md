@@ -13,7 +13,6 @@ The spec doesn't settle these. Each says what the page does today.
 
 - **Should one withdrawal's effect be shown apart from the others'?** They're all compared together with a river that has none. So one that takes another's water isn't named under "Who falls short", though the other's card shows that it gets less. And a later one's wait reads "no change", not "too soon".
 - **Should a dam's missed release count as a shortfall?** It shows only as less water there, and as any shortfalls below.
-- **Should harm after 2029 be shown?** A late withdrawal, or one that a lake hides, can look harmless because the calendar ends first.
 - **Should removing a place keep its reach's travel time and evaporation?** They go with it, so water from above arrives sooner.
 - **Should Open refuse a name that it doesn't know?** It skips it, so a hand-written file with "dealy" for "delay" opens with no travel time.
 - **Should withdrawals be limited?** Past about 2,200, Save writes a file that's too large for Open.
@@ -24,7 +23,7 @@ The spec doesn't settle these. Each says what the page does today.
 
 - **Press a place to center it.** Each color is one headwater's water, and a place's tooltip says whose it sends on. The panel shows where this month's water came from and where it ends up. The bars there pick the month.
 - **Move up or down the river,** and the calendar shifts by the travel time. The map shows each place in the month when that same water passes, or all of them in one month if you prefer.
-- **Add a withdrawal,** and set its amount, dates and season. The panel lists who falls short. The chart under the map shows each month's loss, apart from shortfalls that would have happened anyway, and hatches the months when it's too soon to be felt. The line under it describes the centered place and month.
+- **Add a withdrawal,** and set its amount, dates and season. The panel lists who falls short. If the withdrawals leave less water stored or in transit as December 2029 ends, it then says how much less of each, whichever month is centered. The chart under the map shows each month's loss, apart from shortfalls that would have happened anyway, and hatches the months when it's too soon to be felt. The line under it describes the centered place and month.
 - **Water balance** accounts for every unit, with and without the withdrawals.
 - **Edit** changes inflows, demands, releases, reservoirs, travel times, evaporation and each year's rain, and adds or removes places.
 
@@ -63,6 +62,7 @@ These are **proved** for every basin, set of withdrawals and month. The files ar
 | The shortfall that's put down to withdrawals is exactly what the place would have used without them and now doesn't get. It's never more than the place lacks. A place's losses list every such month of the calendar once, in order, and no other. | impact.stet |
 | A month is "too soon" just when the place isn't short, a withdrawal upstream has begun to ask, and no withdrawal's water could have arrived yet. | impact.stet |
 | A month is "short anyway" just when the place is short, and by as much without the withdrawals. It's "less water" just when the place isn't short but is left with less. Where it's "too soon" or "no change", the place gets, uses, stores and sends on what it would have. | impact.stet |
+| Less water at the end of 2029 is reported just when the withdrawals leave less in the lakes and reaches. Its two figures are the changes in what's stored and what's in transit then, and neither is ever a gain. | impact.stet |
 | However a basin is edited, every place drains to the sea. A new place is joined where it was asked for, and what flowed into a removed place goes on to the next one down. The other places stay as they were. Removing a place removes its withdrawals and no others. | basin.stet, scenario.stet |
 | No edit leaves a scenario with over 40 places, an id that's used twice, or a withdrawal that has no place, any of which would stop it from being read back. Adding a place is refused just when there are 40. | basin.stet, scenario.stet |
 | The units under "Where it came from" add up to the water that's there, and so do those under "Where it goes next". None is negative, and the only places that the water goes to are those on its way to the sea. | origins.stet, fate.stet, shares.stet |
@@ -74,7 +74,7 @@ The proofs stop short of these, which are **only tested**. The plain model, in m
 - That no calculation overflows, panics or fails to finish. The proofs are about those that do finish.
 - Looking up a place's inflow, demand, release and capacity. The claims use the same lookups as the code, so the whole run is compared with the plain model.
 - How many units are put down to each headwater or destination, and that those headwaters are upstream. That's worked out in fractions, which are checked on every call to add up to 1. Each share is compared with the model's, rounded to a whole number next to it.
-- All that the page draws, which includes passing the right run, place and month to the rules, picking the rows of "Every shortfall" and totaling "Who falls short". A busy scenario's shortfalls and balance are read back from the page and compared with the model's.
+- All that the page draws, which includes passing the right run, place and month to the rules, picking the rows of "Every shortfall" and totaling "Who falls short". A busy scenario's shortfalls and balance are read back from the page and compared with the model's, and so is the sentence on how 2029 ends, for generated withdrawals.
 - That reaches on the map don't cross, and the calendar's shift as you move along the river.
 - The page's controls, including which edit each one makes, and its saving, files and Undo.
 - That a keyboard can read what each tooltip says, and see each place that it tabs to.

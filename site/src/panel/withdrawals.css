@@ -13,3 +13,4 @@ header label { display: flex; gap: 0.5rem; align-items: center }
 .loser:hover { background: color-mix(in srgb, var(--harm) 16%, transparent) }
 .loser b { color: var(--harm) }
 .loser small { grid-column: 1 / -1 }
+.drawdown { margin-top: 0.5rem; color: var(--harm) }

@@ -153,5 +153,12 @@ view Verdict() {
         <small>{words.spans(@losses[at].map(loss => loss.month))}</small>
       </button>
     }
+    if plan.impact.drawdown() is some(less) {
+      <p class="drawdown">
+        "The basin ends {calendar.year(calendar.month_count - 1)} "
+        "with {less.stored.with_noun("fewer unit", "fewer units")} stored "
+        "and {less.in_transit.with_commas()} fewer in transit, so places may fall short later."
+      </p>
+    }
   </section>
 }

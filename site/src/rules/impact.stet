@@ -5,6 +5,7 @@ import ./causality {
   could_arrive, differ_by, has_drawn_above, is_in_run, is_no_better, never_felt_early, nobody_gains,
 }
 import ./flow { is_shared_out }
+import ./ledger { Ledger, held, travelling }
 import ./river { River }
 import ./withdrawal { Withdrawal }
 
@@ -186,6 +187,68 @@ pub fn Impact.losses(self, at: Int) -> List<Loss> {
   List
     .filled_by(calendar.month_count, month => Loss { month, units: @extra_shortfall(at, month) })
     .filter(loss => loss.units > 0)
+}
+
+// How much less water the withdrawals leave in the basin as the calendar ends.
+pub data Drawdown { stored: Int, in_transit: Int }
+
+pub fn Impact.drawdown(self) -> Drawdown? {
+  spec sea = @after.flows.size
+  claim (result is none) == (held(@after, step_count, sea) >= held(@before, step_count, sea))
+  claim if result is some(less) {
+    less.stored == last_stored(@before) - last_stored(@after)
+      and less.in_transit == last_in_transit(@before) - last_in_transit(@after)
+  }
+
+  // More of one never makes up for less of the other.
+  claim if result is some(less) { less.stored >= 0 and less.in_transit >= 0 }
+  claim if result is none {
+    last_stored(@after) == last_stored(@before)
+      and last_in_transit(@after) == last_in_transit(@before)
+  }
+
+  proof never_ends_fuller(self, sea)
+
+  last = calendar.month_count - 1
+  (was, now) = (Ledger.for_month(@before, last), Ledger.for_month(@after, last))
+  less = Drawdown { stored: was.stored - now.stored, in_transit: was.in_transit - now.in_transit }
+  if less.stored == 0 and less.in_transit == 0 { none } else { less }
+}
+
+pub spec fn last_stored(river: River) -> Int { river.flows.sum(row => row[step_count - 1].stored) }
+
+pub spec fn last_in_transit(river: River) -> Int {
+  range_list(0, river.flows.size).sum(at => travelling(river, at, step_count))
+}
+
+// The lakes and reaches of the first `count` places end with no more than they would have had.
+proof fn never_ends_fuller(impact: Impact, count: Int) {
+  require 0 <= count <= impact.after.flows.size
+  decreases count
+  claim impact.after.flows[..count].sum(row => row[step_count - 1].stored)
+    <= impact.before.flows[..count].sum(row => row[step_count - 1].stored)
+  claim range_list(0, count).sum(at => travelling(impact.after, at, step_count))
+    <= range_list(0, count).sum(at => travelling(impact.before, at, step_count))
+
+  if count > 0 {
+    never_ends_fuller(impact, count - 1)
+    prove is_fair_to(impact.before, impact.after, count - 1)
+    sends_no_more(
+      impact,
+      count - 1,
+      step_count - impact.after.basin.places[count - 1].reach.delay,
+      step_count,
+    )
+  }
+}
+
+proof fn sends_no_more(impact: Impact, at: Int, start: Int, end: Int) {
+  require 0 <= at < impact.after.flows.size and 0 <= start <= end <= step_count
+  decreases end
+  claim impact.after.flows[at][start..end].sum(flow => flow.sent)
+    <= impact.before.flows[at][start..end].sum(flow => flow.sent)
+
+  if start < end { sends_no_more(impact, at, start, end - 1) }
 }
 
 // How a place is doing in a month. The first that applies counts.
