@@ -1,13 +1,34 @@
 import json
 import test_tabs { BrowserTab, css, open_tab }
 import ../rules/sample
-import ../steps { figure, withdraw_for_one_month }
+import ../steps { ending, figure, withdraw, withdraw_for_one_month }
 
 with test_tabs
 
 fn add(tab: BrowserTab, choice: Str) {
   tab.click("Add a place")
   tab.click(choice)
+}
+
+fn remove_named(tab: BrowserTab, name: Str) {
+  tab.click("Center {name}")
+  tab.click("Edit")
+  tab.click("Remove this place")
+}
+
+// Where a place's reach goes, the months that it takes and the percentage that it loses.
+fn reach_of(tab: BrowserTab, name: Str) -> (Text, Text, Text) {
+  tab.click("Center {name}")
+  (
+    tab.name_of(css(".move.down")).replace("Downstream to ", ""),
+    tab.value("Travel time"),
+    tab.value("Evaporation on the way, %"),
+  )
+}
+
+fn verdict(tab: BrowserTab) -> List<Text> {
+  tab.click("Withdrawals (1)")
+  tab.texts(css(".loser b, #verdict p"))
 }
 
 test "a new tributary brings its own water, a month later" {
@@ -66,4 +87,52 @@ test "a menu that's left open while another tab fills the basin doesn't lose the
   tab.click(each("Tributary that joins here", "Town just downstream"))
   tab.reload()
   expect tab.count(css(".marker")) == 40
+}
+
+test "removing a place doesn't hide anyone below it from a withdrawal, and one Undo restores it" {
+  set_time_limit(120s)
+  tab = open_tab("/")
+  withdraw(tab, "Highgate Dam", 60, "Jan 2027", "Dec 2029")
+  kept = tab.stored(:local, "scenario")
+  at_first: List<Text> = ["64 short", "202 short", "183 short", "107 short", ending(168, 86)]
+  expect verdict(tab) == at_first
+
+  remove_named(tab, "Ashford")
+  expect reach_of(tab, "Highgate Dam") == ("Twin Bridges", "1", "3")
+  expect verdict(tab) == ["30 short", "80 short", "130 short", "87 short", ending(168, 83)]
+  expect tab.texts(css(".loser strong"))
+    == ["Barley Plain", "Cotton Flats", "Meridian", "Heron Delta"]
+
+  tab.click("Undo")
+  expect verdict(tab) == at_first and tab.stored(:local, "scenario") == kept
+}
+
+test "evaporations of 5% and 10% make 15%" {
+  tab = open_tab("/")
+  remove_named(tab, "Date Oasis")
+  expect reach_of(tab, "Blue Springs") == ("Meridian", "1", "15")
+}
+
+test "a place stays if a reach would take over 6 months without it" {
+  set_time_limit(120s)
+  tab = open_tab("/")
+  tab.click("Center Lantern Ferry")
+  tab.click("Edit")
+  tab.type("Travel time", "6 months")
+  kept = tab.stored(:local, "scenario")
+  remove_named(tab, "Sunder Dam")
+  expect tab.value("Name") == "Sunder Dam" and tab.stored(:local, "scenario") == kept
+  expect tab.is_visible(
+    "Sunder Dam can't be removed, since the reach from Lantern Ferry would take over 6 months."
+  )
+  expect reach_of(tab, "Barley Plain") == ("Sunder Dam", "1", "4")
+
+  // The only step to undo is still the change of travel time.
+  tab.click("Undo")
+  expect reach_of(tab, "Lantern Ferry") == ("Sunder Dam", "1", "3") and tab.is_disabled("Undo")
+
+  tab.type("Travel time", "5 months")
+  remove_named(tab, "Sunder Dam")
+  expect reach_of(tab, "Lantern Ferry") == ("Cotton Flats", "6", "7")
+  expect reach_of(tab, "Barley Plain") == ("Cotton Flats", "2", "8")
 }
