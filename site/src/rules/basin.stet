@@ -125,6 +125,16 @@ pub spec fn is_without(smaller: Basin, larger: Basin, gap: Int) -> Bool {
     }
 }
 
+// Water takes as long between any two places of `smaller`, or from one to the sea, as it does in
+// `larger`, which has one more place at `gap`.
+pub spec fn has_same_journeys(smaller: Basin, larger: Basin, gap: Int) -> Bool {
+  smaller.places.size + 1 == larger.places.size and every from in 0..smaller.places.size {
+    every to in 0..=smaller.places.size {
+      smaller.travel_time(from, to) == larger.travel_time(moved(from, gap), moved(to, gap))
+    }
+  }
+}
+
 // Changes everything about a place but its id.
 pub fn Basin.set_place(edit self, at: Int, take place: Place) {
   @places[at] = Place { ..place, id: @places[at].id }
