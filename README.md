@@ -13,7 +13,6 @@ The spec doesn't settle these. Each says what the page does today.
 
 - **Should one withdrawal's effect be shown apart from the others'?** They're all compared together with a river that has none. So one that takes another's water isn't named under "Who falls short", though the other's card shows that it gets less. And a later one's wait reads "no change", not "too soon".
 - **Should a dam's missed release count as a shortfall?** It shows only as less water there, and as any shortfalls below.
-- **Should removing a place keep its reach's travel time and evaporation?** They go with it, so water from above arrives sooner.
 - **Should Open refuse a name that it doesn't know?** It skips it, so a hand-written file with "dealy" for "delay" opens with no travel time.
 - **Should withdrawals be limited?** Past about 2,200, Save writes a file that's too large for Open.
 - **Should the Amount slider go past 150?** A larger amount can be typed, but touching the slider then cuts it to 150 or less.
@@ -44,7 +43,8 @@ The brief left these open.
 - Evaporation and a year's scaled inflow are rounded down. Water that meets mixes completely.
 - Rivers join and never split. A basin has up to 40 places, a reach takes up to 6 months, and a monthly figure or a capacity is at most 99,999. Colors repeat after eight headwaters.
 - With several withdrawals, a place's months are hatched only until the first one's water could have arrived. A later withdrawal's wait isn't hatched again.
-- Removing a place also removes its reach and its withdrawals.
+- When a place is removed, each reach that flowed into it takes over its reach. Their travel times add, and evaporations of a% and b% become a + b − ab/100, rounded to the nearest whole percent, halves up. If nothing flows into it, its reach goes with it. Its withdrawals go too, and one Undo restores it all.
+- A removal is refused if any reach would then take over 6 months. A notice names that reach's place, and the scenario, Undo and the centered place stay as they were.
 
 ## The rules that it keeps
 
@@ -63,7 +63,8 @@ These are **proved** for every basin, set of withdrawals and month. The files ar
 | A month is "too soon" just when the place isn't short, a withdrawal upstream has begun to ask, and no withdrawal's water could have arrived yet. | impact.stet |
 | A month is "short anyway" just when the place is short, and by as much without the withdrawals. It's "less water" just when the place isn't short but is left with less. Where it's "too soon" or "no change", the place gets, uses, stores and sends on what it would have. | impact.stet |
 | Less water at the end of 2029 is reported just when the withdrawals leave less in the lakes and reaches. Its two figures are the changes in what's stored and what's in transit then, and neither is ever a gain. | impact.stet |
-| However a basin is edited, every place drains to the sea. A new place is joined where it was asked for, and what flowed into a removed place goes on to the next one down. The other places stay as they were. Removing a place removes its withdrawals and no others. | basin.stet, scenario.stet |
+| However a basin is edited, every place drains to the sea. A new place is joined where it was asked for, and what flowed into a removed place goes on to the next one down. The other places stay as they were, but for the reaches that take over a removed one. Removing a place removes its withdrawals and no others. | basin.stet, scenario.stet |
+| Removing a place never changes the travel time between any places that remain, or from one to the sea. Joined reaches get the evaporation given above. A place is found to be in the way of a removal just when its reach would take over 6 months. | basin.stet, place.stet, scenario.stet |
 | No edit leaves a scenario with over 40 places, an id that's used twice, or a withdrawal that has no place, any of which would stop it from being read back. Adding a place is refused just when there are 40. | basin.stet, scenario.stet |
 | The units under "Where it came from" add up to the water that's there, and so do those under "Where it goes next". None is negative, and the only places that the water goes to are those on its way to the sea. | origins.stet, fate.stet, shares.stet |
 

@@ -2,11 +2,12 @@
 import icons { Icon }
 import widgets/menus
 import widgets/toasts
-import ../rules/place { Kind }
+import ../rules/place { Kind, longest_delay }
 import ../rules/scenario
 import ../state/center
 import ../state/plan
 import ../symbols
+import ../words
 
 const no_room = "A basin has room for {scenario.max_places} places."
 
@@ -49,6 +50,14 @@ fn show_added(added: Int?) {
 }
 
 fn remove(at: Int) {
+  if plan.basin.overstretched_without(at) is some(from) {
+    (name, above) = (plan.basin.places[at].name, plan.basin.places[from].name)
+    limit = words.months(longest_delay)
+    return toasts.show(
+      "{name} can't be removed, since the reach from {above} would take over {limit}."
+    )
+  }
+
   below = plan.basin.downstream[at]
   if below < plan.basin.sea() { center.go_to(below, center.month) }
   plan.change(it => it.remove_place(at))

@@ -2,7 +2,7 @@
 import json { Json }
 import ./calendar
 import ./ids
-import ./place { Place }
+import ./place { Place, is_joining_of, longest_delay }
 
 pub const most_rainfall = 200
 
@@ -113,11 +113,11 @@ pub spec fn moved(position: Int, gap: Int) -> Int {
   if position < gap { position } else { position + 1 }
 }
 
-// `smaller` is `larger` without the place at `gap`. The others are just as they were, and flow
-// where they did, except that those which flowed into it go on to the next place down.
-pub spec fn is_without(smaller: Basin, larger: Basin, gap: Int) -> Bool {
+// `smaller` lacks the place at `gap` in `larger`. The others flow where they did, except that those
+// which flowed into it go on to the next place down.
+pub spec fn flows_past(smaller: Basin, larger: Basin, gap: Int) -> Bool {
   0 <= gap < larger.places.size
-    and identical(smaller.places, larger.places.without(gap))
+    and smaller.places.size + 1 == larger.places.size
     and smaller.rainfall == larger.rainfall
     and every at in 0..smaller.places.size {
       next = larger.downstream[moved(at, gap)]
@@ -125,14 +125,37 @@ pub spec fn is_without(smaller: Basin, larger: Basin, gap: Int) -> Bool {
     }
 }
 
+// The other places are just as they were.
+pub spec fn is_without(smaller: Basin, larger: Basin, gap: Int) -> Bool {
+  flows_past(smaller, larger, gap) and identical(smaller.places, larger.places.without(gap))
+}
+
+// The other places are just as they were, except that each reach into `gap` has taken over the one
+// out of it.
+pub spec fn is_joined_over(smaller: Basin, larger: Basin, gap: Int) -> Bool {
+  flows_past(smaller, larger, gap) and every at in 0..smaller.places.size {
+    (was, now) = (larger.places[moved(at, gap)], smaller.places[at])
+    identical(now, Place { ..was, reach: now.reach })
+      and if larger.downstream[moved(at, gap)] == gap {
+        is_joining_of(now.reach, was.reach, larger.places[gap].reach)
+      } else {
+        now.reach == was.reach
+      }
+  }
+}
+
 // Water takes as long between any two places of `smaller`, or from one to the sea, as it does in
 // `larger`, which has one more place at `gap`.
 pub spec fn has_same_journeys(smaller: Basin, larger: Basin, gap: Int) -> Bool {
-  smaller.places.size + 1 == larger.places.size and every from in 0..smaller.places.size {
-    every to in 0..=smaller.places.size {
-      smaller.travel_time(from, to) == larger.travel_time(moved(from, gap), moved(to, gap))
-    }
+  smaller.places.size + 1 == larger.places.size and every from in 0..=smaller.places.size {
+    every to in 0..=smaller.places.size { is_same_journey(smaller, larger, gap, from, to) }
   }
+}
+
+// These two settle `travel_time`, as its claims say.
+pub spec fn is_same_journey(smaller: Basin, larger: Basin, gap: Int, from: Int, to: Int) -> Bool {
+  drains_to(smaller, from, to) == drains_to(larger, moved(from, gap), moved(to, gap))
+    and months_to_sea(smaller, from) == months_to_sea(larger, moved(from, gap))
 }
 
 // Changes everything about a place but its id.
@@ -168,10 +191,39 @@ pub fn Basin.add_below(edit self, at: Int, take place: Place) -> ignorable Int {
   at + 1
 }
 
-// Removes a place and its reach. Whatever flowed into it goes on to the next place down.
+// A place whose reach would take too long if `at` were removed.
+pub fn Basin.overstretched_without(self, at: Int) -> Int? {
+  require 0 <= at < @places.size
+  claim if result is some(from) { is_overstretched(self, from, at) }
+  claim if result is none {
+    every from in 0..@places.size { not is_overstretched(self, from, at) }
+  }
+
+  room = longest_delay - @places[at].reach.delay
+  try @upstream(at).first_where(from => @places[from].reach.delay > room)
+}
+
+pub spec fn is_overstretched(basin: Basin, from: Int, gap: Int) -> Bool {
+  require 0 <= gap < basin.places.size
+
+  0 <= from < basin.places.size
+    and basin.downstream[from] == gap
+    and basin.places[from].reach.delay + basin.places[gap].reach.delay > longest_delay
+}
+
+// Removes a place. Each reach that flowed into it takes over its reach, down to the next place.
 pub fn Basin.remove(edit self, at: Int) {
-  require 0 <= at < @places.size and @places.size > 1
-  claim is_without(self, old self, at)
+  require 0 <= at < @places.size and @places.size > 1 and @overstretched_without(at) is none
+  claim is_joined_over(self, old self, at)
+  claim has_same_journeys(self, old self, at)
+
+  spec larger = self
+  onward = @places[at].reach
+  for from in 0..at {
+    if @downstream[from] == at {
+      @places[from].reach = @places[from].reach.followed_by(onward)
+    }
+  }
 
   below = @downstream[at]
   @downstream = @downstream.map(next => if next == at {
@@ -184,6 +236,22 @@ pub fn Basin.remove(edit self, at: Int) {
 
   _ = @downstream.remove(at)
   _ = @places.remove(at)
+  prove every from in 0..=@places.size {
+    every to in 0..=@places.size { is_same_journey(self, larger, at, from, to) }
+  } by {
+    joining_keeps_journey(self, larger, at, from, to)
+  }
+}
+
+// By induction, from the sea up the river.
+proof fn joining_keeps_journey(smaller: Basin, larger: Basin, gap: Int, from: Int, to: Int) {
+  require is_joined_over(smaller, larger, gap) and 0 <= from <= smaller.places.size
+  decreases smaller.places.size - from
+  claim is_same_journey(smaller, larger, gap, from, to)
+
+  if from < smaller.places.size {
+    joining_keeps_journey(smaller, larger, gap, smaller.downstream[from], to)
+  }
 }
 
 fn Basin.unused_id(self) -> Int {

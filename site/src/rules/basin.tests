@@ -30,6 +30,16 @@ test "when a confluence is removed, both branches go on to the next place" {
   basin.remove(mill)
   expect names(basin, basin.course(peak)) == "Peak Orchard Port"
   expect names(basin, basin.course(spring)) == "Spring Port"
+  expect basin.places.map(place => place.reach.delay) == [1, 3, 1, 0]
+}
+
+test "the mouth's reach is handed up the river, and a source's goes with it" {
+  var basin = fork()
+  basin.set_place(port, steady("Port", :town, 30, delay: 5, evaporation: 50))
+  basin.remove(port)
+  basin.remove(peak)
+  expect basin.places.map(place => (place.reach.delay, place.reach.evaporation))
+    == [(2, 0), (0, 0), (6, 50)]
 }
 
 test "a year's rainfall scales its inflow, and no other year's" {

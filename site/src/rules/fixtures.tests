@@ -45,7 +45,9 @@ pub fn grown(steps: [Growth]) -> Basin {
     match step {
       :branch(at, place) => _ = basin.add_branch(Int(at) % count, place)
       :below(at, place) => _ = basin.add_below(Int(at) % count, place)
-      :remove(at) => if count > 1 { basin.remove(Int(at) % count) }
+      :remove(at) => if count > 1 and basin.overstretched_without(Int(at) % count) is none {
+        basin.remove(Int(at) % count)
+      }
     }
   }
 

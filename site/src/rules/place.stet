@@ -25,6 +25,23 @@ pub data Reservoir { capacity: Units = 0, evaporation: Percent = 0 }
 // Water takes `delay` months to run down a reach, and loses its `evaporation` as it sets out.
 pub data Reach { delay: Delay = 0, evaporation: Percent = 0 }
 
+// One reach that takes as long, and loses as much, as this one and then `next`.
+pub fn Reach.followed_by(self, next: Reach) -> Reach {
+  require @delay + next.delay <= longest_delay
+  claim is_joining_of(result, self, next)
+
+  (first, second) = (@evaporation, next.evaporation)
+  Reach { delay: @delay + next.delay, evaporation: first + second - (first * second + 49) / 100 }
+}
+
+// The second reach loses its part of what the first leaves. That's rounded to the nearest whole
+// percent, halves up.
+pub spec fn is_joining_of(joined: Reach, first: Reach, second: Reach) -> Bool {
+  lost_of_10_000 = 10_000 - (100 - first.evaporation) * (100 - second.evaporation)
+  joined.delay == first.delay + second.delay
+    and -50 < 100 * joined.evaporation - lost_of_10_000 <= 50
+}
+
 pub data Place {
   key id: Int,
   name: Text,

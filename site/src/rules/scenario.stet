@@ -1,6 +1,6 @@
 // All that a person can change: a basin, and the withdrawals that are proposed in it.
 import json { Json }
-import ./basin { Basin, Rainfall, has_same_journeys, is_without }
+import ./basin { Basin, Rainfall, has_same_journeys, is_joined_over }
 import ./calendar { Month }
 import ./ids
 import ./place { Kind, Monthly, Place, Reach, Reservoir, Units, all_year }
@@ -75,7 +75,7 @@ pub fn Scenario.add_downstream(edit self, at: Int, kind: Kind) -> Int? {
 // A place's withdrawals go with it.
 pub fn Scenario.remove_place(edit self, at: Int) {
   spec removed = old @basin.places[at]
-  claim is_without(@basin, old @basin, at)
+  claim is_joined_over(@basin, old @basin, at)
   claim has_same_journeys(@basin, old @basin, at)
   claim @withdrawals == (old @withdrawals).filter(each => each.place_id != removed.id)
 
