@@ -100,3 +100,22 @@ test "water that's missing only in transit is pointed out, but not what only the
   withdraw(tab, "Heron Delta", 5, "Jan 2027", "Jan 2027")
   expect tab.texts(css("#verdict p")) == [nobody]
 }
+
+test "the arrow keys move a large amount by one" {
+  tab = open_tab("/")
+  tab.click("Add a withdrawal here")
+  enter(tab, "Units a month", "5000")
+  tab.press_in("Amount", "left")
+  expect tab.value("Units a month") == "4999"
+  tab.press_in("Amount", "right")
+  expect tab.value("Units a month") == "5000"
+}
+
+test "an amount may be entered with its comma, but with no other" {
+  tab = open_tab("/")
+  tab.click("Add a withdrawal here")
+  for text in ["5,000", "1,5", "50,00", "100,000"] {
+    enter(tab, "Units a month", text)
+    expect tab.value("Units a month") == "5000"
+  }
+}
