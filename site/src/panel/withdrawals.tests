@@ -1,4 +1,5 @@
-import test_tabs { css, open_tab }
+import test_tabs { BrowserTab, css, open_tab }
+import ../rules/place { Units }
 import ../steps { ending, enter, withdraw, withdraw_for_one_month }
 
 with test_tabs
@@ -118,4 +119,54 @@ test "an amount may be entered with its comma, but with no other" {
     enter(tab, "Units a month", text)
     expect tab.value("Units a month") == "5000"
   }
+}
+
+fn with_amount(amount: Int) -> BrowserTab {
+  tab = open_tab("/")
+  tab.click("Add a withdrawal here")
+  enter(tab, "Units a month", "{amount}")
+  tab
+}
+
+fn scale(tab: BrowserTab) -> Int {
+  tab.attribute("Amount", "max")?.to_int() else panic("it ends")
+}
+
+fn expect_steps_of_one(start: Units, are_up: [Bool]) {
+  tab = with_amount(start)
+  var amount: Int = start
+  for is_up in are_up {
+    expect tab.value("Amount") == "{amount}" and scale(tab) >= max(amount, 150)
+    tab.press_in("Amount", if is_up { "right" } else { "left" })
+    amount = (amount + if is_up { 1 } else { -1 }).clamp(0, 99_999)
+    expect tab.value("Units a month") == "{amount}"
+  }
+}
+
+test "the slider shows any amount, and an arrow moves it by one" (start: Units, are_up: [Bool; 3]) {
+  set_time_limit(120s)
+  expect_steps_of_one(start, are_up)
+}
+
+test "the arrows pass the slider's usual end, and stop at the limits" {
+  set_time_limit(120s)
+  expect_steps_of_one(each(0, 149, 5_000, 99_998), [true, true, false, false, false])
+}
+
+test "the slider's scale holds still during a drag, and then fits the amount" {
+  set_time_limit(120s)
+  tab = with_amount(each(30, 150, 5_000, 99_999))
+  (end, width) = (scale(tab), tab.bounding_box("Amount").width)
+  tab.point_at("Amount", width / 2.0, 8)
+  tab.pointer_down()
+  for (x, amount) in [(width + 20.0, end), (-20.0, 0), (width + 20.0, end)] {
+    tab.point_at("Amount", x, 8)
+    expect scale(tab) == end and tab.value("Units a month") == "{amount}"
+  }
+
+  tab.pointer_up()
+  tab.press_in("Amount", "right")
+  expect tab.value("Units a month") == "{min(end + 1, 99_999)}"
+  enter(tab, "Units a month", "30")
+  expect scale(tab) == 150
 }
