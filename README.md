@@ -15,7 +15,6 @@ The spec doesn't settle these. Each says what the page does today.
 - **Should a dam's missed release count as a shortfall?** It shows only as less water there, and as any shortfalls below.
 - **Should Open refuse a name that it doesn't know?** It skips it, so a hand-written file with "dealy" for "delay" opens with no travel time.
 - **Should withdrawals be limited?** Past about 2,200, Save writes a file that's too large for Open.
-- **Should the Amount slider go past 150?** A larger amount can be typed, but touching the slider then cuts it to 150 or less.
 - **Should the last moments of work be kept too?** A killed browser can lose a minute of changes, and a reload loses what's been typed in a field and not entered.
 
 ## Using it
@@ -25,6 +24,8 @@ The spec doesn't settle these. Each says what the page does today.
 - **Add a withdrawal,** and set its amount, dates and season. The panel lists who falls short. If the withdrawals leave less water stored or in transit as December 2029 ends, it then says how much less of each, whichever month is centered. The chart under the map shows each month's loss, apart from shortfalls that would have happened anyway, and hatches the months when it's too soon to be felt. The line under it describes the centered place and month.
 - **Water balance** accounts for every unit, with and without the withdrawals.
 - **Edit** changes inflows, demands, releases, reservoirs, travel times, evaporation and each year's rain, and adds or removes places.
+
+The Amount slider ends at 150, and its scale doubles until it's past the amount, up to 99,999. An arrow key moves the amount by one, and the scale holds still during a drag. A number may be typed with commas where the page would print them, as in 5,000, and any other comma is refused.
 
 The scenario is kept in the browser. Changes can be undone until the page is reloaded, and Save and Open pass a scenario around as a file.
 

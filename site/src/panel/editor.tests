@@ -39,6 +39,15 @@ test "a dam that can't keep its water passes on only what comes" {
   expect figure(tab, "Ashford") == "Apr · 45"
 }
 
+test "a capacity and a month's figure may have a comma" {
+  tab = editing("Highgate Dam")
+  for field in ["Capacity", "April"] {
+    enter(tab, field, "12,345")
+    enter(tab, field, "1,2")
+    expect tab.value(field) == "12345"
+  }
+}
+
 test "what's left in a field goes to the place that it was typed for" {
   tab = editing("Ashford")
   tab.type("April", "100")

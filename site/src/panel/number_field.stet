@@ -1,6 +1,12 @@
 import widgets/toasts
 
-fn read_number(typed: Str) -> Int? { typed.trim().to_int() }
+// It may have commas just where the page would print them, or none at all.
+fn read_number(typed: Str) -> Int? {
+  text = typed.trim()
+  number = try text.replace(",", "").to_int()
+  if text.has(',') and (text.strip_prefix("+") else text) != number.with_commas() { return none }
+  number
+}
 
 // A field for a whole number from 0 to `most`. Anything else is turned down, with the reason.
 pub view NumberField(number: Int, most: Int, on.enter: Int, ...input) {

@@ -1,7 +1,7 @@
 // The proposed withdrawals, each of which can be changed while its effects are in view.
 import icons { Icon }
 import ../rules/calendar { Month }
-import ../rules/place
+import ../rules/place { Units }
 import ../rules/withdrawal { Season, Withdrawal }
 import ../state/center
 import ../state/plan
@@ -9,7 +9,7 @@ import ../words
 import ./number_field { NumberField }
 
 const usual_amount = 30
-const slider_end = 150
+const usual_scale = 150
 
 pub fn add_here() {
   (at, month) = (center.at, center.month)
@@ -60,19 +60,47 @@ view Card(withdrawal: Withdrawal, at: Int) {
   </div>
 }
 
+// Where the slider ends. That's past the amount if it can be, so the right arrow has room to move.
+fn scale_for(amount: Units) -> Int {
+  claim usual_scale <= result <= place.most_units
+  claim result > amount or result == amount == place.most_units
+
+  var scale = usual_scale
+  while scale <= amount { scale *= 2 }
+  min(scale, place.most_units)
+}
+
+data Drag { amount: Units, scale: Int }
+
 view Amount(withdrawal: Withdrawal) {
+  // A drag keeps the scale that it began with. One that ends where it began has no `change` event,
+  // so it also stops counting once the amount is set in another way.
+  var drag: Drag? = none
+  live scale = if @drag is some(drag) and drag.amount == withdrawal.amount {
+    drag.scale
+  } else {
+    scale_for(withdrawal.amount)
+  }
+
+  fn slide(amount: Units) {
+    @drag = Drag { amount, scale: @scale }
+    plan.change(it => it.set_withdrawal(Withdrawal { ..withdrawal, amount }), is_slide: true)
+  }
+
+  fn let_go() {
+    @drag = none
+    plan.end_slide()
+  }
+
   <div class="amount">
     <input
       type="range"
       aria-label="Amount"
       min="0"
-      max={slider_end}
+      max={@scale}
       value={withdrawal.amount}
-      on.input={plan.change(
-        it => it.set_withdrawal(Withdrawal { ..withdrawal, amount: value }),
-        is_slide: true,
-      )}
-      on.change={plan.end_slide()}
+      on.input={slide(value)}
+      on.change={let_go()}
       on.pointerdown={plan.end_slide()}
     />
     <NumberField

@@ -1,5 +1,4 @@
 import test_tabs { BrowserTab, css, open_tab }
-import ../rules/place { Units }
 import ../steps { ending, enter, withdraw, withdraw_for_one_month }
 
 with test_tabs
@@ -169,4 +168,19 @@ test "the slider's scale holds still during a drag, and then fits the amount" {
   expect tab.value("Units a month") == "{min(end + 1, 99_999)}"
   enter(tab, "Units a month", "30")
   expect scale(tab) == 150
+}
+
+test "a drag that ends where it began doesn't hold the scale afterward" {
+  tab = with_amount(0)
+  tab.point_at("Amount", 4, 8)
+  tab.pointer_down()
+  for x in [80.0, -20.0] { tab.point_at("Amount", x, 8) }
+  tab.pointer_up()
+  enter(tab, "Units a month", "5000")
+  tab.press_in("Amount", "right")
+  expect tab.value("Units a month") == "5001"
+  for _ in 0..2 { tab.click("Undo") }
+  expect tab.value("Amount") == "0" and scale(tab) == 150
+  tab.click("Redo")
+  expect tab.value("Amount") == "5000"
 }
