@@ -1,9 +1,25 @@
-import test_tabs { css, open_tab }
+import test_tabs { BrowserTab, css, open_tab }
 import ./rules/basin { Basin }
 import ./rules/fixtures { file_of, fork, steady }
 import ./steps { choose_file, withdraw_for_one_month }
 
 with test_tabs
+
+fn saved_file(tab: BrowserTab) -> Text {
+  tab.click("Save")
+  tab.downloads().last()?.text() else panic("it was saved")
+}
+
+// The person has work of their own, so a file that was taken would bring up a question.
+fn expect_refused(change: fn(Str) -> Text, reason: Str) {
+  tab = open_tab("/")
+  tab.click("Add a withdrawal here")
+  ours = saved_file(tab)
+  choose_file(tab, "ours.json", change(ours))
+  expect tab.count(css("dialog")) == 0
+  expect tab.is_visible("ours.json isn't a basin that this page can read. {reason}")
+  expect saved_file(tab) == ours
+}
 
 test "a saved file brings a scenario back after starting over" {
   tab = open_tab("/")
@@ -54,4 +70,31 @@ test "a person's own scenario outlasts Open and Start over, unless they agree to
   tab.press("escape")
   tab.reload()
   expect tab.is_visible("Withdrawals (1)")
+}
+
+test "a file with a mistyped key is refused, and the key is named" {
+  expect_refused(
+    ours => ours.replace(`"delay":1,"evaporation":10`, `"dealy":1,"evaporation":10`),
+    "It has an unknown key: basin.places[13].reach.dealy",
+  )
+}
+
+test "a file with a blank or overlong name is refused" {
+  set_time_limit(120s)
+  name = each("   ", "A".repeat(25), "A".repeat(3_000))
+  expect_refused(
+    ours => ours.replace("Ashford", name),
+    "A place's name can't be blank or over 24 characters.",
+  )
+}
+
+test "a file may have a name of 24 letters, and may leave out a reach" {
+  set_time_limit(120s)
+  tab = open_tab("/")
+  (name, ours) = ("A".repeat(24), saved_file(tab))
+  reach = `15],"reach":{"delay":1,"evaporation":2}`
+  choose_file(tab, "ours.json", ours.replace("Ashford", name).replace("15,{reach}", "15,15]"))
+  tab.click("Center {name}")
+  tab.click("Edit")
+  expect (tab.value("Travel time"), tab.value("Evaporation on the way, %")) == ("0", "0")
 }
