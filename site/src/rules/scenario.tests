@@ -1,4 +1,4 @@
-import ./fixtures { Growth, file_of, fork, grown, mill, steady }
+import ./fixtures { Growth, busy, file_of, fork, grown, mill, steady }
 
 test "a scenario reads back as it was saved, unless it has too many places" (growth: List<Growth>) {
   basin = grown(growth)
@@ -51,4 +51,51 @@ test "a file that uses an id twice is refused" {
   saved.add_withdrawal(mill, 5, 3)
   expect read(json.encode(saved).replace(`"id":4`, `"id":3`)) is none
   expect read(file_of(saved.basin, saved.withdrawals + saved.withdrawals)) is none
+}
+
+fn busy_file() -> Text {
+  (basin, withdrawals) = busy()
+  file_of(basin, withdrawals)
+}
+
+// No name in the file has a brace, so each one opens an object.
+test "a key that the page doesn't know is refused, in any object of a file" {
+  text = busy_file()
+  for at in 0..text.size {
+    if text[at] != '{' { continue }
+    expect read(text[..=at] + `"extra":1,` + text[at + 1..]) is none
+  }
+}
+
+type Letter = space | tab | no_break | plain | accented | emoji
+
+table spelling(letter: Letter) -> Str {
+  :space    => " "
+  :tab      => "\t"
+  :no_break => "\u{a0}"
+  :plain    => "a"
+  :accented => "é"
+  :emoji    => "🌊"
+}
+
+test "a name is taken just when it isn't blank and has at most 24 characters" (
+  first: Letter,
+  rest: Letter,
+  count: u8,
+) {
+  size = Int(count) % 28
+  letters = List.filled_by(size, i => if i == 0 { first } else { rest })
+  name = letters.map(letter => Text(spelling(letter))).join("")
+  is_fit = size <= 24 and letters.any(letter => letter is :plain | :accented | :emoji)
+  expect (read(busy_file().replace(`"Ashford"`, json.quote(name))) is not none) == is_fit
+}
+
+test "every key that has a default may be left out" {
+  place = `{"id":1,"name":"Spring","kind":"headwater","monthly":[5,5,5,5,5,5,5,5,5,5,5,5]`
+  basin = `{"basin":{"downstream":[1],"places":[` + place
+  expected = Scenario(Basin(Place { ..steady("Spring", :headwater, 5), id: 1 }))
+  expect read(basin + `}]}}`) == expected
+  expect read(basin + `,"reach":{},"reservoir":{}}]},"withdrawals":null}`) == expected
+  expect read(basin + `}]},"withdrawals":[{"id":1,"place_id":1,"amount":5.0}]}`)?.withdrawals
+    == [Withdrawal { id: 1, place_id: 1, amount: 5 }]
 }
