@@ -13,7 +13,6 @@ The spec doesn't settle these. Each says what the page does today.
 
 - **Should one withdrawal's effect be shown apart from the others'?** They're all compared together with a river that has none. So one that takes another's water isn't named under "Who falls short", though the other's card shows that it gets less. And a later one's wait reads "no change", not "too soon".
 - **Should a dam's missed release count as a shortfall?** It shows only as less water there, and as any shortfalls below.
-- **Should Open refuse a name that it doesn't know?** It skips it, so a hand-written file with "dealy" for "delay" opens with no travel time.
 - **Should withdrawals be limited?** Past about 2,200, Save writes a file that's too large for Open.
 - **Should the last moments of work be kept too?** A killed browser can lose a minute of changes, and a reload loses what's been typed in a field and not entered.
 
@@ -66,7 +65,7 @@ These are **proved** for every basin, set of withdrawals and month. The files ar
 | Less water at the end of 2029 is reported just when the withdrawals leave less in the lakes and reaches. Its two figures are the changes in what's stored and what's in transit then, and neither is ever a gain. | impact.stet |
 | However a basin is edited, every place drains to the sea. A new place is joined where it was asked for, and what flowed into a removed place goes on to the next one down. The other places stay as they were, but for the reaches that take over a removed one. Removing a place removes its withdrawals and no others. | basin.stet, scenario.stet |
 | Removing a place never changes the travel time between any places that remain, or from one to the sea. Joined reaches get the evaporation given above. A place is found to be in the way of a removal just when its reach would take over 6 months. | basin.stet, place.stet, scenario.stet |
-| No edit leaves a scenario with over 40 places, an id that's used twice, or a withdrawal that has no place, any of which would stop it from being read back. Adding a place is refused just when there are 40. | basin.stet, scenario.stet |
+| No edit leaves a scenario with over 40 places, a blank or overlong name, an id that's used twice, or a withdrawal that has no place, any of which would stop it from being read back. Adding a place is refused just when there are 40. | basin.stet, scenario.stet |
 | The units under "Where it came from" add up to the water that's there, and so do those under "Where it goes next". None is negative, and the only places that the water goes to are those on its way to the sea. | origins.stet, fate.stet, shares.stet |
 
 A claim in site/src/app.stet also proves that the function behind Open and Start over is only called after a yes, or after finding that the scenario is the sample. That finding is only tested.
@@ -81,7 +80,7 @@ The proofs stop short of these, which are **only tested**. The plain model, in m
 - The page's controls, including which edit each one makes, and its saving, files and Undo.
 - That a keyboard can read what each tooltip says, and see each place that it tabs to.
 
-A file or a saved scenario is **checked as it's read**. It's refused if a figure is out of range, water runs uphill, an id is used twice, a withdrawal has no place or crossed dates, or there are over 40 places. A file is also refused if it's over 200 KB.
+A file or a saved scenario is **checked as it's read**. It's refused if a figure is out of range, water runs uphill, an id is used twice, a withdrawal has no place or crossed dates, or there are over 40 places. It's refused too if it has a key that the page doesn't know, at any depth, or a place's name that's blank or over 24 characters, and Open then says which key, or that it's a name. A key that has a default may be left out. A file is also refused if it's over 200 KB.
 
 ## The code
 

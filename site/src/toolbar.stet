@@ -79,12 +79,17 @@ pub view UnreadableNotice() {
 action open(file: File) {
   queue if running
 
-  text = if Files.size(file) <= largest_file { await Files.read_text(file) } else { none }
-  if scenario.read(text else "") is some(found) {
+  text = (if Files.size(file) <= largest_file { await Files.read_text(file) } else { none }) else ""
+  if scenario.read(text) is some(found) {
     await replace_with(found, Files.name(file))
   } else {
-    toasts.show("{Files.name(file)} isn't a basin that this page can read.", kind: :error)
+    refuse(file, scenario.fault_in(text) else "")
   }
+}
+
+fn refuse(file: File, reason: Str) {
+  notice = "{Files.name(file)} isn't a basin that this page can read. {reason}"
+  toasts.show(notice.trim(), kind: :error)
 }
 
 fn replace_with(next: Scenario, name: Str) {

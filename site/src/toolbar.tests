@@ -75,7 +75,7 @@ test "a person's own scenario outlasts Open and Start over, unless they agree to
 test "a file with a mistyped key is refused, and the key is named" {
   expect_refused(
     ours => ours.replace(`"delay":1,"evaporation":10`, `"dealy":1,"evaporation":10`),
-    "It has an unknown key: basin.places[13].reach.dealy",
+    "It has an unknown key, “dealy”.",
   )
 }
 

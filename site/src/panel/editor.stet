@@ -20,16 +20,16 @@ fn change(at: Int, make_change: fn(edit Place)) {
   plan.change(it => it.set_place(at, changed))
 }
 
+fn rename(at: Int, typed: Str) {
+  if place.is_name(typed.trim()) { change(at, it => it.name = typed.trim()) }
+}
+
 pub view Editor(at: Int) {
   live shown = plan.basin.places[at]
 
   <label>
     "Name"
-    <input
-      value={@shown.name}
-      maxlength="24"
-      on.change={if not value.is_blank() { change(at, it => it.name = value.trim()) }}
-    />
+    <input value={@shown.name} maxlength={place.longest_name} on.change={rename(at, value)}/>
   </label>
   <MonthlyFields at={at} shown={@shown}/>
   if @shown.kind == :dam { <ReservoirFields at={at} shown={@shown}/> }

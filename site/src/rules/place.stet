@@ -3,6 +3,7 @@ import ./calendar
 
 pub const most_units = 99_999
 pub const longest_delay = 6
+pub const longest_name = 24
 
 pub type Units = Int where 0 <= it <= most_units
 pub type Percent = Int where 0 <= it <= 100
@@ -52,6 +53,8 @@ pub data Place {
   // Only a dam's reservoir counts.
   reservoir: Reservoir = Reservoir {},
 }
+
+pub fn is_name(text: Str) -> Bool { not text.is_blank() and text.char_count() <= longest_name }
 
 pub fn all_year(units: Units) -> Monthly { [units; 12] }
 

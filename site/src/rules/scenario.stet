@@ -3,7 +3,8 @@ import json { Json }
 import ./basin { Basin, Rainfall, has_same_journeys, is_joined_over }
 import ./calendar { Month }
 import ./ids
-import ./place { Kind, Monthly, Place, Reach, Reservoir, Units, all_year }
+import ./keys
+import ./place { Kind, Monthly, Place, Reach, Reservoir, Units, all_year, is_name, longest_name }
 import ./withdrawal { Withdrawal }
 
 // Past this, the map is too crowded to read.
@@ -12,6 +13,8 @@ pub const max_places = 40
 // Every edit has to keep these claims, so none can make a scenario that `read` would refuse.
 pub type Scenario { pub readonly basin: Basin, pub readonly withdrawals: List<Withdrawal> = [] }
   claim @basin.places.size <= max_places
+  // allow(slow-guard): there are few places.
+  claim every place in @basin.places { is_name(place.name) }
   // allow(slow-guard): there are few places.
   claim every each in @withdrawals {
     any place in @basin.places { place.id == each.place_id }
@@ -24,13 +27,38 @@ pub type Scenario { pub readonly basin: Basin, pub readonly withdrawals: List<Wi
 pub Scenario is Json
 
 pub fn Scenario.new(take basin: Basin) -> Scenario {
-  require basin.places.size <= max_places
+  require basin.places.size <= max_places and basin.places.all(place => is_name(place.name))
 
   Scenario { basin }
 }
 
+// A scenario as it's written, before its claims are checked.
+data Unchecked is Json { basin: Basin, withdrawals: List<Withdrawal> = [] }
+
+// It has every key that the page knows.
+const example: Text = json.encode(Unchecked {
+  basin: Basin(Place { id: 0, name: "", kind: :dam, monthly: all_year(0) }),
+  withdrawals: [Withdrawal { id: 0, place_id: 0, amount: 0 }],
+})
+
 // Reads saved text, which may have been written by hand. The types check their own limits.
-pub fn read(text: Str) -> Scenario? { json.try_decode<Scenario>(text) }
+pub fn read(text: Str) -> Scenario? {
+  unknown = keys.first_unknown(text, example) catch _ { return none }
+  if unknown is none { json.try_decode<Scenario>(text) } else { none }
+}
+
+// Why `read` refuses some text, if that's an unknown key or a limit that's easy to overlook.
+pub fn fault_in(text: Str) -> Text? {
+  unknown = keys.first_unknown(text, example) catch _ { return none }
+  if unknown is some(key) { return "It has an unknown key, “{key.first_bytes(100)}”." }
+
+  written = try json.try_decode<Unchecked>(text)
+  if written.basin.places.any(place => not is_name(place.name)) {
+    return "A place's name can't be blank or over {longest_name} characters."
+  }
+
+  none
+}
 
 // The newest withdrawal goes first, where it will be seen.
 pub fn Scenario.add_withdrawal(edit self, at: Int, amount: Units, first: Month) {
@@ -47,7 +75,11 @@ pub fn Scenario.set_withdrawal(edit self, changed: Withdrawal) {
 
 pub fn Scenario.remove_withdrawal(edit self, id: Int) { @withdrawals.retain(each => each.id != id) }
 
-pub fn Scenario.set_place(edit self, at: Int, take place: Place) { @basin.set_place(at, place) }
+pub fn Scenario.set_place(edit self, at: Int, take place: Place) {
+  require is_name(place.name)
+
+  @basin.set_place(at, place)
+}
 
 pub fn Scenario.set_rainfall(edit self, year: Int, rainfall: Rainfall) {
   @basin.rainfall[year] = rainfall
@@ -99,6 +131,7 @@ fn Scenario.new_place(self, kind: Kind) -> Place {
     name = "{stem} {count}"
   }
 
+  if not is_name(name) { panic("a kind and a count make a short name") }
   reservoir = if kind == :dam { Reservoir { capacity: 200, evaporation: 2 } } else { Reservoir {} }
   Place { id: 0, name, kind, monthly: usual_figures(kind), reservoir }
 }

@@ -1,8 +1,9 @@
 import ./fixtures { Growth, busy, file_of, fork, grown, mill, steady }
 
-test "a scenario reads back as it was saved, unless it has too many places" (growth: List<Growth>) {
+test "a scenario reads back as it was saved, unless it breaks a limit" (growth: List<Growth>) {
   basin = grown(growth)
-  if basin.places.size > 40 {
+  is_misnamed = basin.places.any(each => each.name.is_blank() or each.name.char_count() > 24)
+  if basin.places.size > 40 or is_misnamed {
     expect read(file_of(basin, [])) is none
     return
   }
@@ -63,8 +64,16 @@ test "a key that the page doesn't know is refused, in any object of a file" {
   text = busy_file()
   for at in 0..text.size {
     if text[at] != '{' { continue }
-    expect read(text[..=at] + `"extra":1,` + text[at + 1..]) is none
+    mistyped = text[..=at] + `"extra":1,` + text[at + 1..]
+    expect read(mistyped) is none and fault_in(mistyped) == "It has an unknown key, “extra”."
   }
+}
+
+test "a mistyped key is named even if it's needed, and no other fault is taken for one" {
+  text = busy_file()
+  expect fault_in(text.replace(`"name"`, `"nmae"`)) == "It has an unknown key, “nmae”."
+  others = [text, "", text.first_bytes(500), text.replace("farm", "factory"), `{"basin":{}}`]
+  expect others.all(other => fault_in(other) is none)
 }
 
 type Letter = space | tab | no_break | plain | accented | emoji
@@ -98,4 +107,14 @@ test "every key that has a default may be left out" {
   expect read(basin + `,"reach":{},"reservoir":{}}]},"withdrawals":null}`) == expected
   expect read(basin + `}]},"withdrawals":[{"id":1,"place_id":1,"amount":5.0}]}`)?.withdrawals
     == [Withdrawal { id: 1, place_id: 1, amount: 5 }]
+}
+
+test "a key that belongs elsewhere, comes twice or holds deep lists is unknown too" {
+  deep = "[".repeat(5_000) + "]".repeat(5_000)
+  member = each(`"delay":1`, `"x":1,"x":2`, `"x":` + deep, `"stet_version":1`)
+  expect read(busy_file().replace(`"is_on"`, member + `,"is_on"`)) is none
+}
+
+test "a name that was cut inside an emoji still reads" {
+  expect read(busy_file().replace("Ashford", `Ash\ud83c`))?.basin.places[2].name == "Ash\u{fffd}"
 }

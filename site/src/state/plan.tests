@@ -98,6 +98,9 @@ test "whatever was kept is either shown or offered as a file, until it's replace
     kept.replace(`"amount":5`, `"amount":-5`),
     kept.replace(`"place_id":2`, `"place_id":99`),
     kept.replace("farm", "factory"),
+    kept.replace("delay", "dealy"),
+    kept.replace("Mill", " "),
+    kept.replace("Mill", "M".repeat(25)),
   ]
 
   for text in damaged {
