@@ -1,6 +1,6 @@
 import test_tabs { BrowserTab, css, open_tab }
 import ./rules/basin { Basin }
-import ./rules/fixtures { file_of, fork, steady }
+import ./rules/fixtures { file_of, fork, pumps, steady }
 import ./steps { choose_file, withdraw_for_one_month }
 
 with test_tabs
@@ -97,4 +97,37 @@ test "a file may have a name of 24 letters, and may leave out a reach" {
   tab.click("Center {name}")
   tab.click("Edit")
   expect (tab.value("Travel time"), tab.value("Evaporation on the way, %")) == ("0", "0")
+}
+
+test "adding stops at 100 withdrawals, which Save and Open bring back" {
+  set_time_limit(120s)
+  (add, limit) = ("Add a withdrawal here", "A scenario has room for 100 withdrawals, on or off.")
+  tab = open_tab("/")
+  choose_file(tab, "many.json", file_of(sample.basin(), pumps(sample.basin(), 99)))
+  expect not tab.is_visible(limit)
+  tab.click(add)
+  expect tab.is_disabled(add) and tab.is_visible(limit)
+
+  ours = saved_file(tab)
+  tab.click("Start over")
+  tab.click("Replace")
+  choose_file(tab, "ours.json", ours)
+  expect tab.count(css(".withdrawal")) == 100 and saved_file(tab) == ours
+
+  tab.click(css(".withdrawal:first-child header button"))
+  expect not tab.is_visible(limit)
+  tab.click(add)
+  expect tab.is_visible("Withdrawals (100)")
+}
+
+test "a file with over 100 withdrawals is refused, and the limit is given" {
+  set_time_limit(120s)
+  limit = "A scenario has room for 100 withdrawals, on or off."
+  expect_refused(_ => file_of(fork(), pumps(fork(), 101)), limit)
+}
+
+test "so is one with 3,000, which is too large to be read" {
+  set_time_limit(120s)
+  reason = "It's over 200 KB. A scenario has room for 100 withdrawals, on or off."
+  expect_refused(_ => file_of(fork(), pumps(fork(), 3_000)), reason)
 }
