@@ -1,6 +1,8 @@
 import test_tabs { BrowserTab, css, open_tab }
 import ./rules/basin { Basin }
 import ./rules/fixtures { file_of, fork, pumps, steady }
+import ./rules/place { Place, Reservoir }
+import ./rules/withdrawal { Withdrawal }
 import ./steps { choose_file, withdraw_for_one_month }
 
 with test_tabs
@@ -130,4 +132,29 @@ test "so is one with 3,000, which is too large to be read" {
   set_time_limit(120s)
   reason = "It's over 200 KB. A scenario has room for 100 withdrawals, on or off."
   expect_refused(_ => file_of(fork(), pumps(fork(), 3_000)), reason)
+}
+
+// It has all that the edits will add, with every figure and id at its widest. Each character of its
+// names is written as a six-byte escape.
+fn bulkiest() -> Scenario {
+  widest = Place {
+    ..steady("\u{1}".repeat(24), :headwater, 99_999, delay: 6, evaporation: 100),
+    id: Int.min_value(),
+    reservoir: Reservoir { capacity: 99_999, evaporation: 100 },
+  }
+
+  pump = Withdrawal { id: widest.id, place_id: widest.id, amount: 99_999, first: 35, is_on: false }
+  var full = scenario.read(file_of(Basin(widest), [pump])) else panic("it's within the limits")
+  while full.add_tributary(0) is some(at) { full.set_place(at, widest) }
+  for _ in 0..3_000 { full.add_withdrawal(0, 99_999, 35) }
+  full
+}
+
+test "however much is added to a scenario, Open takes its file and gives it back" {
+  set_time_limit(120s)
+  file = json.encode(bulkiest())
+  expect file.size <= largest_file
+  tab = open_tab("/")
+  choose_file(tab, "bulkiest.json", file)
+  expect saved_file(tab) == file
 }

@@ -1,3 +1,4 @@
+import ./sample
 import ./fixtures { Growth, busy, file_of, fork, grown, mill, steady }
 
 test "a scenario reads back as it was saved, unless it breaks a limit" (growth: List<Growth>) {
@@ -10,6 +11,39 @@ test "a scenario reads back as it was saved, unless it breaks a limit" (growth: 
 
   var saved = Scenario(basin)
   saved.add_withdrawal(0, 5, 3)
+  expect read(json.encode(saved)) == saved
+}
+
+type Edit =
+  | tributary
+  | downstream(Kind)
+  | remove_place
+  | set_place(Place)
+  | set_rainfall(Rainfall)
+  | add_withdrawals(u8, Units, Month)
+  | set_withdrawal(Withdrawal)
+  | remove_withdrawal(Int)
+
+test "whatever edits make reads back as it was saved" (edits: List<(u8, Edit)>) {
+  var saved = Scenario(sample.basin())
+  for (spot, step) in edits {
+    at = Int(spot) % saved.basin.places.size
+    match step {
+      :tributary => _ = saved.add_tributary(at)
+      :downstream(kind) => _ = saved.add_downstream(at, kind)
+      :remove_place => if saved.basin.sea() > 1 and saved.basin.overstretched_without(at) is none {
+        saved.remove_place(at)
+      }
+      :set_place(place) => if is_name(place.name) { saved.set_place(at, place) }
+      :set_rainfall(rainfall) => saved.set_rainfall(at % 3, rainfall)
+      :add_withdrawals(count, amount, first) => for _ in 0..count {
+        saved.add_withdrawal(at, amount, first)
+      }
+      :set_withdrawal(changed) => saved.set_withdrawal(changed)
+      :remove_withdrawal(id) => saved.remove_withdrawal(id)
+    }
+  }
+
   expect read(json.encode(saved)) == saved
 }
 
