@@ -10,7 +10,7 @@ import ./rules/sample
 import ./rules/scenario { Scenario }
 import ./state/plan
 
-// A full basin's file is a small fraction of this.
+// The fullest scenario's file is a small fraction of this.
 const largest_file = 200_000
 
 pub view Toolbar() {
@@ -79,7 +79,12 @@ pub view UnreadableNotice() {
 action open(file: File) {
   queue if running
 
-  text = (if Files.size(file) <= largest_file { await Files.read_text(file) } else { none }) else ""
+  // An earlier version of the page could save such a file, if it had thousands of withdrawals.
+  if Files.size(file) > largest_file {
+    return refuse(file, "It's over {largest_file / 1000} KB. {scenario.withdrawal_limit}")
+  }
+
+  text = await Files.read_text(file) else ""
   if scenario.read(text) is some(found) {
     await replace_with(found, Files.name(file))
   } else {

@@ -1,6 +1,7 @@
 // The panel beside the map, which is all about the centered place.
 import icons { Icon }
 import widgets/tabs
+import ../rules/scenario
 import ../state/center
 import ../state/plan
 import ../symbols
@@ -17,6 +18,7 @@ table Topic   | label: Str {
 
 pub view Panel() {
   var topic = Topic.water
+  live has_room = plan.current.can_add_withdrawal()
 
   fn propose() {
     withdrawals.add_here()
@@ -25,9 +27,10 @@ pub view Panel() {
 
   <aside class="panel" aria-label="The centered place">
     <Heading/>
-    <button class="primary" on.click={propose()}>
+    <button class="primary" disabled={not @has_room} on.click={propose()}>
       <Icon name={symbols.withdrawal}/>"Add a withdrawal here"
     </button>
+    if not @has_room { <small class="muted">{scenario.withdrawal_limit}</small> }
     <tabs.Tabs
       id="topics"
       aria-label="Topics"

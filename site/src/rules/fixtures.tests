@@ -96,7 +96,12 @@ fn pump(basin: Basin, id: Int, name: Str, amount: Units) -> Withdrawal {
 
 // Every other one is switched off.
 pub fn pumps(basin: Basin, count: Int) -> List<Withdrawal> {
-  placed_in(basin, List.filled_by(count, i => Withdrawal { id: 0, place_id: i, amount: 1, is_on: i % 2 == 0 }))
+  placed_in(basin, List.filled_by(count, i => Withdrawal {
+    id: 0,
+    place_id: i,
+    amount: 1,
+    is_on: i % 2 == 0,
+  }))
 }
 
 // Forty places in a row, with every reach and inflow at its limit. The first `sources` are

@@ -10,16 +10,21 @@ import ./withdrawal { Withdrawal }
 // Past this, the map is too crowded to read.
 pub const max_places = 40
 
+// This keeps a scenario's file small enough to open.
+pub const max_withdrawals = 100
+pub const withdrawal_limit = "A scenario has room for {max_withdrawals} withdrawals, on or off."
+
 // Every edit has to keep these claims, so none can make a scenario that `read` would refuse.
 pub type Scenario { pub readonly basin: Basin, pub readonly withdrawals: List<Withdrawal> = [] }
   claim @basin.places.size <= max_places
+  claim @withdrawals.size <= max_withdrawals
   // allow(slow-guard): there are few places.
   claim every place in @basin.places { is_name(place.name) }
   // allow(slow-guard): there are few places.
   claim every each in @withdrawals {
     any place in @basin.places { place.id == each.place_id }
   }
-  // allow(slow-guard): the page refuses a large file before it reads one.
+  // allow(slow-guard): there are few withdrawals.
   claim every at in 0..@withdrawals.size {
     every other in 0..at { @withdrawals[other].id != @withdrawals[at].id }
   }
@@ -53,6 +58,7 @@ pub fn fault_in(text: Str) -> Text? {
   if unknown is some(key) { return "It has an unknown key, “{key.first_bytes(100)}”." }
 
   written = try json.try_decode<Unchecked>(text)
+  if written.withdrawals.size > max_withdrawals { return withdrawal_limit }
   if written.basin.places.any(place => not is_name(place.name)) {
     return "A place's name can't be blank or over {longest_name} characters."
   }
@@ -60,8 +66,17 @@ pub fn fault_in(text: Str) -> Text? {
   none
 }
 
-// The newest withdrawal goes first, where it will be seen.
+pub fn Scenario.can_add_withdrawal(self) -> Bool { @withdrawals.size < max_withdrawals }
+
+// The newest withdrawal goes first, where it will be seen. A full scenario stays as it is.
 pub fn Scenario.add_withdrawal(edit self, at: Int, amount: Units, first: Month) {
+  claim if old @withdrawals.size == max_withdrawals {
+    identical(self, old self)
+  } else {
+    @withdrawals.size == old @withdrawals.size + 1
+  }
+
+  if not @can_add_withdrawal() { return }
   id = ids.unused(@withdrawals.map(each => each.id))
   @withdrawals.insert(0, Withdrawal { id, place_id: @basin.places[at].id, amount, first })
 }

@@ -1,6 +1,6 @@
 import json
 import test_tabs { css, open_tab }
-import ../rules/fixtures { file_of, fork }
+import ../rules/fixtures { file_of, fork, pumps }
 import ../rules/withdrawal { Withdrawal }
 import ../steps { withdraw_for_one_month }
 
@@ -63,6 +63,16 @@ test "a tab that missed another's save shows it, and doesn't write over it" {
   expect tab.is_disabled("Undo") and tab.is_disabled("Redo")
 }
 
+test "two tabs can't both add the hundredth withdrawal" {
+  set_time_limit(120s)
+  tab = open_tab("/")
+  tab.store(:local, "scenario", file_of(fork(), pumps(fork(), 99)))
+  theirs = file_of(fork(), pumps(fork(), 100))
+  tab.store(:local, "scenario", theirs, is_heard: false)
+  tab.click("Add a withdrawal here")
+  expect tab.stored(:local, "scenario") == theirs and tab.is_disabled("Add a withdrawal here")
+}
+
 test "changes build on each other while the browser's storage is full" {
   set_time_limit(120s)
   tab = open_tab("/")
@@ -101,6 +111,8 @@ test "whatever was kept is either shown or offered as a file, until it's replace
     kept.replace("delay", "dealy"),
     kept.replace("Mill", " "),
     kept.replace("Mill", "M".repeat(25)),
+    file_of(fork(), pumps(fork(), 101)),
+    file_of(fork(), pumps(fork(), 3_000)),
   ]
 
   for text in damaged {
