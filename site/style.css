@@ -26,6 +26,9 @@ h3 { margin: 0 0 0.3rem; font: 600 0.72rem var(--font-sans); letter-spacing: 0.0
 /* A tooltip may lie over the next place or cell that someone wants to press. */
 .tip { pointer-events: none }
 
+/* A notice may quote a long key from a file. */
+.notices { overflow-wrap: anywhere }
+
 .app > .alert { margin-bottom: 1rem }
 
 .desk { display: grid; gap: 1rem; grid-template-columns: minmax(0, 1fr); align-items: start }

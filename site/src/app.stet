@@ -28,7 +28,7 @@ view Page() {
       <Reports/>
     </main>
     <dialog.ConfirmDialog/>
-    <toasts.ToastList/>
+    <toasts.ToastList class="notices"/>
     <tooltips.Tooltips popup_class="tip"/>
   </div>
 }

@@ -81,6 +81,16 @@ test "a file with a mistyped key is refused, and the key is named" {
   )
 }
 
+test "the notice about a very long key fits a phone" {
+  set_time_limit(120s)
+  tab = open_tab("/")
+  tab.resize(390, 800)
+  choose_file(tab, "ours.json", saved_file(tab).replace("delay", "d".repeat(3_000)))
+  notice = tab.bounding_box(css("[data-kind=error]"))
+  expect notice.x + notice.width <= 390.0 and notice.height < 200.0
+  expect not tab.overflows_horizontally(css("[data-kind=error]"))
+}
+
 test "a file with a blank or overlong name is refused" {
   set_time_limit(120s)
   name = each("   ", "A".repeat(25), "A".repeat(3_000))
