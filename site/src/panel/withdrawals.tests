@@ -1,5 +1,7 @@
 import test_tabs { BrowserTab, css, open_tab }
-import ../steps { ending, enter, withdraw, withdraw_for_one_month }
+import ../rules/basin { Basin }
+import ../rules/fixtures { file_of, steady }
+import ../steps { ending, enter, open_with, withdraw, withdraw_for_one_month }
 
 with test_tabs
 
@@ -120,8 +122,9 @@ test "an amount may be entered with its comma, but with no other" {
   }
 }
 
+// A basin of one place is quick to draw.
 fn with_amount(amount: Int) -> BrowserTab {
-  tab = open_tab("/")
+  tab = open_with(file_of(Basin(steady("Spring", :headwater, 50)), []))
   tab.click("Add a withdrawal here")
   enter(tab, "Units a month", "{amount}")
   tab

@@ -7,7 +7,7 @@ import ../rules/fixtures { busy, file_of, placed_in }
 import ../rules/model { Model }
 import ../rules/sample
 import ../rules/withdrawal { Withdrawal }
-import ../steps { choose_file, ending, table_rows }
+import ../steps { choose_file, ending, open_with, table_rows }
 import ../words
 
 with test_tabs
@@ -133,8 +133,7 @@ fn expect_ending_as_modeled(basin: Basin, withdrawals: [Withdrawal], centered: M
     before.total(last, last, turn => turn.stored) - after.total(last, last, turn => turn.stored)
   in_transit = before.in_transit(last) - after.in_transit(last)
 
-  tab = open_tab("/")
-  tab.store(:local, "scenario", file_of(basin, withdrawals))
+  tab = open_with(file_of(basin, withdrawals))
   tab.type("Month", "{centered}")
   tab.click("Withdrawals ({withdrawals.size})")
   if stored + in_transit > 0 {
