@@ -7,14 +7,6 @@ A river basin browser. It follows monthly water through tributaries, reservoirs 
     stet prove          # proves the rules
     stet release        # writes the site to site/dist
 
-## Questions for the owner
-
-The spec doesn't settle these. Each says what the page does today.
-
-- **Should one withdrawal's effect be shown apart from the others'?** They're all compared together with a river that has none. So one that takes another's water isn't named under "Who falls short", though the other's card shows that it gets less. And a later one's wait reads "no change", not "too soon".
-- **Should a dam's missed release count as a shortfall?** It shows only as less water there, and as any shortfalls below.
-- **Should the last moments of work be kept too?** A killed browser can lose a minute of changes, and a reload loses what's been typed in a field and not entered.
-
 ## Using it
 
 - **Press a place to center it.** Each color is one headwater's water, and a place's tooltip says whose it sends on. The panel shows where this month's water came from and where it ends up. The bars there pick the month.
@@ -29,20 +21,20 @@ The scenario is kept in the browser. Changes can be undone until the page is rel
 
 - Open and Start over ask before they replace anything but the sample.
 - Tabs share the scenario. One that has missed another's change takes it up, and turns down its own next step.
-- If what was kept can't be read, the page says so and offers it as a file, until the next change replaces it.
+- If what was kept can't be read, as when it has an unknown key or breaks a limit on names or withdrawals, the page says so and offers it as a file, until the next change replaces it.
 - If the browser can't keep a change, the page says so, and the browser asks before it's closed.
+- What's typed in a field but not entered may be lost, as may the last minute of changes in a browser that's killed.
 
 ## The model
 
-The brief left these open.
-
 - The calendar is 2027 to 2029. The river starts empty 20 ordinary years earlier. Nothing is worked out after 2029, and a move that would leave the calendar stops at its edge and says so.
 - Upstream takes first. A place meets its own demand before any withdrawal there. Used water doesn't return, and a shortfall isn't made up later.
-- A reservoir loses its evaporation, makes its scheduled release, supplies withdrawals, and spills what it can't hold. A missed release counts only as the shortfalls that it causes downstream.
+- A reservoir loses its evaporation, makes its scheduled release, supplies withdrawals, and spills what it can't hold. A missed release isn't itself a shortfall. It shows as less water there, and as any shortfalls that it causes downstream.
 - Evaporation and a year's scaled inflow are rounded down. Water that meets mixes completely.
 - A scenario has at most 100 withdrawals, on or off. At 100, adding one is unavailable, and the page says why.
 - Rivers join and never split. A basin has up to 40 places, a reach takes up to 6 months, and a monthly figure or a capacity is at most 99,999. Colors repeat after eight headwaters.
-- With several withdrawals, a place's months are hatched only until the first one's water could have arrived. A later withdrawal's wait isn't hatched again.
+- Withdrawals are judged together, against a river that has none. So one that takes another's water isn't named under "Who falls short", though the other's card shows that it gets less.
+- A place's months are hatched only until the first withdrawal's water could have arrived. A later withdrawal's wait isn't hatched again.
 - When a place is removed, each reach that flowed into it takes over its reach. Their travel times add, and evaporations of a% and b% become a + b − ab/100, rounded to the nearest whole percent, halves up. If nothing flows into it, its reach goes with it. Its withdrawals go too, and one Undo restores it all.
 - A removal is refused if any reach would then take over 6 months. A notice names that reach's place, and the scenario, Undo and the centered place stay as they were.
 
@@ -65,8 +57,10 @@ These are **proved** for every basin, set of withdrawals and month. The files ar
 | Less water at the end of 2029 is reported just when the withdrawals leave less in the lakes and reaches. Its two figures are the changes in what's stored and what's in transit then, and neither is ever a gain. | impact.stet |
 | However a basin is edited, every place drains to the sea. A new place is joined where it was asked for, and what flowed into a removed place goes on to the next one down. The other places stay as they were, but for the reaches that take over a removed one. Removing a place removes its withdrawals and no others. | basin.stet, scenario.stet |
 | Removing a place never changes the travel time between any places that remain, or from one to the sea. Joined reaches get the evaporation given above. A place is found to be in the way of a removal just when its reach would take over 6 months. | basin.stet, place.stet, scenario.stet |
-| No edit leaves a scenario with over 40 places or 100 withdrawals, a blank or overlong name, an id that's used twice, or a withdrawal that has no place, any of which would stop it from being read back. Adding a place is refused just when there are 40, and adding a withdrawal just when there are 100. | basin.stet, scenario.stet |
+| No edit leaves a scenario with over 40 places or 100 withdrawals, a blank or overlong name, an id that's used twice, or a withdrawal that has no place, any of which would stop it from being read back. Adding a place is refused just when there are 40, and adding a withdrawal just when there are 100. A new or edited place's name is checked on every call. | basin.stet, scenario.stet |
 | The units under "Where it came from" add up to the water that's there, and so do those under "Where it goes next". None is negative, and the only places that the water goes to are those on its way to the sea. | origins.stet, fate.stet, shares.stet |
+
+The Amount slider's scale is proved to be at least 150, and past the amount unless that's 99,999. Holding it still during a drag is only tested.
 
 A claim in site/src/app.stet also proves that the function behind Open and Start over is only called after a yes, or after finding that the scenario is the sample. That finding is only tested.
 
@@ -78,10 +72,10 @@ The proofs stop short of these, which are **only tested**. The plain model, in m
 - All that the page draws, which includes passing the right run, place and month to the rules, picking the rows of "Every shortfall" and totaling "Who falls short". A busy scenario's shortfalls and balance are read back from the page and compared with the model's, and so is the sentence on how 2029 ends, for generated withdrawals.
 - That reaches on the map don't cross, and the calendar's shift as you move along the river.
 - That Open accepts whatever Save writes, and gives back the same scenario. That's tried on generated edits, and on the largest file that the limits allow.
-- The page's controls, including which edit each one makes, and its saving, files and Undo.
+- The page's controls, including which edit each one makes, the numbers that a field takes, turning down a removal, and its saving, files and Undo.
 - That a keyboard can read what each tooltip says, and see each place that it tabs to.
 
-A file or a saved scenario is **checked as it's read**. It's refused if a figure is out of range, water runs uphill, an id is used twice, a withdrawal has no place or crossed dates, or there are over 40 places. It's refused too if it has a key that the page doesn't know, at any depth, or a place's name that's blank or over 24 characters, or over 100 withdrawals, and Open then says which key or which limit. A key that has a default may be left out. A file is also refused if it's over 200 KB.
+A file or a saved scenario is **checked as it's read**. It's refused if a figure is out of range, water runs uphill, an id is used twice, a withdrawal has no place or crossed dates, or there are over 40 places. It's refused too if it has a key that the page doesn't know, at any depth, or a place's name that's blank or over 24 characters, or over 100 withdrawals, and Open then says which key or which limit. Characters are counted as Unicode code points. A key that has a default may be left out. A file is also refused, unread, if it's over 200 KB, and that notice gives the limit on withdrawals too.
 
 ## The code
 
