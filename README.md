@@ -68,6 +68,7 @@ The proofs stop short of these, which are **only tested**. The plain model, in m
 
 - That no calculation overflows, panics or fails to finish. The proofs are about those that do finish.
 - Looking up a place's inflow, demand, release and capacity. The claims use the same lookups as the code, so the whole run is compared with the plain model.
+- Which names count as blank or overlong. The claim and the editor use the same test, so it's tried on generated names.
 - How many units are put down to each headwater or destination, and that those headwaters are upstream. That's worked out in fractions, which are checked on every call to add up to 1. Each share is compared with the model's, rounded to a whole number next to it.
 - All that the page draws, which includes passing the right run, place and month to the rules, picking the rows of "Every shortfall" and totaling "Who falls short". A busy scenario's shortfalls and balance are read back from the page and compared with the model's, and so is the sentence on how 2029 ends, for generated withdrawals.
 - That reaches on the map don't cross, and the calendar's shift as you move along the river.
