@@ -12,6 +12,7 @@ A river basin browser. It follows monthly water through tributaries, reservoirs 
 - **Press a place to center it.** Each color is one headwater's water, and a place's tooltip says whose it sends on. The panel shows where this month's water came from and where it ends up. The bars there pick the month.
 - **Move up or down the river,** and the calendar shifts by the travel time. The map shows each place in the month when that same water passes, or all of them in one month if you prefer.
 - **Add a withdrawal,** and set its amount, dates and season. The panel lists who falls short. If the withdrawals leave less water stored or in transit as December 2029 ends, it then says how much less of each, whichever month is centered. The chart under the map shows each month's loss, apart from shortfalls that would have happened anyway, and hatches the months when it's too soon to be felt. The line under it describes the centered place and month.
+- **Each withdrawal's card** says what it gets. "What it costs" and "Monthly limits" unfold there, and "Trim to spare water" sets the limits so that it costs nothing. Cards whose places have the same name are numbered from the oldest, as in "Meridian #2".
 - **Water balance** accounts for every unit, with and without the withdrawals.
 - **Edit** changes inflows, demands, releases, reservoirs, travel times, evaporation and each year's rain, and adds or removes places.
 
@@ -33,7 +34,12 @@ The scenario is kept in the browser. Changes can be undone until the page is rel
 - Evaporation and a year's scaled inflow are rounded down. Water that meets mixes completely.
 - A scenario has at most 100 withdrawals, on or off. At 100, adding one is unavailable, and the page says why.
 - Rivers join and never split. A basin has up to 40 places, a reach takes up to 6 months, and a monthly figure or a capacity is at most 99,999. Colors repeat after eight headwaters.
-- Withdrawals are judged together, against a river that has none. So one that takes another's water isn't named under "Who falls short", though the other's card shows that it gets less.
+- Withdrawals at one place take its water oldest first. The oldest is the lowest card, which is the last in a file, whatever its id.
+- "Who falls short" and the chart judge the withdrawals together, against a river that has none.
+- A card's cost compares the scenario with the same one in which only that withdrawal is off. It lists each place that goes shorter and each other withdrawal that gets less, as totals for the calendar, and how much less is stored and in transit as 2029 ends. The cards' costs needn't add up to "Who falls short", and the page says so when several are on.
+- A withdrawal may have a limit, from 0 to 99,999, in any month of the calendar. It then asks for the smaller of its amount and that limit, still only within its dates and season. A limit of 0 isn't the same as none: it asks for nothing, so hatching doesn't start there. Only typing or emptying a limit, "Clear limits" and a trim change the limits.
+- A trim replaces one withdrawal's limits and changes nothing else, and it's unavailable while that one is off. It goes through the months within the dates and season, earliest first. Each limit is the most, up to the amount, that the withdrawal would really get then with no cost to list, with the earlier months as just trimmed and nothing taken in the later ones. Other months get no limit. A notice gives the total that it now gets.
+- A trim is one step to undo, unless it leaves the limits as they were. Later edits don't trim again.
 - A place's months are hatched only until the first withdrawal's water could have arrived. A later withdrawal's wait isn't hatched again.
 - When a place is removed, each reach that flowed into it takes over its reach. Their travel times add, and evaporations of a% and b% become a + b − ab/100, rounded to the nearest whole percent, halves up. If nothing flows into it, its reach goes with it. Its withdrawals go too, and one Undo restores it all.
 - A removal is refused if any reach would then take over 6 months. A notice names that reach's place, and the scenario, Undo and the centered place stay as they were.
