@@ -17,9 +17,8 @@ pub fn add_here() {
 }
 
 pub view Withdrawals() {
-  for withdrawal in plan.withdrawals {
-    at = plan.basin.find(withdrawal.place_id) else panic("every withdrawal has a place")
-    <Card withdrawal={withdrawal} at={at}/>
+  for index, withdrawal in plan.withdrawals {
+    <Card withdrawal={withdrawal} index={index}/>
   }
   if plan.withdrawals.is_empty() {
     <p class="muted">
@@ -32,8 +31,9 @@ pub view Withdrawals() {
 
 fn save(changed: Withdrawal) { plan.change(it => it.set_withdrawal(changed)) }
 
-view Card(withdrawal: Withdrawal, at: Int) {
-  live name = plan.basin.places[at].name
+view Card(withdrawal: Withdrawal, index: Int) {
+  live name = plan.withdrawal_names[index]
+  live got = plan.allotments.total(index)
 
   <div class="withdrawal" role="group" aria-label="Withdrawal at {@name}">
     <header>
@@ -56,7 +56,7 @@ view Card(withdrawal: Withdrawal, at: Int) {
     </header>
     <Amount withdrawal={withdrawal}/>
     <Period withdrawal={withdrawal}/>
-    <small class="supplied">{supplied(withdrawal, at)}</small>
+    <small class="supplied">{supplied(withdrawal, @got)}</small>
   </div>
 }
 
@@ -153,16 +153,10 @@ view MonthChoice(label: Str, month: Month, on.choose: Month) {
   </label>
 }
 
-// Withdrawals at the same place share its water, so they're reported together.
-fn supplied(withdrawal: Withdrawal, at: Int) -> Text {
+fn supplied(withdrawal: Withdrawal, got: Int) -> Text {
   if not withdrawal.is_on { return "It's switched off." }
   if withdrawal.first_draw() is none { return "It asks for no water in these months." }
-  flows = plan.river.flows[at][calendar.lead_in..]
-  (got, asked) = (flows.sum(flow => flow.withdrawn), flows.sum(flow => flow.asked))
-  is_shared =
-    plan.withdrawals.count(each => each.is_on and each.place_id == withdrawal.place_id) > 1
-  who = if is_shared { "Together, those here get" } else { "It gets" }
-  "{who} {got.with_commas()} of the {words.units(asked)} asked for."
+  "It gets {got.with_commas()} of the {words.units(withdrawal.total_asked())} asked for."
 }
 
 view Verdict() {

@@ -61,12 +61,16 @@ test "an amount that isn't a whole number of units changes nothing" {
   }
 }
 
-test "two withdrawals at one place are changed apart, and share its water" {
+test "two withdrawals at one place are changed apart, and take its water oldest first" {
   tab = open_tab("/")
   withdraw_for_one_month(tab)
   tab.click("Add a withdrawal here")
   tab.type(css(".withdrawal:first-child label:nth-child(2) select"), "Jun 2027")
-  expect tab.texts(css(".supplied"))[1] == "Together, those here get 75 of the 90 units asked for."
+  expect tab.texts(css(".supplied"))
+    == ["It gets 15 of the 30 units asked for.", "It gets 60 of the 60 units asked for."]
+  tab.click("Withdraw at Cotton Flats #1")
+  expect tab.texts(css(".supplied"))
+    == ["It gets 30 of the 30 units asked for.", "It's switched off."]
 }
 
 // Heron Delta would be 2 short in November anyway, and now gets none of its 20 for two months.

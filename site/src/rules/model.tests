@@ -21,12 +21,18 @@ pub data Turn {
 }
 
 // The keys are a position and a month. `due` has what gets there then, even after the run stops.
-pub type Model { basin: Basin, turns: Map<(Int, Int), Turn>, due: Map<(Int, Int), Int> }
+// `taken` is by a withdrawal's id and a month.
+pub type Model {
+  basin: Basin,
+  turns: Map<(Int, Int), Turn>,
+  due: Map<(Int, Int), Int>,
+  taken: Map<(Int, Int), Int>,
+}
 
 // It goes a month at a time, where the river goes a place at a time, and it posts each parcel of
 // water to the place and month that it's due.
 pub fn Model.new(basin: Basin, withdrawals: [Withdrawal]) -> Model {
-  var turns = Map<(Int, Int), Turn>(), due = Map<(Int, Int), Int>()
+  var turns = Map<(Int, Int), Turn>(), due = Map<(Int, Int), Int>(), taken = Map<(Int, Int), Int>()
   var lakes = List.filled(basin.places.size, 0)
   for month in start..end {
     for at, place in basin.places {
@@ -44,8 +50,15 @@ pub fn Model.new(basin: Basin, withdrawals: [Withdrawal]) -> Model {
       var water = had - lake_loss
       used = min(water, needed)
       released = min(water, release)
-      asked = asked_for(withdrawals, place.id, month)
-      withdrawn = min(water - used - released, asked)
+      var asked = 0, withdrawn = 0
+      for each in reverse withdrawals {
+        if each.place_id != place.id or not is_due(each, month) { continue }
+        units = min(water - used - released - withdrawn, each.amount)
+        taken[(each.id, month)] = units
+        asked += each.amount
+        withdrawn += units
+      }
+
       water -= used + withdrawn
       stored = min(water - released, room)
       reach_loss = (water - stored) * place.reach.evaporation / 100
@@ -58,25 +71,22 @@ pub fn Model.new(basin: Basin, withdrawals: [Withdrawal]) -> Model {
     }
   }
 
-  Model { basin, turns, due }
+  Model { basin, turns, due, taken }
 }
 
-fn asked_for(withdrawals: [Withdrawal], place_id: Int, month: Int) -> Int {
-  var total = 0
-  for each in withdrawals {
-    if not each.is_on or each.place_id != place_id { continue }
-    if month < each.first or month > each.last { continue }
-    year = match each.season {
-      :all_year => "JFMAMJJASOND"
-      :summer => "...AMJJAS..."
-      :winter => "JFM......OND"
-    }
-
-    if year[month % 12] != '.' { total += each.amount }
+// Whether a withdrawal is on, and a month is within its dates and season.
+pub fn is_due(withdrawal: Withdrawal, month: Int) -> Bool {
+  if not withdrawal.is_on or month < withdrawal.first or month > withdrawal.last { return false }
+  year = match withdrawal.season {
+    :all_year => "JFMAMJJASOND"
+    :summer => "...AMJJAS..."
+    :winter => "JFM......OND"
   }
 
-  total
+  year[month % 12] != '.'
 }
+
+pub fn Model.got(self, id: Int, month: Int) -> Int { @taken.get((id, month)) else 0 }
 
 pub fn Model.turn(self, at: Int, month: Int) -> Turn {
   @turns.get((at, month)) else panic("that's outside the run")

@@ -66,6 +66,19 @@ pub fn fault_in(text: Str) -> Text? {
   none
 }
 
+// Each withdrawal goes by its place's name. Those that share one are numbered, from the oldest.
+pub fn Scenario.withdrawal_names(self) -> List<Text> {
+  names = @withdrawals.map(each => {
+    @basin.places[@basin.find(each.place_id) else panic("every withdrawal has a place")].name
+  })
+
+  List.filled_by(names.size, index => {
+    name = names[index]
+    number = names[index..].count(other => other == name)
+    if number > 1 or names[..index].has(name) { "{name} #{number}" } else { name }
+  })
+}
+
 pub fn Scenario.can_add_withdrawal(self) -> Bool { @withdrawals.size < max_withdrawals }
 
 // The newest withdrawal goes first, where it will be seen. A full scenario stays as it is.

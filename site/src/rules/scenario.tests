@@ -152,3 +152,11 @@ test "a key that belongs elsewhere, comes twice or holds deep lists is unknown t
 test "a name that was cut inside an emoji still reads" {
   expect read(busy_file().replace("Ashford", `Ash\ud83c`))?.basin.places[2].name == "Ash\u{fffd}"
 }
+
+test "withdrawals are numbered from the oldest if their places have the same name" {
+  var named = Scenario(fork())
+  for at in [mill, 0, mill, 1] { named.add_withdrawal(at, 5, 0) }
+  expect named.withdrawal_names() == ["Orchard", "Mill #2", "Peak", "Mill #1"]
+  named.set_place(1, steady("Mill", :farm, 30))
+  expect named.withdrawal_names() == ["Mill #3", "Mill #2", "Peak", "Mill #1"]
+}

@@ -50,6 +50,11 @@ pub fn Withdrawal.asks(self, place_id: Int, month: Int) -> Units {
   if is_due and place_id == @place_id { @amount } else { 0 }
 }
 
+// What it asks for over the whole calendar.
+pub fn Withdrawal.total_asked(self) -> Int {
+  List.filled_by(calendar.month_count, month => @asks(@place_id, month)).sum()
+}
+
 // The first month in which it asks for any water, or none if it never does.
 pub fn Withdrawal.first_draw(self) -> Int? {
   claim if result is some(month) { draws_in(self, month) }

@@ -3,6 +3,7 @@ import router
 import storage
 import extra/undo
 import widgets/toasts
+import ../rules/allotment { Allotments }
 import ../rules/impact { Impact }
 import ../rules/origins { Origins }
 import ../rules/sample
@@ -25,8 +26,10 @@ live saved = storage.slot(
 pub live current = @saved.value
 pub live basin = @current.basin
 pub live withdrawals = @current.withdrawals
+pub live withdrawal_names = @current.withdrawal_names()
 pub live impact = Impact(@basin, @withdrawals)
 pub live river = @impact.after
+pub live allotments = Allotments(@river)
 pub live origins = Origins(@river)
 pub live is_unreadable = @saved.is_unreadable
 pub live can_undo = @history.can_undo()
