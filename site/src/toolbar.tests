@@ -157,6 +157,10 @@ fn bulkiest() -> Scenario {
   var full = scenario.read(file_of(Basin(widest), [pump])) else panic("it's within the limits")
   while full.add_tributary(0) is some(at) { full.set_place(at, widest) }
   for _ in 0..3_000 { full.add_withdrawal(0, 99_999, 35) }
+  for each in copy full.withdrawals {
+    full.set_withdrawal(Withdrawal { ..each, limits: [99_999; 36] })
+  }
+
   full
 }
 

@@ -53,9 +53,11 @@ pub fn Model.new(basin: Basin, withdrawals: [Withdrawal]) -> Model {
       var asked = 0, withdrawn = 0
       for each in reverse withdrawals {
         if each.place_id != place.id or not is_due(each, month) { continue }
-        units = min(water - used - released - withdrawn, each.amount)
+        var wish: Int = each.amount
+        if each.limits[month] is some(limit) and limit < wish { wish = limit }
+        units = min(water - used - released - withdrawn, wish)
         taken[(each.id, month)] = units
-        asked += each.amount
+        asked += wish
         withdrawn += units
       }
 

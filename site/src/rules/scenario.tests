@@ -149,6 +149,23 @@ test "a key that belongs elsewhere, comes twice or holds deep lists is unknown t
   expect read(busy_file().replace(`"is_on"`, member + `,"is_on"`)) is none
 }
 
+test "a limit of 0 reads back as 0, and a month with none as none" {
+  var saved = Scenario(fork())
+  saved.add_withdrawal(mill, 5, 3)
+  var limited = copy saved.withdrawals[0]
+  limited.limits[0] = 0
+  limited.limits[35] = 99_999
+  saved.set_withdrawal(limited)
+  expect read(json.encode(saved))?.withdrawals == [limited]
+}
+
+test "a file with an unsound limit, or too many or too few, is refused" {
+  with_first = `"limits":[`
+  expect read(busy_file().replace(`"limits":[null,`, with_first + "99999,")) is not none
+  unsound = each("100000,", "-1,", "2.5,", `"5",`, "true,", "[5],", `{"units":5},`, "5,5,", "")
+  expect read(busy_file().replace(`"limits":[null,`, with_first + unsound)) is none
+}
+
 test "a name that was cut inside an emoji still reads" {
   expect read(busy_file().replace("Ashford", `Ash\ud83c`))?.basin.places[2].name == "Ash\u{fffd}"
 }

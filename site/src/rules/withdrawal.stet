@@ -17,7 +17,13 @@ pub fn Season.has(self, month: Int) -> Bool {
   }
 }
 
-// It asks for `amount` in each month of its season, from `first` through `last`.
+// The most that may be asked for in each month of the calendar, where there's a limit.
+pub type Limits = [Units?; calendar.month_count]
+
+pub const no_limits: Limits = [none; calendar.month_count]
+
+// It asks for `amount` in each month of its season, from `first` through `last`, or for that
+// month's limit if it's less.
 pub data Withdrawal {
   key id: Int,
   place_id: Int,
@@ -26,6 +32,7 @@ pub data Withdrawal {
   last: Month = calendar.month_count - 1,
   season: Season = :all_year,
   is_on: Bool = true,
+  limits: Limits = no_limits,
 } where first <= last
 
 // Whether a withdrawal wants any water in a month. This is what the claims go by, so it shares no
@@ -41,13 +48,24 @@ pub spec fn draws_in(withdrawal: Withdrawal, month: Int) -> Bool {
     and withdrawal.amount > 0
     and withdrawal.first <= month <= withdrawal.last
     and is_in_season
+    and withdrawal.limits[month] != 0
 }
 
 pub fn Withdrawal.asks(self, place_id: Int, month: Int) -> Units {
-  claim result == if place_id == @place_id and draws_in(self, month) { @amount } else { 0 }
+  claim result
+    == if place_id == @place_id and draws_in(self, month) {
+      if @limits[month] is some(limit) and limit < @amount { limit } else { @amount }
+    } else {
+      0
+    }
 
-  is_due = @is_on and @first <= month <= @last and @season.has(month)
-  if is_due and place_id == @place_id { @amount } else { 0 }
+  if place_id != @place_id or not @is_on or not @covers(month) { return 0 }
+  min(@amount, @limits[month] else @amount)
+}
+
+// Whether a month is within its dates and season.
+pub fn Withdrawal.covers(self, month: Int) -> Bool {
+  @first <= month <= @last and @season.has(month)
 }
 
 // What it asks for over the whole calendar.
@@ -73,4 +91,11 @@ test "a withdrawal asks only at its place, between its dates and in its season" 
   expect months.filter(month => pump.asks(7, month) == 5) == [1, 2, 9, 10, 11, 12]
   expect pump.asks(8, 1) == 0
   expect Withdrawal { ..pump, is_on: false }.asks(7, 1) == 0
+}
+
+test "a limit lowers what's asked for, but never raises it or adds a month" {
+  var pump = Withdrawal { id: 1, place_id: 7, amount: 60, first: 1, last: 5 }
+  for month, limit in [40, 0, 25, 500] { pump.limits[month] = limit }
+  expect List.filled_by(7, month => pump.asks(7, month)) == [0, 0, 25, 60, 60, 60, 0]
+  expect pump.first_draw() == 2 and pump.total_asked() == 205
 }
