@@ -1,5 +1,6 @@
 // Steps that several files' page tests share.
 import test_tabs { BrowserTab, css, open_blank_tab }
+import ./rules/calendar
 
 pub fn open_with(kept: Str) -> BrowserTab {
   tab = open_blank_tab()
@@ -24,6 +25,31 @@ pub fn withdraw(tab: BrowserTab, name: Str, amount: Int, first: Str, last: Str) 
   tab.type("From", first)
   tab.type("Through", last)
   enter(tab, "Units a month", "{amount}")
+}
+
+// The steps below name a card by what follows "Withdraw at" on it.
+pub fn in_card(name: Str, selector: Str) -> Text {
+  css("[aria-label='Withdrawal at {name}'] {selector}")
+}
+
+pub fn card_button(name: Str, label: Str) -> Text {
+  css("[aria-label='Withdrawal at {name}'] button", text: label)
+}
+
+// Adds a withdrawal for the whole calendar. It becomes the first card.
+pub fn propose(tab: BrowserTab, name: Str, amount: Int, season: Str = "All year") {
+  tab.click("Center {name}")
+  tab.type("Month", "0")
+  tab.click("Add a withdrawal here")
+  tab.type(css(".withdrawal:first-child label:nth-child(3) select"), season)
+  enter(tab, css(".withdrawal:first-child [aria-label='Units a month']"), "{amount}")
+}
+
+pub fn unfold(tab: BrowserTab, name: Str, title: Str) { tab.click(card_button(name, title)) }
+
+// The limits on the one card that shows them.
+pub fn limits(tab: BrowserTab) -> List<Int?> {
+  List.filled_by(36, month => tab.value("Limit for {calendar.long_name(month)}").to_int())
 }
 
 // Takes 60 at Cotton Flats in June 2027 alone. It has 130 and uses 55, so 15 go on, and with Date

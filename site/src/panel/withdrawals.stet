@@ -2,10 +2,11 @@
 import icons { Icon }
 import ../rules/calendar { Month }
 import ../rules/place { Units }
-import ../rules/withdrawal { Season, Withdrawal }
+import ../rules/withdrawal { Season, Withdrawal, no_limits }
 import ../state/center
 import ../state/plan
 import ../words
+import ./limits { MonthlyLimits }
 import ./number_field { NumberField }
 
 const usual_amount = 30
@@ -34,6 +35,7 @@ fn save(changed: Withdrawal) { plan.change(it => it.set_withdrawal(changed)) }
 view Card(withdrawal: Withdrawal, index: Int) {
   live name = plan.withdrawal_names[index]
   live got = plan.allotments.total(index)
+  live limit_count = withdrawal.limits.count(limit => limit is not none)
 
   <div class="withdrawal" role="group" aria-label="Withdrawal at {@name}">
     <header>
@@ -46,6 +48,9 @@ view Card(withdrawal: Withdrawal, index: Int) {
         />
         <strong>"Withdraw at {@name}"</strong>
       </label>
+      if @limit_count > 0 {
+        <span class="badge primary">{@limit_count.with_noun("limit", "limits")}</span>
+      }
       <button
         class="ghost icon small"
         aria-label="Remove the withdrawal at {@name}"
@@ -57,6 +62,33 @@ view Card(withdrawal: Withdrawal, index: Int) {
     <Amount withdrawal={withdrawal}/>
     <Period withdrawal={withdrawal}/>
     <small class="supplied">{supplied(withdrawal, @got)}</small>
+    <Fold title="Monthly limits">
+      <MonthlyLimits
+        withdrawal={withdrawal}
+        index={index}
+        on.change={save(Withdrawal { ..withdrawal, limits: value })}
+      />
+    </Fold>
+    // This takes the focus when "Clear limits" goes.
+    <div class="row" tabindex="-1">
+      if @limit_count > 0 {
+        <button class="small" on.click={save(Withdrawal { ..withdrawal, limits: no_limits })}>
+          "Clear limits"
+        </button>
+      }
+    </div>
+  </div>
+}
+
+// What's folded away isn't worked out or drawn, which keeps a long list of cards quick.
+view Fold(title: Str, children: view()) {
+  var is_open = false
+
+  <div class="fold">
+    <button class="plain" aria-expanded={@is_open} on.click={@is_open = not @is_open}>
+      <Icon name={if @is_open { icons.chevron_down } else { icons.chevron_right }}/>{title}
+    </button>
+    if @is_open { children() }
   </div>
 }
 
