@@ -28,7 +28,7 @@ pub fn Impact.new(basin: Basin, withdrawals: [Withdrawal]) -> Impact {
   claim identical(result.after.basin, basin) and identical(result.after.withdrawals, withdrawals)
 
   before = River(basin, [])
-  after = River(basin, withdrawals)
+  after = before.rerun(withdrawals)
   prove every at in 0..after.flows.size { is_fair_to(before, after, at) } by {
     always_fair(before, after, at)
   }

@@ -67,14 +67,34 @@ pub fn River.new(take basin: Basin, take withdrawals: List<Withdrawal>) -> River
   for at in 0..basin.places.size {
     invariant flows.size == at
 
-    flows.push(run_place(basin, withdrawals, flows))
+    flows.push(run_place(basin, withdrawals, flows, []))
   }
 
   River { basin, withdrawals, flows }
 }
 
-// Works out the row of the next place, given the rows of all those `above` it.
-fn run_place(basin: Basin, withdrawals: [Withdrawal], above: [List<Flow>]) -> List<Flow> {
+// The same basin with other withdrawals. None asks for water in the lead-in, so that's kept.
+pub fn River.rerun(self, take withdrawals: List<Withdrawal>) -> River {
+  claim identical(result.basin, @basin) and identical(result.withdrawals, withdrawals)
+
+  var flows = List<List<Flow>>()
+  for at in 0..@basin.places.size {
+    invariant flows.size == at
+
+    flows.push(run_place(@basin, withdrawals, flows, @flows[at][..lead_in]))
+  }
+
+  River { basin: @basin, withdrawals, flows }
+}
+
+// Works out the row of the next place, given the rows of all those `above` it, and any of its first
+// steps that are `known`.
+fn run_place(
+  basin: Basin,
+  withdrawals: [Withdrawal],
+  above: [List<Flow>],
+  known: [Flow],
+) -> List<Flow> {
   require above.size < basin.places.size
   claim result.size == step_count
   claim every step in 0..result.size { is_settled(basin, withdrawals, above.size, result, step) }
@@ -85,8 +105,9 @@ fn run_place(basin: Basin, withdrawals: [Withdrawal], above: [List<Flow>]) -> Li
 
   at = above.size
   place = basin.places[at]
-  var row = List<Flow>(), carried = 0
-  for step in 0..step_count {
+  here = withdrawals.filter(each => each.place_id == place.id)
+  var row: List<Flow> = known, carried = known.last()?.stored else 0
+  for step in known.size..step_count {
     invariant row.size == step and carried == if step == 0 { 0 } else { row[step - 1].stored }
 
     month = step - lead_in
@@ -96,7 +117,7 @@ fn run_place(basin: Basin, withdrawals: [Withdrawal], above: [List<Flow>]) -> Li
       carried,
     }
 
-    flow = settle(place, month, supply, withdrawals.sum(each => each.asks(place.id, month)))
+    flow = settle(place, month, supply, here.sum(each => each.asks(place.id, month)))
     carried = flow.stored
     row.push(flow)
   }

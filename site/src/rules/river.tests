@@ -62,3 +62,10 @@ test "a longer reach downstream changes nothing upstream, even in a lake that's 
   far.set_place(port + 1, steady("Port", :town, 30, delay: 6))
   expect River(far, []).flow(peak + 1, 0).stored == River(near, []).flow(peak + 1, 0).stored
 }
+
+test "a rerun gives the same river as a run from the start" (sketch: Sketch, split: u8) {
+  (basin, withdrawals) = sketch.build()
+  cut = Int(split) % (withdrawals.size + 1)
+  expect River(basin, withdrawals[..cut]).rerun(withdrawals[cut..])
+    == River(basin, withdrawals[cut..])
+}
