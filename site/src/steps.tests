@@ -45,7 +45,19 @@ pub fn propose(tab: BrowserTab, name: Str, amount: Int, season: Str = "All year"
   enter(tab, css(".withdrawal:first-child [aria-label='Units a month']"), "{amount}")
 }
 
-pub fn unfold(tab: BrowserTab, name: Str, title: Str) { tab.click(card_button(name, title)) }
+pub fn unfold(tab: BrowserTab, name: Str, title: Str) {
+  button = card_button(name, title)
+  if tab.attribute(button, "aria-expanded") == "false" { tab.click(button) }
+}
+
+pub fn supplied(tab: BrowserTab, name: Str) -> Text {
+  tab.texts(in_card(name, ".supplied")).join("")
+}
+
+pub fn costs(tab: BrowserTab, name: Str) -> List<Text> {
+  unfold(tab, name, "What it costs")
+  tab.texts(in_card(name, ":is(.costs li, .spare)"))
+}
 
 // The limits on the one card that shows them.
 pub fn limits(tab: BrowserTab) -> List<Int?> {

@@ -5,6 +5,13 @@ pub fn units(count: Int) -> Text { count.with_noun("unit", "units") }
 
 pub fn months(count: Int) -> Text { count.with_noun("month", "months") }
 
+// How much less water the basin has as the calendar ends.
+pub fn ending(stored: Int, in_transit: Int) -> Text {
+  "The basin ends {calendar.year(calendar.month_count - 1)} "
+    + "with {stored.with_noun("fewer unit", "fewer units")} stored "
+    + "and {in_transit.with_commas()} fewer in transit"
+}
+
 // A move along the calendar.
 pub fn shift(count: Int) -> Text {
   if count == 0 { return "same month" }

@@ -6,6 +6,7 @@ import ../rules/withdrawal { Season, Withdrawal, no_limits }
 import ../state/center
 import ../state/plan
 import ../words
+import ./costs { Costs }
 import ./limits { MonthlyLimits }
 import ./number_field { NumberField }
 
@@ -62,6 +63,7 @@ view Card(withdrawal: Withdrawal, index: Int) {
     <Amount withdrawal={withdrawal}/>
     <Period withdrawal={withdrawal}/>
     <small class="supplied">{supplied(withdrawal, @got)}</small>
+    if withdrawal.is_on { <Fold title="What it costs"><Costs index={index}/></Fold> }
     <Fold title="Monthly limits">
       <MonthlyLimits
         withdrawal={withdrawal}
@@ -196,6 +198,11 @@ view Verdict() {
 
   <section id="verdict">
     <h3>"Who falls short"</h3>
+    if plan.withdrawals.count(each => each.is_on) > 1 {
+      <small class="together">
+        "This judges all the withdrawals together. The cards' costs needn't add up to it."
+      </small>
+    }
     if @losses.all(row => row.is_empty()) {
       <p class="muted">"Nobody goes any shorter before the calendar ends."</p>
     }
@@ -209,9 +216,7 @@ view Verdict() {
     }
     if plan.impact.drawdown() is some(less) {
       <p class="drawdown">
-        "The basin ends {calendar.year(calendar.month_count - 1)} "
-        "with {less.stored.with_noun("fewer unit", "fewer units")} stored "
-        "and {less.in_transit.with_commas()} fewer in transit, so places may fall short later."
+        "{words.ending(less.stored, less.in_transit)}, so places may fall short later."
       </p>
     }
   </section>
