@@ -14,8 +14,13 @@ pub fn Cost.of(river: River, index: Int) -> Cost {
 }
 
 pub fn without(river: River, index: Int) -> River {
+  rerun_with(river, index, Withdrawal { ..river.withdrawals[index], is_on: false })
+}
+
+// The same river, with one withdrawal changed.
+pub fn rerun_with(river: River, index: Int, changed: Withdrawal) -> River {
   var withdrawals = copy river.withdrawals
-  withdrawals[index].is_on = false
+  withdrawals[index] = changed
   river.rerun(withdrawals)
 }
 
