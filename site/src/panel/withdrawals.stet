@@ -1,7 +1,9 @@
 // The proposed withdrawals, each of which can be changed while its effects are in view.
 import icons { Icon }
+import widgets/toasts
 import ../rules/calendar { Month }
 import ../rules/place { Units }
+import ../rules/trim { trimmed }
 import ../rules/withdrawal { Season, Withdrawal, no_limits }
 import ../state/center
 import ../state/plan
@@ -32,6 +34,13 @@ pub view Withdrawals() {
 }
 
 fn save(changed: Withdrawal) { plan.change(it => it.set_withdrawal(changed)) }
+
+fn trim(index: Int) {
+  changed = trimmed(plan.river, index)
+  if plan.change(it => it.set_withdrawal(changed)) is none { return }
+  got = words.units(plan.allotments.total(index))
+  toasts.show("Trimmed. The withdrawal at {plan.withdrawal_names[index]} now gets {got}.")
+}
 
 view Card(withdrawal: Withdrawal, index: Int) {
   live name = plan.withdrawal_names[index]
@@ -73,6 +82,9 @@ view Card(withdrawal: Withdrawal, index: Int) {
     </Fold>
     // This takes the focus when "Clear limits" goes.
     <div class="row" tabindex="-1">
+      <button class="small" disabled={not withdrawal.is_on} on.click={trim(index)}>
+        "Trim to spare water"
+      </button>
       if @limit_count > 0 {
         <button class="small" on.click={save(Withdrawal { ..withdrawal, limits: no_limits })}>
           "Clear limits"
