@@ -6,6 +6,10 @@ test "the guide opens and closes" {
   tab = open_tab("/")
   tab.click("How it works")
   expect tab.has_text(css("dialog"), "Upstream takes first.")
+  for rule in ["oldest first", "needn't add up", "a limit of 0", "A trim replaces"] {
+    expect tab.has_text(css("dialog"), rule)
+  }
+
   tab.press("escape")
   expect tab.count(css("dialog")) == 0
 }

@@ -31,7 +31,24 @@ view Sections() {
   <Section title="Who is served first">
     "Upstream takes first. Each place meets its own demand, then any new withdrawal there takes "
     "from what's left, and the rest flows on. What's used doesn't return, and a shortfall isn't "
-    "made up later."
+    "made up later. Withdrawals at the same place take oldest first, and the oldest is the lowest card."
+  </Section>
+  <Section title="What a withdrawal costs">
+    "Its card compares the scenario with the same one in which only that withdrawal is off. It lists "
+    "who goes shorter and which other withdrawals get less, over the whole calendar, and how much "
+    "less water the basin ends 2029 with. “Who falls short” and the chart judge all the withdrawals "
+    "together, so the cards' costs needn't add up to theirs."
+  </Section>
+  <Section title="Monthly limits">
+    "In a month with a limit, a withdrawal asks for the smaller of its amount and that limit, still "
+    "only within its dates and season. Under a limit of 0 it asks for nothing. An empty month has no "
+    "limit."
+  </Section>
+  <Section title="Trimming to spare water">
+    "A trim replaces a withdrawal's limits. It goes through the months within its dates and season, "
+    "earliest first, and gives each the most, up to the amount, that it could really get with no cost "
+    "then or later. So early months may use up water that later ones could have had. Later edits "
+    "don't trim it again, and its card shows any cost that they bring."
   </Section>
   <Section title="Dams">
     "A lake loses its evaporation, makes its scheduled release, supplies any withdrawal, and spills "

@@ -1,7 +1,6 @@
 import ./basin { Basin }
 import ./fixtures { Sketch, fork, hard_cases, mill, orchard, port, placed_in }
 import ./model { Model }
-import ./sample
 
 // The mill's withdrawal had 40 a month. The orchard's last two months are still on their way to the
 // mill as 2029 ends, and the mill had nothing to send on in any case.
