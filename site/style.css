@@ -21,7 +21,7 @@ h3 { margin: 0 0 0.3rem; font: 600 0.72rem var(--font-sans); letter-spacing: 0.0
 .masthead h1 { font-size: 1.6rem; margin: 0 }
 .masthead em { font-weight: 400; color: var(--primary-text) }
 .masthead p { margin: 0; color: var(--muted-foreground) }
-.toolbar { display: flex; gap: 0.15rem }
+.toolbar { display: flex; flex-wrap: wrap; gap: 0.15rem }
 
 /* A tooltip may lie over the next place or cell that someone wants to press. */
 .tip { pointer-events: none }

@@ -1,4 +1,8 @@
 import test_tabs { css, open_tab }
+import ./rules/basin { Basin }
+import ./rules/fixtures { file_of, steady }
+import ./rules/withdrawal { Withdrawal }
+import ./steps { costs, open_with, unfold }
 
 with test_tabs
 
@@ -23,6 +27,22 @@ test "every part fits a phone, and the timeline opens at the centered month" {
   for part in ["Add a withdrawal here", "Edit", "Every shortfall", "Water balance"] {
     tab.click(part)
     expect not tab.overflows_horizontally(css("html"))
+  }
+}
+
+test "so does an unfolded card, with the widest names and figures" {
+  set_time_limit(120s)
+  name = "W".repeat(24)
+  var basin = Basin(steady(name, :headwater, 99_999, delay: 1))
+  basin.add_below(0, steady(name, :town, 50_000))
+  pump = Withdrawal { id: 1, place_id: 0, amount: 99_999, limits: [99_999; 36] }
+  tab = open_with(file_of(basin, [Withdrawal { ..pump, id: 2, place_id: 1 }, pump]))
+  tab.resize(each(320, 390, 430), 800)
+  tab.click("Withdrawals (2)")
+  expect costs(tab, "{name} #1").size == 3
+  unfold(tab, "{name} #1", "Monthly limits")
+  for part in ["html", ".withdrawal:nth-child(2)", "[aria-label='Limit for May 2027']"] {
+    expect not tab.overflows_horizontally(css(part))
   }
 }
 

@@ -1,7 +1,7 @@
 // All that a mouse can find out on the page, a keyboard can too.
 import test_tabs { BrowserTab, css, open_tab, role, wait }
 import ./rules/sample
-import ./steps { withdraw_for_one_month }
+import ./steps { propose, withdraw_for_one_month }
 
 with test_tabs
 
@@ -63,4 +63,28 @@ test "a zoomed map shows each place as it's tabbed to, forward and back" {
       expect tab.bounding_box(css(".marker:focus .disc")).overlaps(tab.bounding_box(css(".frame")))
     }
   }
+}
+
+test "a card's costs, trim and limits can all be worked from the keyboard" {
+  set_time_limit(120s)
+  tab = open_tab("/")
+  propose(tab, "Cotton Flats", 30)
+  tab.focus("Season")
+  for label in ["What it costs", "Trim to spare water", "Clear limits", "Monthly limits"] {
+    tab.press("tab")
+    expect tab.is_focused(label)
+    if label != "Clear limits" { tab.press("enter") }
+  }
+
+  expect tab.is_visible("It takes only spare water.")
+  for month in ["January", "February"] {
+    tab.press("tab")
+    expect tab.is_focused("Limit for {month} 2027")
+  }
+
+  // The button goes, and the focus stays where it was on the card.
+  tab.press_in("Clear limits", "enter")
+  expect tab.value("Limit for January 2027") == ""
+  tab.press("tab")
+  expect tab.is_focused("Trim to spare water")
 }

@@ -73,13 +73,6 @@ view Card(withdrawal: Withdrawal, index: Int) {
     <Period withdrawal={withdrawal}/>
     <small class="supplied">{supplied(withdrawal, @got)}</small>
     if withdrawal.is_on { <Fold title="What it costs"><Costs index={index}/></Fold> }
-    <Fold title="Monthly limits">
-      <MonthlyLimits
-        withdrawal={withdrawal}
-        index={index}
-        on.change={save(Withdrawal { ..withdrawal, limits: value })}
-      />
-    </Fold>
     // This takes the focus when "Clear limits" goes.
     <div class="row" tabindex="-1">
       <button class="small" disabled={not withdrawal.is_on} on.click={trim(index)}>
@@ -91,6 +84,13 @@ view Card(withdrawal: Withdrawal, index: Int) {
         </button>
       }
     </div>
+    <Fold title="Monthly limits">
+      <MonthlyLimits
+        withdrawal={withdrawal}
+        index={index}
+        on.change={save(Withdrawal { ..withdrawal, limits: value })}
+      />
+    </Fold>
   </div>
 }
 
