@@ -80,6 +80,7 @@ pub fn River.rerun(self, take withdrawals: List<Withdrawal>) -> River {
   var flows = List<List<Flow>>()
   for at in 0..@basin.places.size {
     invariant flows.size == at
+    invariant every done in 0..at { identical(flows[done][..lead_in], @flows[done][..lead_in]) }
 
     flows.push(run_place(@basin, withdrawals, flows, @flows[at][..lead_in]))
   }
@@ -95,11 +96,13 @@ fn run_place(
   above: [List<Flow>],
   known: [Flow],
 ) -> List<Flow> {
-  require above.size < basin.places.size
-  claim result.size == step_count
-  claim every step in 0..result.size { is_settled(basin, withdrawals, above.size, result, step) }
+  require above.size < basin.places.size and known.size <= step_count
+  claim result.size == step_count and identical(result[..known.size], known)
+  claim every step in known.size..result.size {
+    is_settled(basin, withdrawals, above.size, result, step)
+  }
 
-  claim every step in 0..result.size {
+  claim every step in known.size..result.size {
     result[step].supply.arrived == arrivals(basin, above, above.size, step, above.size)
   }
 
