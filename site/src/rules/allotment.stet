@@ -14,12 +14,21 @@ pub spec fn allotted(river: River, index: Int, month: Int) -> Int {
   min(own.asks(own.place_id, month), max(river.flows[at][lead_in + month].withdrawn - older, 0))
 }
 
+pub spec fn total_allotted(river: River, index: Int) -> Int {
+  require 0 <= index < river.withdrawals.size
+
+  range_list(0, month_count).sum(month => allotted(river, index, month))
+}
+
 // `months` has a row for each month of the calendar, with what each withdrawal gets in it.
 pub type Allotments { pub readonly months: List<List<Int>> }
 
 pub fn Allotments.new(river: River) -> Allotments {
   claim result.months.size == month_count
   claim every month in 0..month_count { is_allotted(river, month, result.months[month]) }
+  claim every index in 0..river.withdrawals.size {
+    total_of(result, index) == total_allotted(river, index)
+  }
 
   // The cards' figures add up to the water balance's.
   claim if Ledger.through(river, month_count - 1) returns balance {
@@ -29,7 +38,23 @@ pub fn Allotments.new(river: River) -> Allotments {
   sites = river.withdrawals.map(each => river.basin.find(each.place_id))
   months = List.filled_by(month_count, month => allot(river, sites, month))
   proof totals_add_up(river, months, month_count)
+  prove every index in 0..river.withdrawals.size {
+    months.sum(got => got.get(index) else 0) == total_allotted(river, index)
+  } by {
+    total_is_allotted(river, months, index, month_count)
+  }
+
   Allotments { months }
+}
+
+proof fn total_is_allotted(river: River, months: [List<Int>], index: Int, count: Int) {
+  require 0 <= count <= months.size == month_count and 0 <= index < river.withdrawals.size
+  require every month in 0..month_count { is_allotted(river, month, months[month]) }
+  decreases count
+  claim months[..count].sum(got => got.get(index) else 0)
+    == range_list(0, count).sum(month => allotted(river, index, month))
+
+  if count > 0 { total_is_allotted(river, months, index, count - 1) }
 }
 
 proof fn totals_add_up(river: River, months: [List<Int>], count: Int) {

@@ -3,6 +3,7 @@
 import ./basin { Basin, drains_to, months_to_sea }
 import ./calendar { lead_in, step_count }
 import ./flow { Flow, is_shared_out }
+import ./place { Percent, Place }
 import ./river { River, arrivals, delivery, is_settled }
 import ./withdrawal { Withdrawal, draws_in }
 
@@ -90,22 +91,75 @@ pub proof fn never_felt_early(
 // A withdrawal never leaves any place with more water to use, store or send on.
 pub proof fn nobody_gains(before: River, after: River, added: [Withdrawal], at: Int, step: Int) {
   require differ_by(before, after, added) and is_in_run(before, at, step)
+  claim is_no_better(before.flows[at][step], after.flows[at][step])
+
+  prove every site in 0..before.flows.size {
+    every earlier in 0..=step {
+      before.flows[site][earlier].asked <= after.flows[site][earlier].asked
+    }
+  } by {
+    asks_add_up(before, after, added, before.basin.places[site].id, earlier - lead_in)
+    prove is_settled(before.basin, before.withdrawals, site, before.flows[site], earlier)
+    prove is_settled(after.basin, after.withdrawals, site, after.flows[site], earlier)
+  }
+
+  asking_more_leaves_less(before, after, at, step)
+}
+
+// Nor does asking for more in any other way.
+pub proof fn asking_more_leaves_less(before: River, after: River, at: Int, step: Int) {
+  require identical(after.basin, before.basin) and is_in_run(before, at, step)
+  require every site in 0..before.flows.size {
+    every earlier in 0..=step {
+      before.flows[site][earlier].asked <= after.flows[site][earlier].asked
+    }
+  }
+
   decreases at + step
   claim is_no_better(before.flows[at][step], after.flows[at][step])
+  claim has_no_more_to_spare(before.flows[at][step], after.flows[at][step])
 
   basin = before.basin
 
   // No more is carried over and no more arrives, so there's no more to share out.
-  if step > 0 { nobody_gains(before, after, added, at, step - 1) }
+  if step > 0 { asking_more_leaves_less(before, after, at, step - 1) }
   prove every from in 0..at {
     delivery(basin, after.flows, from, step) <= delivery(basin, before.flows, from, step)
   } by {
     delay = basin.places[from].reach.delay
-    if step >= delay { nobody_gains(before, after, added, from, step - delay) }
+    if step >= delay { asking_more_leaves_less(before, after, from, step - delay) }
   }
 
   fewer_arrivals(basin, before.flows, after.flows, at, step, at)
+  prove is_settled(basin, before.withdrawals, at, before.flows[at], step)
   prove is_settled(basin, after.withdrawals, at, after.flows[at], step)
+  less_to_share(basin.places[at], step - lead_in, before.flows[at][step], after.flows[at][step])
+}
+
+proof fn less_to_share(place: Place, month: Int, before: Flow, after: Flow) {
+  require -lead_in <= month < calendar.month_count
+  require is_shared_out(place, month, before) and is_shared_out(place, month, after)
+  require after.supply.entered == before.supply.entered
+    and after.supply.arrived <= before.supply.arrived
+    and after.supply.carried <= before.supply.carried
+    and after.asked >= before.asked
+  claim is_no_better(before, after) and has_no_more_to_spare(before, after)
+
+  less_is_left(after.supply.carried, before.supply.carried, place.reservoir.evaporation)
+  (was, now) = (before.reach_loss + before.sent, after.reach_loss + after.sent)
+  prove now <= was
+  less_is_left(now, was, place.reach.evaporation)
+}
+
+// Rounding never lets less water come through evaporation as more.
+proof fn less_is_left(less: Int, more: Int, percent: Percent) {
+  require 0 <= less <= more
+  claim less - less * percent / 100 <= more - more * percent / 100
+}
+
+// Where the withdrawals already got less than they asked for, asking for more gets no more.
+pub spec fn has_no_more_to_spare(before: Flow, after: Flow) -> Bool {
+  before.withdrawn == before.asked or after.withdrawn <= before.withdrawn
 }
 
 pub spec fn is_no_better(before: Flow, after: Flow) -> Bool {

@@ -207,7 +207,7 @@ pub fn Impact.drawdown(self) -> Drawdown? {
       and last_in_transit(@after) == last_in_transit(@before)
   }
 
-  proof never_ends_fuller(self, sea)
+  proof never_ends_fuller(@before, @after, sea)
 
   last = calendar.month_count - 1
   (was, now) = (Ledger.for_month(@before, last), Ledger.for_month(@after, last))
@@ -221,34 +221,36 @@ pub spec fn last_in_transit(river: River) -> Int {
   range_list(0, river.flows.size).sum(at => travelling(river, at, step_count))
 }
 
-// The lakes and reaches of the first `count` places end with no more than they would have had.
-proof fn never_ends_fuller(impact: Impact, count: Int) {
-  require 0 <= count <= impact.after.flows.size
-  decreases count
-  claim impact.after.flows[..count].sum(row => row[step_count - 1].stored)
-    <= impact.before.flows[..count].sum(row => row[step_count - 1].stored)
-  claim range_list(0, count).sum(at => travelling(impact.after, at, step_count))
-    <= range_list(0, count).sum(at => travelling(impact.before, at, step_count))
-
-  if count > 0 {
-    never_ends_fuller(impact, count - 1)
-    prove is_fair_to(impact.before, impact.after, count - 1)
-    sends_no_more(
-      impact,
-      count - 1,
-      step_count - impact.after.basin.places[count - 1].reach.delay,
-      step_count,
-    )
+pub spec fn is_never_better(before: River, after: River) -> Bool {
+  identical(after.basin, before.basin) and every at in 0..after.flows.size {
+    every step in 0..step_count { is_no_better(before.flows[at][step], after.flows[at][step]) }
   }
 }
 
-proof fn sends_no_more(impact: Impact, at: Int, start: Int, end: Int) {
-  require 0 <= at < impact.after.flows.size and 0 <= start <= end <= step_count
-  decreases end
-  claim impact.after.flows[at][start..end].sum(flow => flow.sent)
-    <= impact.before.flows[at][start..end].sum(flow => flow.sent)
+// The lakes and reaches of the first `count` places end with no more than they would have had.
+pub proof fn never_ends_fuller(before: River, after: River, count: Int) {
+  require is_never_better(before, after) and 0 <= count <= after.flows.size
+  decreases count
+  claim after.flows[..count].sum(row => row[step_count - 1].stored)
+    <= before.flows[..count].sum(row => row[step_count - 1].stored)
+  claim range_list(0, count).sum(at => travelling(after, at, step_count))
+    <= range_list(0, count).sum(at => travelling(before, at, step_count))
 
-  if start < end { sends_no_more(impact, at, start, end - 1) }
+  if count > 0 {
+    never_ends_fuller(before, after, count - 1)
+    set_out = step_count - after.basin.places[count - 1].reach.delay
+    sends_no_more(before, after, count - 1, set_out, step_count)
+  }
+}
+
+proof fn sends_no_more(before: River, after: River, at: Int, start: Int, end: Int) {
+  require is_never_better(before, after)
+  require 0 <= at < after.flows.size and 0 <= start <= end <= step_count
+  decreases end
+  claim after.flows[at][start..end].sum(flow => flow.sent)
+    <= before.flows[at][start..end].sum(flow => flow.sent)
+
+  if start < end { sends_no_more(before, after, at, start, end - 1) }
 }
 
 // How a place is doing in a month. The first that applies counts.
