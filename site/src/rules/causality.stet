@@ -99,8 +99,6 @@ pub proof fn nobody_gains(before: River, after: River, added: [Withdrawal], at: 
     }
   } by {
     asks_add_up(before, after, added, before.basin.places[site].id, earlier - lead_in)
-    prove is_settled(before.basin, before.withdrawals, site, before.flows[site], earlier)
-    prove is_settled(after.basin, after.withdrawals, site, after.flows[site], earlier)
   }
 
   asking_more_leaves_less(before, after, at, step)
@@ -130,9 +128,8 @@ pub proof fn asking_more_leaves_less(before: River, after: River, at: Int, step:
     if step >= delay { asking_more_leaves_less(before, after, from, step - delay) }
   }
 
+  // So no more arrives in all, and at least as much is asked for out of it.
   fewer_arrivals(basin, before.flows, after.flows, at, step, at)
-  prove is_settled(basin, before.withdrawals, at, before.flows[at], step)
-  prove is_settled(basin, after.withdrawals, at, after.flows[at], step)
   less_to_share(basin.places[at], step - lead_in, before.flows[at][step], after.flows[at][step])
 }
 
@@ -144,17 +141,6 @@ proof fn less_to_share(place: Place, month: Int, before: Flow, after: Flow) {
     and after.supply.carried <= before.supply.carried
     and after.asked >= before.asked
   claim is_no_better(before, after) and has_no_more_to_spare(before, after)
-
-  less_is_left(after.supply.carried, before.supply.carried, place.reservoir.evaporation)
-  (was, now) = (before.reach_loss + before.sent, after.reach_loss + after.sent)
-  prove now <= was
-  less_is_left(now, was, place.reach.evaporation)
-}
-
-// Rounding never lets less water come through evaporation as more.
-proof fn less_is_left(less: Int, more: Int, percent: Percent) {
-  require 0 <= less <= more
-  claim less - less * percent / 100 <= more - more * percent / 100
 }
 
 // Where the withdrawals already got less than they asked for, asking for more gets no more.

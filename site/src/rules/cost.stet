@@ -41,6 +41,7 @@ pub fn Cost.of(river: River, index: Int) -> Cost {
   Cost.between(river, without(river, index), index)
 }
 
+// The same river, with one withdrawal switched off.
 pub fn without(river: River, index: Int) -> River {
   require 0 <= index < river.withdrawals.size
   claim differ_at(result, river, index) and not result.withdrawals[index].is_on
@@ -86,11 +87,7 @@ fn total_short(river: River, at: Int) -> Int {
   claim result == range_list(0, month_count).sum(month => shortfall_in(river, at, month))
 
   var total = 0
-  for month in 0..month_count {
-    invariant total == range_list(0, month).sum(done => shortfall_in(river, at, done))
-
-    total += river.flow(at, month).shortfall()
-  }
+  for month in 0..month_count { total += river.flow(at, month).shortfall() }
 
   total
 }

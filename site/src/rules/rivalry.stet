@@ -77,9 +77,6 @@ pub proof fn asking_less_is_as_good(less: River, more: River, index: Int) {
     every at in 0..less.flows.size {
       shortfall_in(less, at, month) <= shortfall_in(more, at, month)
     }
-  } by {
-    prove is_settled(less.basin, less.withdrawals, at, less.flows[at], lead_in + month)
-    prove is_settled(more.basin, more.withdrawals, at, more.flows[at], lead_in + month)
   }
 
   prove every month in 0..month_count {
@@ -105,7 +102,6 @@ pub proof fn asking_less_keeps_water(less: River, more: River, index: Int, i: In
   if less.basin.find(place_id) is some(at) {
     more_is_asked(less, more, index, month + 1)
     asking_more_leaves_less(less, more, at, lead_in + month)
-    prove is_settled(less.basin, less.withdrawals, at, less.flows[at], lead_in + month)
     older_ask_more(less, more, index, i + 1, place_id, month)
     prove less.withdrawals.sum(each => each.asks(place_id, month))
       >= less.withdrawals[i..].sum(each => each.asks(place_id, month))
@@ -118,8 +114,6 @@ proof fn more_is_asked(less: River, more: River, index: Int, end: Int) {
     every step in 0..lead_in + end { less.flows[at][step].asked <= more.flows[at][step].asked }
   } by {
     older_ask_more(less, more, index, 0, less.basin.places[at].id, step - lead_in)
-    prove is_settled(less.basin, less.withdrawals, at, less.flows[at], step)
-    prove is_settled(more.basin, more.withdrawals, at, more.flows[at], step)
   }
 }
 
