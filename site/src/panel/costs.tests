@@ -1,4 +1,6 @@
 import test_tabs { css, open_tab }
+import ../rules/fixtures { file_of, fork }
+import ../rules/withdrawal { Withdrawal }
 import ../steps {
   card_button, costs, ending, enter, in_card, propose, supplied, table_rows, unfold,
 }
@@ -85,4 +87,15 @@ test "a cost that's unfolded follows its own card as others come and go" {
   tab.click("Remove the withdrawal at Meridian")
   tab.click("Undo")
   expect costs(tab, "Meridian") == alone
+}
+
+test "an unfolded card keeps up when a smaller scenario takes this one's place" {
+  set_time_limit(120s)
+  tab = open_tab("/")
+  propose(tab, "Meridian", 10)
+  propose(tab, "Cotton Flats", 20)
+  for title in ["What it costs", "Monthly limits"] { unfold(tab, "Meridian", title) }
+  tab.store(:local, "scenario", file_of(fork(), [Withdrawal { id: 1, place_id: 3, amount: 15 }]))
+  expect tab.texts(css(".spare")) == ["It takes only spare water."]
+  expect tab.texts(css(".got")) == List.filled(36, "gets 10")
 }

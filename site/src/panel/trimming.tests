@@ -1,9 +1,14 @@
 // The ticket's cases for "Trim to spare water".
 import json
 import test_tabs { BrowserTab, css, open_tab }
+import ../rules/fixtures { file_of, hard_cases, pumps }
+import ../rules/model { Model }
 import ../rules/sample
+import ../rules/scenario
+import ../rules/withdrawal { Withdrawal }
 import ../steps {
-  card_button, choose_file, costs, ending, enter, limits, propose, supplied, table_rows, unfold,
+  card_button, choose_file, costs, ending, enter, limits, open_with, propose, supplied, table_rows,
+  unfold,
 }
 
 with test_tabs
@@ -170,4 +175,34 @@ test "an older file opens with no limits, and with the chart and balance that it
     "Delivered to the sea|357|252|−105",
     "Total|5,508|5,508|0",
   ]
+}
+
+test "the largest amount is trimmed among 40 places and 100 withdrawals" {
+  set_time_limit(120s)
+  (basin, name) = (hard_cases()[2].0, "39 #2")
+  var withdrawals = pumps(basin, 100).map(each => Withdrawal { ..each, is_on: true })
+  withdrawals[39].amount = 99_999
+  tab = open_with(file_of(basin, withdrawals))
+  tab.click("Withdrawals (100)")
+  expect costs(tab, name) != [spare]
+  trim(tab, name)
+  expect costs(tab, name) == [spare]
+
+  kept = scenario.read(tab.stored(:local, "scenario") else "") else panic("it was kept")
+  withdrawals[39].limits = kept.withdrawals[39].limits
+  expect kept.withdrawals == withdrawals and kept.basin == basin
+  plain = Model(basin, withdrawals)
+  got = List.filled_by(36, month => plain.got(39, month)).sum().with_commas()
+  expect supplied(tab, name) == "It gets {got} of the {got} units asked for."
+}
+
+test "a trim that another tab's change turns down isn't announced" {
+  set_time_limit(120s)
+  tab = open_tab("/")
+  propose(tab, flats, 30)
+  theirs = file_of(sample.basin(), [])
+  tab.store(:local, "scenario", theirs, is_heard: false)
+  trim(tab, flats)
+  expect tab.stored(:local, "scenario") == theirs
+  expect tab.texts(css(".toast")).map(notice => notice.starts_with("Another tab")) == [true]
 }
