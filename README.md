@@ -54,13 +54,17 @@ These are **proved** for every basin, set of withdrawals and month. The files ar
 | Each figure in the water balance is the river's own total of that kind, from January 2027 through the chosen month. What's stored and what's in transit are each as that month ends. | ledger.stet |
 | No place takes more than reaches it, counting what its own reservoir kept. None goes short while water that it could have had goes by. | flow.stet |
 | What arrives at a place is exactly what the places just above it sent on, their reach's travel time earlier. | river.stet |
-| A withdrawal asks for its amount at its own place, between its dates, in its season and while it's switched on, and otherwise for nothing. | withdrawal.stet |
+| A withdrawal asks for its amount, or the month's limit if that's less, at its own place, between its dates, in its season and while it's switched on, and otherwise for nothing. | withdrawal.stet |
 | Adding a withdrawal changes nothing at a place before its water could have arrived, counting from the first month in which it asks for any. So it changes nothing upstream or on another branch, and one that's off or for 0 units changes nothing at all. | causality.stet, impact.stet |
 | Adding a withdrawal never leaves a place with more water arriving, or more to use, store or send on. | causality.stet |
 | The shortfall that's put down to withdrawals is exactly what the place would have used without them and now doesn't get. It's never more than the place lacks. A place's losses list every such month of the calendar once, in order, and no other. | impact.stet |
 | A month is "too soon" just when the place isn't short, a withdrawal upstream has begun to ask, and no withdrawal's water could have arrived yet. | impact.stet |
 | A month is "short anyway" just when the place is short, and by as much without the withdrawals. It's "less water" just when the place isn't short but is left with less. Where it's "too soon" or "no change", the place gets, uses, stores and sends on what it would have. | impact.stet |
 | Less water at the end of 2029 is reported just when the withdrawals leave less in the lakes and reaches. Its two figures are the changes in what's stored and what's in transit then, and neither is ever a gain. | impact.stet |
+| In each month, a withdrawal gets what it asks for out of what the older ones at its place have left. The withdrawals' totals add up to the water balance's for the whole calendar. | allotment.stet |
+| Each figure in a withdrawal's cost is the difference from the run in which only it is off, and none is ever a gain. There's nothing to list just when every place's shortfall and every other withdrawal's water are the same in every month, and 2029 ends with as much stored and in transit. | cost.stet, rivalry.stet |
+| A trimmed withdrawal gets all that it asks for, with nothing to list. Only its limits have changed, and it has one in just the months within its dates and season, none above its amount. | trim.stet |
+| In no trimmed month could it get one more unit, within its amount, at no cost, whatever it takes in later months. That's with the earlier months as they were trimmed. | trim.stet |
 | However a basin is edited, every place drains to the sea. A new place is joined where it was asked for, and what flowed into a removed place goes on to the next one down. The other places stay as they were, but for the reaches that take over a removed one. Removing a place removes its withdrawals and no others. | basin.stet, scenario.stet |
 | Removing a place never changes the travel time between any places that remain, or from one to the sea. Joined reaches get the evaporation given above. A place is found to be in the way of a removal just when its reach would take over 6 months. | basin.stet, place.stet, scenario.stet |
 | No edit leaves a scenario with over 40 places or 100 withdrawals, a blank or overlong name, an id that's used twice, or a withdrawal that has no place, any of which would stop it from being read back. Adding a place is refused just when there are 40, and adding a withdrawal just when there are 100. A new or edited place's name is checked on every call. | basin.stet, scenario.stet |
@@ -77,18 +81,21 @@ The proofs stop short of these, which are **only tested**. The plain model, in m
 - Which names count as blank or overlong. The claim and the editor use the same test, so it's tried on generated names.
 - How many units are put down to each headwater or destination, and that those headwaters are upstream. That's worked out in fractions, which are checked on every call to add up to 1. Each share is compared with the model's, rounded to a whole number next to it.
 - All that the page draws, which includes passing the right run, place and month to the rules, picking the rows of "Every shortfall" and totaling "Who falls short". A busy scenario's shortfalls and balance are read back from the page and compared with the model's, and so is the sentence on how 2029 ends, for generated withdrawals.
+- What a card shows: its name, the total that it asks for, and passing on what it gets and costs. Those are read back for scenarios whose answers are known.
 - That reaches on the map don't cross, and the calendar's shift as you move along the river.
 - That Open accepts whatever Save writes, and gives back the same scenario. That's tried on generated edits, and on the largest file that the limits allow.
-- The page's controls, including which edit each one makes, the numbers that a field takes, turning down a removal, and its saving, files and Undo.
+- The page's controls, including which edit each one makes, the numbers that a field takes, turning down a removal, putting a trimmed withdrawal into the scenario, and its saving, files and Undo.
 - That a keyboard can read what each tooltip says, and see each place that it tabs to.
 
-A file or a saved scenario is **checked as it's read**. It's refused if a figure is out of range, water runs uphill, an id is used twice, a withdrawal has no place or crossed dates, or there are over 40 places. It's refused too if it has a key that the page doesn't know, at any depth, or a place's name that's blank or over 24 characters, or over 100 withdrawals, and Open then says which key or which limit. Characters are counted as Unicode code points. A key that has a default may be left out. A file is also refused, unread, if it's over 200 KB, and that notice gives the limit on withdrawals too.
+A file or a saved scenario is **checked as it's read**. It's refused if a figure or a limit is out of range, a withdrawal's `limits` aren't 36 numbers or nulls, water runs uphill, an id is used twice, a withdrawal has no place or crossed dates, or there are over 40 places. It's refused too if it has a key that the page doesn't know, at any depth, or a place's name that's blank or over 24 characters, or over 100 withdrawals, and Open then says which key or which limit. Characters are counted as Unicode code points. A key that has a default may be left out, so a file from before there were limits opens with none. A file is also refused, unread, if it's over 200 KB, and that notice gives the limit on withdrawals too.
 
 ## The code
 
 In site/src, rules/ has the model, with no vars or views. state/ holds the scenario and the centered place. map/, panel/ and reports/ are the three parts of the screen.
 
-It uses Stet's look, icons, data_table, zoomable, undo, uploads, tabs, menus, dialog, toasts and tooltips. The place-by-month chart is a heat map with nothing to sort, so it's drawn by hand, and the next tab has its shortfalls in a data_table. These parts were left out:
+A card's cost is only worked out while it's unfolded, by running the 36 months again. With 40 places and 100 withdrawals, a slider step took about 0.1 s in Chromium, and each unfolded cost added under 2 ms. A trim took about 1 s.
+
+It uses Stet's look, icons, data_table, zoomable, undo, uploads, tabs, menus, dialog, toasts and tooltips. The place-by-month chart is a heat map with nothing to sort, so it's drawn by hand, and the next tab has its shortfalls in a data_table. A card's monthly limits are a calendar of fields, like the editor's, since a data_table's 36 rows would push "Who falls short" far away. These parts were left out:
 
 - panes, because the page scrolls as a whole and stacks on a phone, while panes fill a fixed frame.
 - tree_view and combobox, because the map already shows the tree and picks a place.
