@@ -14,7 +14,7 @@ A river basin browser. It follows monthly water through tributaries, reservoirs 
 - **Add a withdrawal,** and set its amount, dates and season. The panel lists who falls short. If the withdrawals leave less water stored or in transit as December 2029 ends, it then says how much less of each, whichever month is centered. The chart under the map shows each month's loss, apart from shortfalls that would have happened anyway, and hatches the months when it's too soon to be felt. The line under it describes the centered place and month.
 - **Each withdrawal's card** says what it gets. "What it costs" and "Monthly limits" unfold there, and "Trim to spare water" sets the limits so that it costs nothing. Cards whose places have the same name are numbered from the oldest, as in "Meridian #2".
 - **Water balance** accounts for every unit, with and without the withdrawals.
-- **Edit** changes inflows, demands, releases, reservoirs, travel times, evaporation and each year's rain, and adds or removes places.
+- **Edit** changes inflows, demands, releases, reservoirs, travel times, evaporation and each year's rain, and adds or removes places. "Flows into" there leads the centered place's reach to another place or to the sea.
 
 The Amount slider ends at 150, and its scale doubles until it's past the amount, up to 99,999. An arrow key moves the amount by one, and the scale holds still during a drag. A number may be typed with commas where the page would print them, as in 5,000, and any other comma is refused.
 
@@ -41,6 +41,9 @@ The scenario is kept in the browser. Changes can be undone until the page is rel
 - A trim replaces one withdrawal's limits and changes nothing else, and it's unavailable while that one is off. It goes through the months within the dates and season, earliest first. Each limit is the most, up to the amount, that the withdrawal would really get then with no cost to list, with the earlier months as just trimmed and nothing taken in the later ones. Other months get no limit. A notice gives the total that it now gets.
 - A trim is one step to undo, unless it leaves the limits as they were. Later edits don't trim again.
 - A place's months are hatched only until the first withdrawal's water could have arrived. A later withdrawal's wait isn't hatched again.
+- A reach may be led into a place of any kind, or into the sea, which several rivers may reach. It keeps its travel time and evaporation, and all that flowed into its place still does. A place with nothing flowing in stays. Every figure is worked out as if the basin had always been that way, and withdrawals keep their places, order and limits. It's one step to undo, and the centered place and month stay. The chart lists the moved branch just above the place that it joins, or last if that's the sea.
+- A reach can't be led into a place upstream of it. The ticket for "Flows into" said "anywhere in the basin", but that water would go in a circle, and every place must drain to the sea. Those places are listed last, as unavailable. To turn two places around, first lead the upper one somewhere else.
+- "Flows into" lists the sea and then the other places by name. Places that share a name are numbered from the oldest and say where they flow, as in "Meridian (no. 2, flowing into Heron Delta)". So does a place that's named "The sea".
 - When a place is removed, each reach that flowed into it takes over its reach. Their travel times add, and evaporations of a% and b% become a + b − ab/100, rounded to the nearest whole percent, halves up. If nothing flows into it, its reach goes with it. Its withdrawals go too, and one Undo restores it all.
 - A removal is refused if any reach would then take over 6 months. A notice names that reach's place, and the scenario, Undo and the centered place stay as they were.
 
