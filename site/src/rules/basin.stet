@@ -254,6 +254,31 @@ proof fn joining_keeps_journey(smaller: Basin, larger: Basin, gap: Int, from: In
   }
 }
 
+// A reach can end anywhere but at its own place or upstream, where the water would go in a circle.
+pub fn Basin.can_lead(self, at: Int, to: Int) -> Bool {
+  require 0 <= at < @places.size and 0 <= to <= @places.size
+
+  @travel_time(to, at) is none
+}
+
+// Makes the reach from `at` end at `to`, which may be the sea. Water only runs down the list, so
+// the whole branch moves to just before `to`.
+pub fn Basin.lead(edit self, at: Int, to: Int) {
+  require 0 <= at < @places.size and 0 <= to <= @places.size and @can_lead(at, to)
+
+  if @downstream[at] == to { return }
+  order = @order_for_leading(at, to)
+  ends = order.map(from => if from == at { to } else { @downstream[from] })
+  @downstream = ends.map(end => order.find(end) else order.size)
+  @places = order.map(from => @places[from])
+}
+
+fn Basin.order_for_leading(self, at: Int, to: Int) -> List<Int> {
+  List
+    .filled_by(@places.size, from => from)
+    .sorted_by(from => (if @travel_time(from, at) is none { 2 * from } else { 2 * to - 1 }, from))
+}
+
 fn Basin.unused_id(self) -> Int {
   claim every place in @places { place.id != result }
 

@@ -1,4 +1,5 @@
-import ./fixtures { fork, mill, orchard, peak, port, spring, steady }
+import ./fixtures { Growth, fork, grown, mill, orchard, peak, port, spring, steady }
+import ./model
 
 fn names(basin: Basin, positions: [Int]) -> Text {
   positions.map(at => basin.places[at].name).join(" ")
@@ -46,4 +47,58 @@ test "a year's rainfall scales its inflow, and no other year's" {
   var basin = fork()
   basin.rainfall = [50, 100, 33]
   expect [-1, 0, 11, 12, 24].map(month => basin.inflow(spring, month)) == [20, 10, 10, 20, 6]
+}
+
+test "a whole branch is led to a place that was after it, or before it" {
+  var basin = fork()
+  basin.lead(orchard, port)
+  expect basin.places.map(place => place.name) == ["Spring", "Mill", "Peak", "Orchard", "Port"]
+  expect basin.downstream == [1, 4, 3, 4, 5]
+  basin.lead(3, 0)
+  expect names(basin, basin.course(0)) == "Peak Orchard Spring Mill Port"
+}
+
+test "a place stays when its river is led into the sea" {
+  var basin = fork()
+  basin.lead(mill, basin.sea())
+  expect names(basin, basin.upstream(basin.sea())) == "Port Mill"
+  expect basin.places[0].name == "Port" and basin.upstream(0).is_empty()
+}
+
+test "a reach can't end at its own place or upstream of it" {
+  expect List.filled_by(6, to => fork().can_lead(orchard, to))
+    == [false, false, true, true, true, true]
+  expect List.filled_by(6, to => fork().can_lead(port, to))
+    == [false, false, false, false, false, true]
+}
+
+test "leading a reach to where it already ends doesn't even reorder the places" {
+  var basin = fork()
+  basin.lead(orchard, mill)
+  expect basin == fork()
+}
+
+// Each place, oldest first, with the id of the one that it flows into.
+fn links(basin: Basin) -> List<(Place, Int?)> {
+  List
+    .filled_by(basin.sea(), at => (basin.places[at], basin.places.get(basin.downstream[at])?.id))
+    .sorted_by(link => link.0.id)
+}
+
+test "any reach is led just as in the plain model" (
+  growth: List<Growth>,
+  rainfall: Years,
+  spot: u8,
+) {
+  var basin = grown(growth)
+  basin.rainfall = rainfall
+  at = Int(spot) % basin.sea()
+  for to in 0..=basin.sea() {
+    written = model.written_with_reach(basin, at, to)
+    expect basin.can_lead(at, to) == (written is not none)
+    expected = written else continue
+    var led = copy basin
+    led.lead(at, to)
+    expect links(led) == links(expected) and led.rainfall == rainfall
+  }
 }

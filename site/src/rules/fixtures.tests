@@ -36,7 +36,7 @@ pub fn fork() -> Basin {
   basin
 }
 
-pub type Growth = branch(u8, Place) | below(u8, Place) | remove(u8)
+pub type Growth = branch(u8, Place) | below(u8, Place) | remove(u8) | lead(u8, u8)
 
 pub fn grown(steps: [Growth]) -> Basin {
   var basin = fork()
@@ -47,6 +47,9 @@ pub fn grown(steps: [Growth]) -> Basin {
       :below(at, place) => _ = basin.add_below(Int(at) % count, place)
       :remove(at) => if count > 1 and basin.overstretched_without(Int(at) % count) is none {
         basin.remove(Int(at) % count)
+      }
+      :lead(at, to) => if basin.can_lead(Int(at) % count, Int(to) % (count + 1)) {
+        basin.lead(Int(at) % count, Int(to) % (count + 1))
       }
     }
   }

@@ -1,6 +1,8 @@
 // A slow, plain river for tests to compare with, written from README.md's "The model". It reads the
 // fields of a basin and its withdrawals, and calls none of the code that it checks.
-import ./basin { Basin }
+import json
+import ./basin { Basin, Years }
+import ./place { Place }
 import ./withdrawal { Withdrawal }
 
 // The river starts 20 years before January 2027, and stops as 2030 begins.
@@ -116,6 +118,34 @@ pub fn Model.in_transit(self, month: Int) -> Int {
 
   total
 }
+
+// The basin that someone would have written if the reach from `at` had always ended at `to`, with
+// the places that are farthest from the sea first. It's none if some water would never get there.
+pub fn written_with_reach(basin: Basin, at: Int, to: Int) -> Basin? {
+  sea = basin.places.size
+  var next = copy basin.downstream
+  next[at] = to
+  var hops = List.filled(sea, 0)
+  for source in 0..sea {
+    var here = source
+    while here != sea {
+      here = next[here]
+      hops[source] += 1
+      if hops[source] > sea { return none }
+    }
+  }
+
+  order = List.filled_by(sea, from => from).sorted_by(from => (-hops[from], -from))
+  file = json.encode(Written {
+    places: order.map(from => basin.places[from]),
+    downstream: order.map(from => order.find(next[from]) else sea),
+    rainfall: basin.rainfall,
+  })
+
+  json.try_decode<Basin>(file) else panic("water runs downhill in that order")
+}
+
+data Written is json.Json { places: List<Place>, downstream: List<Int>, rainfall: Years }
 
 // Whether `units` are the `exact` shares, each rounded to a whole number next to it, with those
 // that are nearest to the next one rounded up. So a share that's whole, or 0, has to stay as it is.

@@ -69,3 +69,36 @@ test "a rerun gives the same river as a run from the start" (sketch: Sketch, spl
   expect River(basin, withdrawals[..cut]).rerun(withdrawals[cut..])
     == River(basin, withdrawals[cut..])
 }
+
+// `written` has the same places as `basin`, in any order.
+fn expect_same_water(basin: Basin, written: Basin, withdrawals: [Withdrawal]) {
+  (river, plain) = (River(basin, withdrawals), Model(written, withdrawals))
+  for at, place in basin.places {
+    there = written.find(place.id) else panic("no place is lost")
+    for month in model.start..model.end {
+      (flow, turn) = (river.flow(at, month), plain.turn(there, month))
+      expect (flow.supply.total(), flow.shortfall(), flow.withdrawn, flow.stored, flow.sent)
+        == (turn.had, turn.short, turn.withdrawn, turn.stored, turn.sent)
+    }
+  }
+}
+
+test "a reach that's led away runs as if it always had, and as before once it's led back" (
+  sketch: Sketch,
+  source: u8,
+  end: u8,
+) {
+  (basin, withdrawals) = sketch.build()
+  at = Int(source) % basin.sea()
+  ends = List.filled_by(basin.sea() + 1, to => to).filter(to => basin.can_lead(at, to))
+  to = ends[Int(end) % ends.size]
+  var led = copy basin
+  led.lead(at, to)
+  written = model.written_with_reach(basin, at, to) else panic("it makes no circle")
+  expect_same_water(led, written, withdrawals)
+
+  moved = led.find(basin.places[at].id) else panic("no place is lost")
+  below = basin.places.get(basin.downstream[at])
+  led.lead(moved, led.places.find_where(place => place.id == below?.id) else led.sea())
+  expect_same_water(led, basin, withdrawals)
+}

@@ -144,6 +144,9 @@ pub fn Scenario.remove_place(edit self, at: Int) {
   @basin.remove(at)
 }
 
+// Makes the reach from `at` end at `to`. Withdrawals go by their places' ids, so they stay put.
+pub fn Scenario.lead(edit self, at: Int, to: Int) { @basin.lead(at, to) }
+
 table usual_figures(kind: Kind) -> Monthly {
   :headwater => [30, 35, 45, 50, 40, 25, 15, 15, 20, 25, 30, 30]
   :farm      => [0, 0, 5, 10, 20, 25, 25, 20, 10, 5, 0, 0]

@@ -18,6 +18,7 @@ type Edit =
   | tributary
   | downstream(Kind)
   | remove_place
+  | lead(u8)
   | set_place(Place)
   | set_rainfall(Rainfall)
   | add_withdrawals(u8, Units, Month)
@@ -33,6 +34,10 @@ test "whatever edits make reads back as it was saved" (edits: List<(u8, Edit)>) 
       :downstream(kind) => _ = saved.add_downstream(at, kind)
       :remove_place => if saved.basin.sea() > 1 and saved.basin.overstretched_without(at) is none {
         saved.remove_place(at)
+      }
+      :lead(end) => {
+        to = Int(end) % (saved.basin.sea() + 1)
+        if saved.basin.can_lead(at, to) { saved.lead(at, to) }
       }
       :set_place(place) => if is_name(place.name) { saved.set_place(at, place) }
       :set_rainfall(rainfall) => saved.set_rainfall(at % 3, rainfall)
