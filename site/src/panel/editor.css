@@ -1,6 +1,7 @@
 label { gap: 0.15rem; font-size: 0.8rem }
 label :global(input), select { width: 100%; min-width: 0 }
 .fields { display: grid; gap: 0.5rem; grid-auto-columns: minmax(0, 1fr); grid-auto-flow: column; align-items: end }
+.outlet { margin-bottom: 0.5rem }
 .months { display: grid; gap: 0.3rem; grid-template-columns: repeat(6, minmax(0, 1fr)); text-align: center }
 
 /* Each month's field is filled like a gauge, to show the shape of the year. */

@@ -1,7 +1,9 @@
 // The fields that describe a place. Each change takes effect as soon as it's entered.
 import ../rules/basin
 import ../rules/calendar
+import ../rules/outlets
 import ../rules/place { Kind, Percent, Place }
+import ../state/center
 import ../state/plan
 import ../words
 import ./number_field { NumberField }
@@ -22,6 +24,17 @@ fn change(at: Int, make_change: fn(edit Place)) {
 
 fn rename(at: Int, typed: Str) {
   if place.is_name(typed.trim()) { change(at, it => it.name = typed.trim()) }
+}
+
+// A pick reorders the places, so this goes by ids. The sea has none.
+fn lead_into(id: Int?) {
+  at = center.at
+  to = if id is some(picked) { plan.basin.find(picked) else return } else { plan.basin.sea() }
+  if not plan.basin.can_lead(at, to) { return }
+
+  // The center may only be standing in for a place that has gone, and it has to stay put.
+  center.go_to(at, center.month)
+  plan.change(it => it.lead(at, to))
 }
 
 pub view Editor(at: Int) {
@@ -84,6 +97,7 @@ view ReservoirFields(at: Int, shown: Place) {
 view ReachFields(at: Int, shown: Place) {
   <section>
     <h3>"The reach to {plan.basin.places.get(plan.basin.downstream[at])?.name else "the sea"}"</h3>
+    <OutletChoice at={at}/>
     <div class="fields">
       <label>
         "Travel time"
@@ -102,6 +116,30 @@ view ReachFields(at: Int, shown: Place) {
       />
     </div>
   </section>
+}
+
+view OutletChoice(at: Int) {
+  live places = outlets.others(plan.basin, at)
+  live below: Int? = plan.basin.places.get(plan.basin.downstream[at])?.id
+
+  <label class="outlet">
+    "Flows into"
+    <select value={@below} on.change={lead_into(value)}>
+      <option value="">{outlets.sea_label}</option>
+      for outlet in @places {
+        if not outlet.is_upstream { <option value={outlet.id}>{outlet.label}</option> }
+      }
+      if @places.any(outlet => outlet.is_upstream) {
+        <optgroup label="Upstream, so the water would go in a circle">
+          for outlet in @places {
+            if outlet.is_upstream {
+              <option value={outlet.id} disabled>{outlet.label}</option>
+            }
+          }
+        </optgroup>
+      }
+    </select>
+  </label>
 }
 
 view PercentField(label: Str, percent: Percent, on.enter: Percent) {

@@ -1,0 +1,175 @@
+// The ticket's cases for "Flows into".
+import test_tabs { BrowserTab, css, open_tab }
+import ../steps { card_button, choose_file, costs, limits, propose, supplied, table_rows, unfold }
+
+with test_tabs
+
+const choice = "Flows into"
+
+fn center(tab: BrowserTab, name: Str, topic: Str) {
+  tab.click("Center {name}")
+  tab.click(topic)
+}
+
+fn lead(tab: BrowserTab, name: Str, outlet: Str) {
+  center(tab, name, "Edit")
+  tab.type(choice, outlet)
+}
+
+fn shown(tab: BrowserTab) -> Text {
+  tab.texts(css(".outlet option[value='{tab.value(choice)}']")).join("")
+}
+
+fn centered(tab: BrowserTab) -> List<Text> { tab.texts(css(".panel h2, #month")) }
+
+// A place's row of the chart, or just the cells of it that match `kind`.
+fn cells(tab: BrowserTab, name: Str, kind: Str = ".cell") -> List<Text> {
+  row = tab.texts(css("[data-place] > .place")).find(name) else panic("every place has a row")
+  tab.texts(css("[data-place='{row}'] {kind}"))
+}
+
+// What Cotton Flats, Meridian and Heron Delta are short anyway, over the whole calendar.
+fn shortfalls(tab: BrowserTab) -> List<Int> {
+  ["Cotton Flats", "Meridian", "Heron Delta"].map(name => {
+    cells(tab, name, ".is-short").sum(units => units.to_int() else panic("it's under 1,000"))
+  })
+}
+
+// What the sea gets over the whole calendar, and the balance's total.
+fn balance(tab: BrowserTab) -> List<Text> {
+  tab.type("Month", "35")
+  tab.click("Water balance")
+  figures = tab.texts(css("tbody tr > :nth-child(3)"))
+  tab.click("Who feels it")
+  figures[5..]
+}
+
+// A place's water in May 2028, and then each headwater that it's from.
+fn water_in_may(tab: BrowserTab, name: Str) -> List<Text> {
+  center(tab, name, "Its water")
+  tab.type("Month", "16")
+  tab.texts(css(".summary > strong:first-child, #sources li"))
+}
+
+fn expect_ferry_at_meridian(tab: BrowserTab) {
+  expect shortfalls(tab) == [370, 96, 120] and tab.count(css(".cell.is-harmed")) == 0
+  expect balance(tab) == ["1,178", "9,774"]
+  water = water_in_may(tab, "Cotton Flats")
+  expect water[0] == "111 units" and not water.any(line => line.starts_with("Monsoon Hills"))
+}
+
+test "a whole branch moves in one step, and keeps its reach and the center" {
+  set_time_limit(120s)
+  tab = open_tab("/")
+  center(tab, "Lantern Ferry", "Edit")
+  expect shown(tab) == "Sunder Dam"
+  before = centered(tab)
+  tab.type(choice, "Meridian")
+  expect centered(tab) == before and before[0] == "Lantern Ferry" and shown(tab) == "Meridian"
+  expect (tab.value("Travel time"), tab.value("Evaporation on the way, %")) == ("1", "3")
+  expect tab.is_visible("Upstream to Tea Terraces") and tab.is_visible("Downstream to Meridian")
+  expect_ferry_at_meridian(tab)
+}
+
+test "leading it back brings back the sample, and Undo, a reload and a file all keep the move" {
+  set_time_limit(120s)
+  tab = open_tab("/")
+  lead(tab, "Lantern Ferry", "Meridian")
+  tab.type(choice, "Sunder Dam")
+  expect shortfalls(tab) == [16, 41, 22] and balance(tab) == ["639", "10,081"]
+
+  tab.click("Undo")
+  expect shown(tab) == "Meridian"
+  expect_ferry_at_meridian(tab)
+  tab.reload()
+  expect_ferry_at_meridian(tab)
+  for step in ["Save", "Start over", "Replace"] { tab.click(step) }
+  expect shortfalls(tab) == [16, 41, 22]
+  choose_file(tab, "moved.json", tab.downloads()[0].text())
+  expect_ferry_at_meridian(tab)
+}
+
+test "a branch can join farther up the river" {
+  set_time_limit(120s)
+  tab = open_tab("/")
+  lead(tab, "Date Oasis", "Sunder Dam")
+  water = water_in_may(tab, "Sunder Dam")
+  expect water[0] == "521 units"
+  for headwater in ["Kestrel Glacier", "Larch Fells", "Monsoon Hills", "Blue Springs"] {
+    expect water.any(line => line.starts_with(headwater))
+  }
+
+  expect shortfalls(tab) == [0, 23, 25] and balance(tab)[0] == "608"
+  _ = water_in_may(tab, "Date Oasis")
+  tab.click("Downstream to Sunder Dam")
+  expect centered(tab) == ["Sunder Dam", "June 2028"]
+}
+
+test "a place that's left with nothing flowing in stays, and goes short" {
+  set_time_limit(120s)
+  tab = open_tab("/")
+  lead(tab, "Meridian", "The sea")
+  expect shown(tab) == "The sea"
+  expect cells(tab, "Heron Delta") == List.filled(36, Text("20"))
+  expect water_in_may(tab, "Heron Delta") == ["0 units"]
+  expect balance(tab) == ["1,337", "10,081"]
+}
+
+test "a branch can flow into a headwater" {
+  set_time_limit(120s)
+  tab = open_tab("/")
+  lead(tab, "Cider Vale", "Kestrel Glacier")
+  expect water_in_may(tab, "Kestrel Glacier")
+    == ["273 units", "Kestrel Glacier May 2028 190", "Larch Fells Apr 2028 83"]
+  expect balance(tab)[0] == "878"
+  tab.click("Every shortfall")
+  expect table_rows(tab, 6).filter(row => row.starts_with("Barley Plain"))
+    == ["Barley Plain|Apr 2029|70|43|27|0", "Barley Plain|May 2029|80|59|21|0"]
+}
+
+fn hatched_months(tab: BrowserTab, name: Str) -> List<Int> {
+  List.filled_by(36, month => month).filter(month => {
+    not cells(tab, name, ".is-too_early[data-month='{month}']").is_empty()
+  })
+}
+
+test "a withdrawal moves with its place, and is felt along the new course" {
+  set_time_limit(120s)
+  (tab, oasis) = (open_tab("/"), "Date Oasis")
+  propose(tab, oasis, 10)
+  expect supplied(tab, oasis) == "It gets 324 of the 360 units asked for."
+  expect costs(tab, oasis).filter(line => line.ends_with("short"))
+    == ["Meridian 4 short", "Heron Delta 6 short"]
+  expect hatched_months(tab, "Meridian") == [0]
+
+  lead(tab, oasis, "Barley Plain")
+  tab.click("Withdrawals (1)")
+  expect supplied(tab, oasis) == "It gets 324 of the 360 units asked for."
+  expect costs(tab, oasis) == [
+    "Cotton Flats 12 short",
+    "Meridian 26 short",
+    "Heron Delta 3 short",
+    "The basin ends 2029 with 16 fewer units stored and 17 fewer in transit.",
+  ]
+  expect hatched_months(tab, "Meridian") == [0, 1, 2]
+}
+
+test "a trimmed withdrawal keeps its limits until it's trimmed again" {
+  set_time_limit(120s)
+  (tab, flats) = (open_tab("/"), "Cotton Flats")
+  propose(tab, flats, 30)
+  tab.click(card_button(flats, "Trim to spare water"))
+  expect supplied(tab, flats) == "It gets 668 of the 668 units asked for."
+  expect costs(tab, flats) == ["It takes only spare water."]
+  unfold(tab, flats, "Monthly limits")
+  trimmed = limits(tab)
+
+  lead(tab, "Date Oasis", "The sea")
+  tab.click("Withdrawals (1)")
+  unfold(tab, flats, "Monthly limits")
+  expect limits(tab) == trimmed
+  expect supplied(tab, flats) == "It gets 668 of the 668 units asked for."
+  expect costs(tab, flats).filter(line => line.ends_with("short")) == ["Heron Delta 338 short"]
+  tab.click(card_button(flats, "Trim to spare water"))
+  expect supplied(tab, flats) == "It gets 269 of the 269 units asked for."
+}
