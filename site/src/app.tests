@@ -46,6 +46,20 @@ test "so does an unfolded card, with the widest names and figures" {
   }
 }
 
+test "so does the choice of where a place flows, with the widest namesakes" {
+  set_time_limit(120s)
+  name = "W".repeat(24)
+  var basin = Basin(steady(name, :headwater, 50))
+  for at in 0..2 { basin.add_below(at, steady(name, :town, 5)) }
+  basin.add_branch(1, steady("Spring", :headwater, 5))
+  tab = open_with(file_of(basin, []))
+  tab.resize(each(320, 390), 800)
+  tab.click("Edit")
+  tab.type("Flows into", "{name} (no. 1, flowing into {name})")
+  expect not tab.overflows_horizontally(css("html"))
+  expect not tab.overflows_horizontally(css(".panel"))
+}
+
 test "the page survives being pressed at random" {
   set_time_limit(120s)
   tab = open_tab("/")

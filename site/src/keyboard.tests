@@ -88,3 +88,20 @@ test "a card's costs, trim and limits can all be worked from the keyboard" {
   tab.press("tab")
   expect tab.is_focused("Trim to spare water")
 }
+
+test "the arrow keys go through where a place can flow, and the list holds still" {
+  set_time_limit(120s)
+  tab = open_tab("/")
+  tab.click("Edit")
+  tab.focus("December")
+  tab.press("tab")
+
+  // Cider Vale comes between the first two, but it's upstream of Twin Bridges.
+  for name in ["Blue Springs", "Cotton Flats", "Date Oasis", "Heron Delta"] {
+    tab.press("down")
+    expect tab.is_focused("Flows into") and tab.is_visible("Downstream to {name}")
+  }
+
+  tab.press("tab")
+  expect tab.is_focused("Travel time") and tab.texts(css(".panel h2")) == ["Twin Bridges"]
+}

@@ -30,7 +30,7 @@ pub view BasinMap() {
   }
 
   task keep_center_in_view {
-    restart on center.at
+    restart on center.at, @layout
 
     bring_into_view(center.at)
   }

@@ -1,3 +1,4 @@
+h3 { overflow-wrap: anywhere }
 label { gap: 0.15rem; font-size: 0.8rem }
 label :global(input), select { width: 100%; min-width: 0 }
 .fields { display: grid; gap: 0.5rem; grid-auto-columns: minmax(0, 1fr); grid-auto-flow: column; align-items: end }

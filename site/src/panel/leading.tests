@@ -1,6 +1,12 @@
-// The ticket's cases for "Flows into".
+// "Flows into": first the ticket's cases, and then the odd ones.
 import test_tabs { BrowserTab, css, open_tab }
-import ../steps { card_button, choose_file, costs, limits, propose, supplied, table_rows, unfold }
+import ../rules/basin { Basin }
+import ../rules/fixtures { file_of, fork, hard_cases, pumps, steady }
+import ../rules/model { Model }
+import ../rules/scenario { Scenario }
+import ../steps {
+  card_button, choose_file, costs, limits, open_with, propose, supplied, table_rows, unfold,
+}
 
 with test_tabs
 
@@ -172,4 +178,87 @@ test "a trimmed withdrawal keeps its limits until it's trimmed again" {
   expect costs(tab, flats).filter(line => line.ends_with("short")) == ["Heron Delta 338 short"]
   tab.click(card_button(flats, "Trim to spare water"))
   expect supplied(tab, flats) == "It gets 269 of the 269 units asked for."
+}
+
+test "the places upstream are listed last, and can't be picked" {
+  tab = open_with(file_of(fork(), []))
+  center(tab, "Orchard", "Edit")
+  expect tab.texts(css(".outlet option")) == ["The sea", "Mill", "Port", "Spring", "Peak"]
+  expect tab.texts(css(".outlet option:disabled")) == ["Peak"]
+  tab.click("Center Port")
+  expect tab.texts(css(".outlet option:not(:disabled)")) == ["The sea"]
+}
+
+fn kept(tab: BrowserTab) -> Scenario {
+  scenario.read(tab.stored(:local, "scenario") else "") else panic("it was kept")
+}
+
+test "the right one of two namesakes is picked, whatever their ids" {
+  id = each(0, 7, Int.max_value(), Int.min_value())
+  var basin = Basin(steady("Source", :headwater, 50))
+  for _ in 0..2 { basin.add_below(basin.sea() - 1, steady("Mill", :town, 5)) }
+  file = file_of(basin, []).replace(`"id":0`, `"id":5`).replace(`"id":2`, `"id":` + "{id}")
+  tab = open_with(file)
+  center(tab, "Source", "Edit")
+  label = "Mill (no. {if id < 1 { 1 } else { 2 }}, flowing into the sea)"
+  tab.type(choice, label)
+  led = kept(tab).basin
+  expect shown(tab) == label
+  expect led.places[led.downstream[led.find(5) else panic("no place is lost")]].id == id
+}
+
+// The page opens on the place whose id is 3, and this basin has none.
+test "a mouth that stands in for the center stays centered when it's led away" {
+  var basin = Basin(steady("Source", :headwater, 50))
+  basin.add_below(0, steady("Port", :town, 5))
+  basin.lead(0, basin.sea())
+  tab = open_with(file_of(basin, []))
+  tab.click("Edit")
+  expect centered(tab) == ["Source", "May 2028"]
+  tab.type(choice, "Port")
+  expect centered(tab) == ["Source", "May 2028"] and shown(tab) == "Port"
+}
+
+test "Undo and Redo keep the center, and the panel follows the water" {
+  set_time_limit(120s)
+  tab = open_tab("/")
+  before = water_in_may(tab, "Date Oasis") + tab.texts(css("#destinations li"))
+  lead(tab, "Date Oasis", "Kestrel Glacier")
+  tab.click("Its water")
+  after = tab.texts(css("#destinations li"))
+  expect after.any(line => line.starts_with("Ashford"))
+  tab.click("Undo")
+  expect centered(tab) == ["Date Oasis", "May 2028"] and tab.is_disabled("Undo")
+  expect tab.texts(css(".summary > strong:first-child, #sources li, #destinations li")) == before
+  tab.click("Redo")
+  expect tab.texts(css("#destinations li")) == after
+}
+
+test "two tabs can't lead two places into each other" {
+  tab = open_with(file_of(fork(), []))
+  center(tab, "Orchard", "Edit")
+  var theirs = fork()
+  theirs.lead(fixtures.spring, fixtures.orchard)
+  tab.store(:local, "scenario", file_of(theirs, []), is_heard: false)
+  tab.type(choice, "Spring")
+  expect kept(tab).basin == theirs and shown(tab) == "Mill"
+  expect tab.texts(css(".outlet option:disabled")) == ["Peak", "Spring"]
+}
+
+test "the lower half of the longest river is led into its source, under 100 withdrawals" {
+  set_time_limit(120s)
+  basin = hard_cases()[1].0
+  withdrawals = pumps(basin, 100)
+  tab = open_with(file_of(basin, withdrawals))
+  tab.press_in("Center 19", "enter")
+  tab.click("Edit")
+  tab.type(choice, "The sea")
+  tab.press_in("Center 39", "enter")
+  tab.type(choice, "0")
+  led = kept(tab)
+  expect led.basin.places.map(place => place.id) == List.filled_by(40, at => (at + 20) % 40)
+  expect led.basin.downstream == basin.downstream and led.withdrawals == withdrawals
+
+  plain = Model(led.basin, withdrawals)
+  expect balance(tab)[0] == List.filled_by(36, month => plain.to_sea(month)).sum().with_commas()
 }
