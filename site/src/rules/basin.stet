@@ -254,9 +254,40 @@ proof fn joining_keeps_journey(smaller: Basin, larger: Basin, gap: Int, from: In
   }
 }
 
+// Where the place that's at `at` in `basin` is in `other`. The sea stays the sea.
+pub spec fn counterpart(basin: Basin, other: Basin, at: Int) -> Int {
+  if at < 0 or at >= basin.places.size { return other.places.size }
+  other.places.find_where(place => place.id == basin.places[at].id) else other.places.size
+}
+
+// Each place of `basin` is in `other`, with its reach and all else just as it is.
+pub spec fn is_within(basin: Basin, other: Basin) -> Bool {
+  every at in 0..basin.places.size {
+    there = counterpart(basin, other, at)
+    0 <= there < other.places.size and identical(other.places[there], basin.places[at])
+  }
+}
+
+// They have the same places and rain, though the places may be in another order.
+pub spec fn has_same_places(basin: Basin, other: Basin) -> Bool {
+  basin.places.size == other.places.size
+    and basin.rainfall == other.rainfall
+    and is_within(basin, other)
+    and is_within(other, basin)
+}
+
+// The reach from `at` in `before` now ends at `to`, and nothing else has changed but the order.
+pub spec fn is_led(after: Basin, before: Basin, at: Int, to: Int) -> Bool {
+  has_same_places(before, after) and every from in 0..before.places.size {
+    after.downstream[counterpart(before, after, from)]
+      == counterpart(before, after, if from == at { to } else { before.downstream[from] })
+  }
+}
+
 // A reach can end anywhere but at its own place or upstream, where the water would go in a circle.
 pub fn Basin.can_lead(self, at: Int, to: Int) -> Bool {
   require 0 <= at < @places.size and 0 <= to <= @places.size
+  claim result == not drains_to(self, to, at)
 
   @travel_time(to, at) is none
 }
@@ -265,6 +296,7 @@ pub fn Basin.can_lead(self, at: Int, to: Int) -> Bool {
 // the whole branch moves to just before `to`.
 pub fn Basin.lead(edit self, at: Int, to: Int) {
   require 0 <= at < @places.size and 0 <= to <= @places.size and @can_lead(at, to)
+  claim is_led(self, old self, at, to)
 
   if @downstream[at] == to { return }
   order = @order_for_leading(at, to)
@@ -274,9 +306,25 @@ pub fn Basin.lead(edit self, at: Int, to: Int) {
 }
 
 fn Basin.order_for_leading(self, at: Int, to: Int) -> List<Int> {
+  require 0 <= at < @places.size and 0 <= to <= @places.size
+  claim result.size == @places.size
+  claim every from in result { 0 <= from < @places.size }
+  claim every from in 0..@places.size { result.has(from) }
+  claim every later in 0..result.size {
+    every earlier in 0..later { goes_before(self, at, to, result[earlier], result[later]) }
+  }
+
   List
     .filled_by(@places.size, from => from)
     .sorted_by(from => (if @travel_time(from, at) is none { 2 * from } else { 2 * to - 1 }, from))
+}
+
+spec fn goes_before(basin: Basin, at: Int, to: Int, one: Int, other: Int) -> Bool {
+  match (drains_to(basin, one, at), drains_to(basin, other, at)) {
+    (true, false) => to <= other
+    (false, true) => one < to
+    else => one < other
+  }
 }
 
 fn Basin.unused_id(self) -> Int {

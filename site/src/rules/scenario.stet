@@ -1,6 +1,6 @@
 // All that a person can change: a basin, and the withdrawals that are proposed in it.
 import json { Json }
-import ./basin { Basin, Rainfall, has_same_journeys, is_joined_over }
+import ./basin { Basin, Rainfall, has_same_journeys, is_joined_over, is_led }
 import ./calendar { Month }
 import ./ids
 import ./keys
@@ -145,7 +145,13 @@ pub fn Scenario.remove_place(edit self, at: Int) {
 }
 
 // Makes the reach from `at` end at `to`. Withdrawals go by their places' ids, so they stay put.
-pub fn Scenario.lead(edit self, at: Int, to: Int) { @basin.lead(at, to) }
+pub fn Scenario.lead(edit self, at: Int, to: Int) {
+  require 0 <= at < @basin.places.size and 0 <= to <= @basin.places.size
+  require @basin.can_lead(at, to)
+  claim is_led(@basin, old @basin, at, to) and identical(@withdrawals, old @withdrawals)
+
+  @basin.lead(at, to)
+}
 
 table usual_figures(kind: Kind) -> Monthly {
   :headwater => [30, 35, 45, 50, 40, 25, 15, 15, 20, 25, 30, 30]
