@@ -70,8 +70,6 @@ pub proof fn order_is_unfelt(river: River, other: River, at: Int, step: Int) {
   }
 
   arrives_alike(river, other, at, step, at)
-  prove is_settled(basin, river.withdrawals, at, river.flows[at], step)
-  prove is_settled(other.basin, other.withdrawals, there, other.flows[there], step)
   shares_alike(basin.places[at], step - lead_in, river.flows[at][step], other.flows[there][step])
 }
 
