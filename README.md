@@ -41,7 +41,7 @@ The scenario is kept in the browser. Changes can be undone until the page is rel
 - A trim replaces one withdrawal's limits and changes nothing else, and it's unavailable while that one is off. It goes through the months within the dates and season, earliest first. Each limit is the most, up to the amount, that the withdrawal would really get then with no cost to list, with the earlier months as just trimmed and nothing taken in the later ones. Other months get no limit. A notice gives the total that it now gets.
 - A trim is one step to undo, unless it leaves the limits as they were. Later edits don't trim again.
 - A place's months are hatched only until the first withdrawal's water could have arrived. A later withdrawal's wait isn't hatched again.
-- A reach may be led into a place of any kind, or into the sea, which several rivers may reach. It keeps its travel time and evaporation, and all that flowed into its place still does. A place with nothing flowing in stays. Every figure is worked out as if the basin had always been that way, and withdrawals keep their places, order and limits. It's one step to undo, and the centered place and month stay. The chart lists the moved branch just above the place that it joins, or last if that's the sea.
+- A reach may be led into a place of any kind, or into the sea, which several rivers may reach. It keeps its travel time and evaporation, and all that flowed into its place still does. A place with nothing flowing in stays. Every figure is worked out as if the basin had always been that way, and withdrawals keep their places, order and limits. It's one step to undo, and the centered place and month stay. If the centered place moves on a zoomed map, the map follows it. The chart lists the moved branch just above the place that it joins, or last if that's the sea.
 - A reach can't be led into a place upstream of it. The ticket for "Flows into" said "anywhere in the basin", but that water would go in a circle, and every place must drain to the sea. Those places are listed last, as unavailable. To turn two places around, first lead the upper one somewhere else.
 - "Flows into" lists the sea and then the other places by name. Places that share a name are numbered from the oldest and say where they flow, as in "Meridian (no. 2, flowing into Heron Delta)". So does a place that's named "The sea".
 - When a place is removed, each reach that flowed into it takes over its reach. Their travel times add, and evaporations of a% and b% become a + b − ab/100, rounded to the nearest whole percent, halves up. If nothing flows into it, its reach goes with it. Its withdrawals go too, and one Undo restores it all.
@@ -69,6 +69,8 @@ These are **proved** for every basin, set of withdrawals and month. The files ar
 | A trimmed withdrawal gets all that it asks for, with nothing to list. Only its limits have changed, and it has one in just the months within its dates and season, none above its amount. | trim.stet |
 | In no trimmed month could it get one more unit, within its amount, at no cost, whatever it takes in later months. That's with the earlier months as they were trimmed. | trim.stet |
 | However a basin is edited, every place drains to the sea. A new place is joined where it was asked for, and what flowed into a removed place goes on to the next one down. The other places stay as they were, but for the reaches that take over a removed one. Removing a place removes its withdrawals and no others. | basin.stet, scenario.stet |
+| Leading a reach elsewhere changes where that one reach ends, and nothing else about any place, reach, withdrawal or year's rain. Only the order of the places may differ. A reach may end anywhere but at its own place or upstream of it. | basin.stet, scenario.stet |
+| A reach that was just led away can be led back, and that brings back every place's water and shortfall in every month. The order of the places never makes a difference to those. | leading.stet |
 | Removing a place never changes the travel time between any places that remain, or from one to the sea. Joined reaches get the evaporation given above. A place is found to be in the way of a removal just when its reach would take over 6 months. | basin.stet, place.stet, scenario.stet |
 | No edit leaves a scenario with over 40 places or 100 withdrawals, a blank or overlong name, an id that's used twice, or a withdrawal that has no place, any of which would stop it from being read back. Adding a place is refused just when there are 40, and adding a withdrawal just when there are 100. A new or edited place's name is checked on every call. | basin.stet, scenario.stet |
 | The units under "Where it came from" add up to the water that's there, and so do those under "Where it goes next". None is negative, and the only places that the water goes to are those on its way to the sea. | origins.stet, fate.stet, shares.stet |
@@ -85,6 +87,7 @@ The proofs stop short of these, which are **only tested**. The plain model, in m
 - How many units are put down to each headwater or destination, and that those headwaters are upstream. That's worked out in fractions, which are checked on every call to add up to 1. Each share is compared with the model's, rounded to a whole number next to it.
 - All that the page draws, which includes passing the right run, place and month to the rules, picking the rows of "Every shortfall" and totaling "Who falls short". A busy scenario's shortfalls and balance are read back from the page and compared with the model's, and so is the sentence on how 2029 ends, for generated withdrawals.
 - What a card shows: its name, the total that it asks for, and passing on what it gets and costs. Those are read back for scenarios whose answers are known.
+- What "Flows into" lists and shows, that no two of its labels are the same, and that a pick leads the centered place to the one that was picked and keeps the center. Leading is also compared with the plain model, which writes the basin out afresh.
 - That reaches on the map don't cross, and the calendar's shift as you move along the river.
 - That Open accepts whatever Save writes, and gives back the same scenario. That's tried on generated edits, and on the largest file that the limits allow.
 - The page's controls, including which edit each one makes, the numbers that a field takes, turning down a removal, putting a trimmed withdrawal into the scenario, and its saving, files and Undo.
@@ -94,12 +97,13 @@ A file or a saved scenario is **checked as it's read**. It's refused if a figure
 
 ## The code
 
-In site/src, rules/ has the model, with no vars or views. state/ holds the scenario and the centered place. map/, panel/ and reports/ are the three parts of the screen.
+In site/src, rules/ has the model, with no vars or views. state/ holds the scenario and the centered place. map/, panel/ and reports/ are the three parts of the screen. A basin lists each place before the one that it flows into, so leading a reach reorders the list. Whatever has to outlast that goes by a place's id, and not by its position.
 
 A card's cost is only worked out while it's unfolded, by running the 36 months again. With 40 places and 100 withdrawals, a slider step took about 0.1 s in Chromium, and each unfolded cost added under 2 ms. A trim took about 1 s.
 
 It uses Stet's look, icons, data_table, zoomable, undo, uploads, tabs, menus, dialog, toasts and tooltips. The place-by-month chart is a heat map with nothing to sort, so it's drawn by hand, and the next tab has its shortfalls in a data_table. A card's monthly limits are a calendar of fields, like the editor's, since a data_table's 36 rows would push "Who falls short" far away. These parts were left out:
 
 - panes, because the page scrolls as a whole and stacks on a phone, while panes fill a fixed frame.
-- tree_view and combobox, because the map already shows the tree and picks a place.
+- tree_view, because the map already shows the tree and picks a place.
+- combobox and the menus' Select, because "Flows into" has at most 40 plain choices. The browser's own select finds one by its first letters and suits a phone. As with "Travel time", an arrow key on the closed list is a pick, and so a step to undo.
 - shortcuts, because the few commands all have a button in view.

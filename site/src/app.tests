@@ -10,7 +10,7 @@ test "the guide opens and closes" {
   tab = open_tab("/")
   tab.click("How it works")
   expect tab.has_text(css("dialog"), "Upstream takes first.")
-  for rule in ["oldest first", "needn't add up", "a limit of 0", "A trim replaces"] {
+  for rule in ["oldest first", "needn't add up", "a limit of 0", "A trim replaces", "in a circle"] {
     expect tab.has_text(css("dialog"), rule)
   }
 

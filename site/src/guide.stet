@@ -50,6 +50,11 @@ view Sections() {
     "then or later. So early months may use up water that later ones could have had. Later edits "
     "don't trim it again, and its card shows any cost that they bring."
   </Section>
+  <Section title="Leading a river elsewhere">
+    "In Edit, “Flows into” moves a place and all that's upstream of it. It can't flow into one of "
+    "those, or the water would go in a circle. Every figure is worked out as if the basin had always "
+    "been that way. Withdrawals stay at their places, and aren't trimmed again."
+  </Section>
   <Section title="Dams">
     "A lake loses its evaporation, makes its scheduled release, supplies any withdrawal, and spills "
     "what it can't hold. So a dam can hide a withdrawal from those below it for many months."
