@@ -56,7 +56,7 @@ These are **proved** for every basin, set of withdrawals and month. The files ar
 | In whole units, all water that enters is used, lost, stored, in transit or delivered to the sea. | ledger.stet |
 | Each figure in the water balance is the river's own total of that kind, from January 2027 through the chosen month. What's stored and what's in transit are each as that month ends. | ledger.stet |
 | No place takes more than reaches it, counting what its own reservoir kept. None goes short while water that it could have had goes by. | flow.stet |
-| What arrives at a place is exactly what the places just above it sent on, their reach's travel time earlier. | river.stet |
+| What arrives at a place is exactly what left the places just above it, less each reach's evaporation and after its travel time. | river.stet |
 | A withdrawal asks for its amount, or the month's limit if that's less, at its own place, between its dates, in its season and while it's switched on, and otherwise for nothing. | withdrawal.stet |
 | Adding a withdrawal changes nothing at a place before its water could have arrived, counting from the first month in which it asks for any. So it changes nothing upstream or on another branch, and one that's off or for 0 units changes nothing at all. | causality.stet, impact.stet |
 | Adding a withdrawal never leaves a place with more water arriving, or more to use, store or send on. | causality.stet |
@@ -64,26 +64,30 @@ These are **proved** for every basin, set of withdrawals and month. The files ar
 | A month is "too soon" just when the place isn't short, a withdrawal upstream has begun to ask, and no withdrawal's water could have arrived yet. | impact.stet |
 | A month is "short anyway" just when the place is short, and by as much without the withdrawals. It's "less water" just when the place isn't short but is left with less. Where it's "too soon" or "no change", the place gets, uses, stores and sends on what it would have. | impact.stet |
 | Less water at the end of 2029 is reported just when the withdrawals leave less in the lakes and reaches. Its two figures are the changes in what's stored and what's in transit then, and neither is ever a gain. | impact.stet |
-| In each month, a withdrawal gets what it asks for out of what the older ones at its place have left. The withdrawals' totals add up to the water balance's for the whole calendar. | allotment.stet |
+| The withdrawals at a place are served from the lowest card up. In each month, each gets what it asks for, or else all that's left for it. The withdrawals' totals add up to the water balance's for the whole calendar. | allotment.stet |
 | Each figure in a withdrawal's cost is the difference from the run in which only it is off, and none is ever a gain. There's nothing to list just when every place's shortfall and every other withdrawal's water are the same in every month, and 2029 ends with as much stored and in transit. | cost.stet, rivalry.stet |
-| A trimmed withdrawal gets all that it asks for, with nothing to list. Only its limits have changed, and it has one in just the months within its dates and season, none above its amount. | trim.stet |
-| In no trimmed month could it get one more unit, within its amount, at no cost, whatever it takes in later months. That's with the earlier months as they were trimmed. | trim.stet |
-| However a basin is edited, every place drains to the sea. A new place is joined where it was asked for, and what flowed into a removed place goes on to the next one down. The other places stay as they were, but for the reaches that take over a removed one. Removing a place removes its withdrawals and no others. | basin.stet, scenario.stet |
+| Just after a trim, the withdrawal gets all that it asks for, with no cost to list. Only its limits have changed. Just the months within its dates and season have one, and none is above its amount. | trim.stet |
+| Each trimmed month gets the most that it can at no cost, up to the amount, given the earlier months as trimmed. Taking less in later months would free no more for it. | trim.stet |
+| However a basin is edited, every place drains to the sea. | basin.stet |
+| Joining a new place to the river, as a tributary or just downstream, leaves the other places as they were. | basin.stet |
 | Leading a reach elsewhere changes where that one reach ends, and nothing else about any place, reach, withdrawal or year's rain. Only the order of the places may differ. A reach may end anywhere but at its own place or upstream of it. | basin.stet, scenario.stet |
 | A reach that was just led away can be led back, and that brings back every place's water and shortfall in every month. The order of the places never makes a difference to those. | leading.stet |
-| Removing a place never changes the travel time between any places that remain, or from one to the sea. Joined reaches get the evaporation given above. A place is found to be in the way of a removal just when its reach would take over 6 months. | basin.stet, place.stet, scenario.stet |
-| No edit leaves a scenario with over 40 places or 100 withdrawals, a blank or overlong name, an id that's used twice, or a withdrawal that has no place, any of which would stop it from being read back. Adding a place is refused just when there are 40, and adding a withdrawal just when there are 100. A new or edited place's name is checked on every call. | basin.stet, scenario.stet |
+| When a place is removed, the reaches that flowed into it go on to the next place down, with the evaporation given above. Its withdrawals go with it, and nothing else changes. | basin.stet, place.stet, scenario.stet |
+| Removing a place never changes the travel time between any places that remain, or from one to the sea. The check before a removal objects just when a reach would take over 6 months. | basin.stet, scenario.stet |
+| No edit leaves a scenario with over 40 places or 100 withdrawals, a blank or overlong name, an id that's used twice, or a withdrawal that has no place. For names, that rests on a check each time one is set. Adding a place is refused just when there are 40, and adding a withdrawal just when there are 100. | basin.stet, scenario.stet |
 | The units under "Where it came from" add up to the water that's there, and so do those under "Where it goes next". None is negative, and the only places that the water goes to are those on its way to the sea. | origins.stet, fate.stet, shares.stet |
 
 The Amount slider's scale is proved to be at least 150, and past the amount unless that's 99,999. Holding it still during a drag is only tested.
 
-A claim in site/src/app.stet also proves that the function behind Open and Start over is only called after a yes, or after finding that the scenario is the sample. That finding is only tested.
+The step by which Open and Start over replace a scenario is proved, in site/src/app.stet, to come only after a yes, or after the page has found that the scenario is the sample. Finding that is only tested.
 
-The proofs stop short of these, which are **only tested**. The plain model, in model.tests, calls none of the code that it checks. It's compared on generated basins with withdrawals, on a busy one and on two of the largest.
+The proofs stop short of the things below, which are **only tested**. Several are compared with the plain model, a second and simpler working of the river in model.tests, which calls none of the code that it checks. That's done on generated basins with withdrawals, on a busy one and on two of the largest.
 
 - That no calculation overflows, panics or fails to finish. The proofs are about those that do finish.
-- Looking up a place's inflow, demand, release and capacity. The claims use the same lookups as the code, so the whole run is compared with the plain model.
-- Which names count as blank or overlong. The claim and the editor use the same test, so it's tried on generated names.
+- Looking up a place's inflow, demand, release and capacity, and scaling the inflow by the year's rain. The proofs take those figures on trust, so the whole run is compared with the plain model.
+- That the lowest card is the oldest, since no proof says that a new withdrawal goes on top.
+- That a new place or withdrawal goes where you asked for it, and that changing a place's figures, the rain or a withdrawal changes only that.
+- Which names count as blank or overlong. The proof and the editor use the same check, so it's tried on generated names.
 - How many units are put down to each headwater or destination, and that those headwaters are upstream. That's worked out in fractions, which are checked on every call to add up to 1. Each share is compared with the model's, rounded to a whole number next to it.
 - All that the page draws, which includes passing the right run, place and month to the rules, picking the rows of "Every shortfall" and totaling "Who falls short". A busy scenario's shortfalls and balance are read back from the page and compared with the model's, and so is the sentence on how 2029 ends, for generated withdrawals.
 - What a card shows: its name, the total that it asks for, and passing on what it gets and costs. Those are read back for scenarios whose answers are known.
