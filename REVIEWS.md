@@ -35,3 +35,47 @@ All of it was on the served page, in Chromium.
 - **Undo doesn't bring back a kept scenario that couldn't be read.** The page does warn that the next change replaces it. But Open then asks nothing and says "Undo brings back what you had", and Undo gives the sample, with no more offer to save the old one as a file.
 - **Two cards can have the same name.** Name one place "Well" and give it two withdrawals. Name another "Well #2" and give it one. Two cards read "Withdraw at Well #2", and the cost "The withdrawal at Well #2 63 less" could mean either.
 - **A tab that couldn't keep a change may never keep one again.** With storage full, add withdrawals in one tab, and then remove a place in another. The first tab doesn't take that up, and its later changes aren't kept even once there's room. It does go on saying that they couldn't be saved. With one tab, saving resumes.
+
+## 2027-01-08, second review, at ae75449
+
+Three more bugs, all in the page's controls. The first gives wrong totals without warning. No code has changed since the review above, so its two bugs still stand.
+
+### What I tried
+
+All of it was on the site that `stet release` builds, in Chromium, with an emulated phone for touch. I left the river's arithmetic to the review above.
+
+- A card's controls by typing, swiping and pressing straight after typing. Double clicks on the buttons that remove things, and where the focus goes afterward.
+- Tooltips and half-typed fields while the months play.
+- "Every shortfall": sorting by each column, its links, and a last page whose rows go away.
+- Overlapping labels on the map, after each of the sample's 171 possible leads and 256 pairs of new tributaries. There were none, except with long names.
+- Storage that the browser blocks, going Back to the page after another tab's change, and ids that are negative or above 2^53.
+- Figures ten times the sample's, dark mode, a 320 px screen, and 40 places near 99,999 with 100 withdrawals. Nothing panicked, and a trim took about 1 s.
+
+### Bugs
+
+**1. Typing a month into a withdrawal's "Through" also changes its "From", and the other way round.**
+
+- Input: open the sample and press "Add a withdrawal here". It runs from May 2028 through Dec 2029. Tab to "Through" and, with the list closed, type `Sep 2029`.
+- Right answer: May 2028 through Sep 2029, as when that month is picked from the list. The month that was asked for is after "From", so "From" has no reason to move. The withdrawal gets 510 units, and Cotton Flats is 129 short, Meridian 82 and Heron Delta 53.
+- What it did: "From" became Sep 2027, with no notice, and that was kept. Shortening the withdrawal raised it from 600 units to 750, with Cotton Flats 176 short, Meridian 154 and Heron Delta 91. One Undo gave Sep 2027 through Sep 2027, and it took a second to get the dates back.
+- Typing `Aug 2029` moved "From" to Apr 2027. With May 2028 through Jun 2028, typing `Mar 2028` into "From" moved "Through" to Mar 2029.
+
+**2. A place's tooltip keeps an earlier month's figures while the months play.**
+
+- Input: open the sample, press "Play the months", and at once rest the pointer on Twin Bridges. Wait until October 2028.
+- Right answer: "Sends on 21 from Larch Fells, 132 from Kestrel Glacier", or no tooltip. README.md says that a place's tooltip says whose water it sends on.
+- What it did: it still showed May's "Sends on 69 from Larch Fells, 61 from Kestrel Glacier", even after the pointer moved a little within the place. It names no month, so it reads as October's. The same happens to a place that has the keyboard's focus.
+
+**3. "Trim to spare water" can do nothing when it's pressed straight after typing an amount.**
+
+- Input: open the sample at 1440 × 900, press "Add a withdrawal here", and unfold "What it costs". Replace the 30 with 5 and, without Enter, click the middle of "Trim to spare water".
+- Right answer: the amount becomes 5 and is trimmed, so that it gets 9 of 9. That's what a second click does, and with 10 for the amount the first click trims.
+- What it did: the amount became 5, the button moved up 26 px during the click, and nothing was trimmed. There was no notice, and the card said "It gets 100 of the 100 units asked for", with its costs still listed. A tap on a phone is lost in the same way.
+
+### For the owner to decide
+
+- **On a phone, a scroll that starts on the Amount slider changes the amount.** At 390 × 800, one swipe up from the slider's right half scrolled the page and turned 30 into 125. Barley Plain went from 94 short to 790, with no notice, and a reload kept it. A plain slider does this in Chromium too, but here every card has one on the way down to "Who falls short". I saw it only with emulated touch.
+- **A reload drops a figure that was typed but not entered,** without asking. README.md says that it may.
+- **Long names print over each other on the map.** Rename Ashford to "Ashford Municipality" and Twin Bridges to "Twin Bridges Waterworks". Both are within the 24 characters.
+- **On a phone, three-digit shortfalls don't fit the chart's cells.** The last digit of a red cell is cut off, and brown ones run together, as in "450450". Pressing a cell still gives its figure.
+- **Two tabs that change the scenario at the same instant keep only one change,** and neither says so. It took a script to do that.
