@@ -59,6 +59,11 @@ pub fn costs(tab: BrowserTab, name: Str) -> List<Text> {
   tab.texts(in_card(name, ":is(.costs li, .spare)"))
 }
 
+// Each place under "Who falls short", with its total.
+pub fn losers(tab: BrowserTab) -> List<Text> {
+  tab.texts(css(".loser")).map(line => Text(line.cut_text(" short").0))
+}
+
 // The limits on the one card that shows them.
 pub fn limits(tab: BrowserTab) -> List<Int?> {
   List.filled_by(36, month => tab.value("Limit for {calendar.long_name(month)}").to_int())

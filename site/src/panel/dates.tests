@@ -1,0 +1,57 @@
+// A withdrawal's dates, as they're typed key by key with the list closed.
+import test_tabs { BrowserTab, css, open_tab }
+import ../rules/calendar
+import ../steps { losers, supplied }
+
+with test_tabs
+
+fn type_keys(tab: BrowserTab, field: Str, text: Str) {
+  tab.focus(field)
+  for key in text.chars {
+    tab.press(if key == ' ' { "space" } else { "{key}" })
+  }
+}
+
+fn type_and_leave(tab: BrowserTab, field: Str, text: Str) {
+  type_keys(tab, field, text)
+  tab.press("tab")
+}
+
+fn dates(tab: BrowserTab) -> Text {
+  ["From", "Through"]
+    .map(field => calendar.short_name(tab.value(field).to_int() else panic("it shows a month")))
+    .join(" to ")
+}
+
+fn with_new_withdrawal() -> BrowserTab {
+  tab = open_tab("/")
+  tab.click("Add a withdrawal here")
+  tab
+}
+
+test "typing into Through moves From only if the whole month is before it" {
+  set_time_limit(120s)
+  tab = with_new_withdrawal()
+  type_and_leave(tab, "Through", "Sep 2029")
+  expect dates(tab) == "May 2028 to Sep 2029"
+  expect supplied(tab, "Twin Bridges") == "It gets 510 of the 510 units asked for."
+  expect losers(tab) == ["Barley Plain 94", "Cotton Flats 129", "Meridian 82", "Heron Delta 53"]
+
+  tab.click("Undo")
+  expect dates(tab) == "May 2028 to Dec 2029"
+  expect supplied(tab, "Twin Bridges") == "It gets 600 of the 600 units asked for."
+
+  type_and_leave(tab, "Through", "Mar 2028")
+  expect dates(tab) == "Mar 2028 to Mar 2028"
+  expect supplied(tab, "Twin Bridges") == "It gets 30 of the 30 units asked for."
+}
+
+test "typing into From leaves a later Through alone" {
+  set_time_limit(120s)
+  tab = with_new_withdrawal()
+  tab.type("Through", "Jun 2028")
+  type_and_leave(tab, "From", "Mar 2028")
+  expect dates(tab) == "Mar 2028 to Jun 2028"
+  expect supplied(tab, "Twin Bridges") == "It gets 120 of the 120 units asked for."
+  expect losers(tab) == ["Barley Plain 3", "Cotton Flats 9", "Meridian 15", "Heron Delta 30"]
+}
