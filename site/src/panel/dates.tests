@@ -1,7 +1,10 @@
 // A withdrawal's dates, as they're typed key by key with the list closed.
 import test_tabs { BrowserTab, css, open_tab }
 import ../rules/calendar
-import ../steps { losers, supplied }
+import ../rules/basin { Basin }
+import ../rules/fixtures { file_of, steady }
+import ../rules/withdrawal { Withdrawal }
+import ../steps { losers, open_with, supplied }
 
 with test_tabs
 
@@ -54,4 +57,37 @@ test "typing into From leaves a later Through alone" {
   expect dates(tab) == "Mar 2028 to Jun 2028"
   expect supplied(tab, "Twin Bridges") == "It gets 120 of the 120 units asked for."
   expect losers(tab) == ["Barley Plain 3", "Cotton Flats 9", "Meridian 15", "Heron Delta 30"]
+}
+
+// A basin of one place is quick to draw.
+fn with_dates(first: Int, last: Int) -> BrowserTab {
+  pump = Withdrawal { id: 1, place_id: 0, amount: 30, first, last }
+  tab = open_with(file_of(Basin(steady("Spring", :headwater, 50)), [pump]))
+  tab.click("Withdrawals (1)")
+  tab
+}
+
+// The dates, what's kept, and whether there's a step to undo or to redo.
+fn outcome(tab: BrowserTab) -> (Text, Text?, Bool, Bool) {
+  (dates(tab), tab.stored(:local, "scenario"), tab.is_enabled("Undo"), tab.is_enabled("Redo"))
+}
+
+test "typing any month into either date is the same as picking it, and one Undo takes it back" {
+  set_time_limit(120s)
+  (field, year) = (each("From", "Through"), each(0..calendar.year_count))
+  tab = with_dates(16, 20)
+
+  // This leaves a step to redo, which only a real change may drop.
+  tab.type("Season", "Oct–Mar")
+  tab.click("Undo")
+  before = outcome(tab)
+  for month in 12 * year..12 * (year + 1) {
+    tab.type(field, calendar.short_name(month))
+    picked = outcome(tab)
+    if picked != before { tab.click("Undo") }
+    type_and_leave(tab, field, calendar.short_name(month))
+    expect outcome(tab) == picked
+    if picked != before { tab.click("Undo") }
+    expect outcome(tab) == before
+  }
 }
