@@ -18,6 +18,8 @@ A river basin browser. It follows monthly water through tributaries, reservoirs 
 
 The Amount slider ends at 150, and its scale doubles until it's past the amount, up to 99,999. An arrow key moves the amount by one, and the scale holds still during a drag. A number may be typed with commas where the page would print them, as in 5,000, and any other comma is refused.
 
+Moving "From" or "Through" past the other takes the other along. A month may be typed with the list closed. Typing lasts from the first letter until the focus leaves that date, and all that's chosen meanwhile counts as one pick of the last month, and one step to undo. So the other date may move while you type, but it goes back unless the month that you end on is past it. Outside of typing, each pick and each arrow key is a step.
+
 The scenario is kept in the browser. Changes can be undone until the page is reloaded, and Save and Open pass a scenario around as a file.
 
 - Open and Start over ask before they replace anything but the sample.
@@ -58,6 +60,7 @@ These are **proved** for every basin, set of withdrawals and month. The files ar
 | No place takes more than reaches it, counting what its own reservoir kept. None goes short while water that it could have had goes by. | flow.stet |
 | What arrives at a place is exactly what left the places just above it, less each reach's evaporation and after its travel time. | river.stet |
 | A withdrawal asks for its amount, or the month's limit if that's less, at its own place, between its dates, in its season and while it's switched on, and otherwise for nothing. | withdrawal.stet |
+| Setting one of a withdrawal's dates moves the other only if it's past it, and then to the same month. Nothing else about the withdrawal changes. | withdrawal.stet |
 | Adding a withdrawal changes nothing at a place before its water could have arrived, counting from the first month in which it asks for any. So it changes nothing upstream or on another branch, and one that's off or for 0 units changes nothing at all. | causality.stet, impact.stet |
 | Adding a withdrawal never leaves a place with more water arriving, or more to use, store or send on. | causality.stet |
 | The shortfall that's put down to withdrawals is exactly what the place would have used without them and now doesn't get. It's never more than the place lacks. A place's losses list every such month of the calendar once, in order, and no other. | impact.stet |

@@ -91,3 +91,66 @@ test "typing any month into either date is the same as picking it, and one Undo 
     expect outcome(tab) == before
   }
 }
+
+test "each pick and each arrow is a step of its own, and so is each visit's typing" {
+  set_time_limit(120s)
+  tab = with_dates(16, 16)
+  tab.press_in("Through", "up")
+  tab.press("down")
+  tab.type("Through", "Jan 2028")
+  tab.type("Through", "Dec 2028")
+  type_and_leave(tab, "Through", "Jun 2027")
+  type_and_leave(tab, "Through", "Jul 2029")
+  for expected in [
+    "Jun 2027 to Jul 2029", "Jun 2027 to Jun 2027", "Jan 2028 to Dec 2028", "Jan 2028 to Jan 2028",
+    "Apr 2028 to May 2028", "Apr 2028 to Apr 2028",
+  ] {
+    expect dates(tab) == expected
+    tab.click("Undo")
+  }
+
+  expect dates(tab) == "May 2028 to May 2028" and tab.is_disabled("Undo")
+}
+
+test "typing shows at once, and may be finished by an arrow or a pick" {
+  set_time_limit(120s)
+  tab = with_dates(16, 35)
+  type_keys(tab, "Through", "Apr 2028")
+  expect dates(tab) == "Apr 2028 to Apr 2028" and tab.is_enabled("Undo")
+  if each(true, false) {
+    for _ in 0..2 { tab.press("down") }
+  } else {
+    tab.type("Through", "Jun 2028")
+  }
+
+  expect dates(tab) == "May 2028 to Jun 2028"
+  tab.click("Undo")
+  expect dates(tab) == "May 2028 to Dec 2029" and tab.is_disabled("Undo")
+}
+
+test "a drag that ends the typing is one more step" {
+  set_time_limit(120s)
+  tab = with_dates(16, 35)
+  type_keys(tab, "Through", "Sep 2029")
+  tab.point_at("Amount", 100, 8)
+  tab.pointer_down()
+  for x in [110.0, 120.0] { tab.point_at("Amount", x, 8) }
+  tab.pointer_up()
+  tab.click("Undo")
+  expect tab.value("Amount") == "30" and dates(tab) == "May 2028 to Sep 2029"
+  tab.click("Undo")
+  expect dates(tab) == "May 2028 to Dec 2029" and tab.is_disabled("Undo")
+}
+
+test "typing on after another tab's change builds on that change" {
+  set_time_limit(120s)
+  tab = with_dates(16, 35)
+  type_keys(tab, "Through", "Sep 2029")
+  theirs = Withdrawal { id: 1, place_id: 0, amount: 7, first: 2, last: 32 }
+  tab.store(:local, "scenario", file_of(Basin(steady("Spring", :headwater, 50)), [theirs]))
+  expect tab.is_disabled("Undo")
+  tab.press("up")
+  expect tab.value("Amount") == "7" and dates(tab) == "Mar 2027 to Aug 2029"
+  tab.click("Undo")
+  expect tab.value("Amount") == "7" and dates(tab) == "Mar 2027 to Sep 2029"
+}

@@ -4,9 +4,9 @@ import widgets/toasts
 import ../rules/calendar { Month }
 import ../rules/place { Units }
 import ../rules/trim { trimmed }
-import ../rules/withdrawal { Season, Withdrawal, no_limits }
+import ../rules/withdrawal { End, Season, Withdrawal, no_limits }
 import ../state/center
-import ../state/plan
+import ../state/plan { Gesture }
 import ../words
 import ./costs { Costs }
 import ./limits { MonthlyLimits }
@@ -127,15 +127,16 @@ view Amount(withdrawal: Withdrawal) {
   } else {
     scale_for(withdrawal.amount)
   }
+  live sliding = Gesture.sliding(withdrawal.id)
 
   fn slide(amount: Units) {
     @drag = Drag { amount, scale: @scale }
-    plan.change(it => it.set_withdrawal(Withdrawal { ..withdrawal, amount }), is_slide: true)
+    plan.change(it => it.set_withdrawal(Withdrawal { ..withdrawal, amount }), gesture: @sliding)
   }
 
   fn let_go() {
     @drag = none
-    plan.end_slide()
+    plan.finish(@sliding)
   }
 
   <div class="amount">
@@ -147,7 +148,7 @@ view Amount(withdrawal: Withdrawal) {
       value={withdrawal.amount}
       on.input={slide(value)}
       on.change={let_go()}
-      on.pointerdown={plan.end_slide()}
+      on.pointerdown={plan.finish(@sliding)}
     />
     <NumberField
       aria-label="Units a month"
@@ -159,23 +160,9 @@ view Amount(withdrawal: Withdrawal) {
   </div>
 }
 
-// Moving one end past the other takes the other along.
 view Period(withdrawal: Withdrawal) {
   <div class="period">
-    <MonthChoice
-      label="From"
-      month={withdrawal.first}
-      on.choose={save(Withdrawal { ..withdrawal, first: value, last: max(withdrawal.last, value) })}
-    />
-    <MonthChoice
-      label="Through"
-      month={withdrawal.last}
-      on.choose={save(Withdrawal {
-        ..withdrawal,
-        first: min(withdrawal.first, value),
-        last: value,
-      })}
-    />
+    for end in End.all { <DateChoice withdrawal={withdrawal} end={end}/> }
     <label>
       "Season"
       <select
@@ -188,10 +175,34 @@ view Period(withdrawal: Withdrawal) {
   </div>
 }
 
-view MonthChoice(label: Str, month: Month, on.choose: Month) {
+// On the way to "Sep 2029", the browser picks Sep 2027 at the "S". It doesn't say when typing has
+// ended, so that lasts from the first letter until the focus leaves.
+view DateChoice(withdrawal: Withdrawal, end: End) {
+  var is_typing = false
+  live typing = Gesture.typing(withdrawal.id, end)
+
+  fn choose(month: Month) {
+    plan.change(
+      it => if it.withdrawals.first_where(each => each.id == withdrawal.id) is some(untouched) {
+        it.set_withdrawal(untouched.with_date(end, month))
+      },
+      gesture: if @is_typing { @typing } else { none },
+    )
+  }
+
+  fn leave() {
+    @is_typing = false
+    plan.finish(@typing)
+  }
+
   <label>
-    {label}
-    <select value={month} on.change={on.choose(value)}>
+    {end.label}
+    <select
+      value={withdrawal.date(end)}
+      on.keydown={if event.key.char_count() == 1 and event.key != " " { @is_typing = true }}
+      on.change={choose(value)}
+      on.blur={leave()}
+    >
       for each in 0..calendar.month_count {
         <option value={each}>{calendar.short_name(each)}</option>
       }

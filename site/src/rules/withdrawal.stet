@@ -35,6 +35,29 @@ pub data Withdrawal {
   limits: Limits = no_limits,
 } where first <= last
 
+pub table End | label: Str {
+  first | "From"
+  last | "Through"
+}
+
+pub fn Withdrawal.date(self, end: End) -> Month {
+  if end == :first { @first } else { @last }
+}
+
+// Moving one end past the other takes the other along.
+pub fn Withdrawal.with_date(self, end: End, month: Month) -> Withdrawal {
+  claim (result.first, result.last) == match end {
+    :first => (month, if month > @last { month } else { @last })
+    :last => (if month < @first { month } else { @first }, month)
+  }
+  claim identical(result, Withdrawal { ..self, first: result.first, last: result.last })
+
+  match end {
+    :first => Withdrawal { ..self, first: month, last: max(@last, month) }
+    :last => Withdrawal { ..self, first: min(@first, month), last: month }
+  }
+}
+
 // Whether a withdrawal wants any water in a month. This is what the claims go by, so it shares no
 // code with `asks`.
 pub spec fn draws_in(withdrawal: Withdrawal, month: Int) -> Bool {

@@ -8,13 +8,20 @@ import ../rules/impact { Impact }
 import ../rules/origins { Origins }
 import ../rules/sample
 import ../rules/scenario { Scenario }
+import ../rules/withdrawal { End }
 
 const storage_key = "scenario"
 
 var history = undo.History<Scenario>.new(max_steps: 200)
 
-// This is true while a slider is being dragged, so that the whole drag is one step to undo.
-var is_sliding = false
+// A use of a control that passes through other values on its way to the one that's meant. The id is
+// a withdrawal's.
+pub type Gesture = sliding(id: Int) | typing(id: Int, end: End)
+
+// A gesture only joins the history once it's over, since it may end where it began.
+data Unfinished { gesture: Gesture, before: Scenario }
+
+var unfinished: Unfinished? = none
 
 live saved = storage.slot(
   storage_key,
@@ -32,8 +39,9 @@ pub live river = @impact.after
 pub live allotments = Allotments(@river)
 pub live origins = Origins(@river)
 pub live is_unreadable = @saved.is_unreadable
-pub live can_undo = @history.can_undo()
-pub live can_redo = @history.can_redo()
+live is_midway = @unfinished is some(step) and step.before != @current
+pub live can_undo = @history.can_undo() or @is_midway
+pub live can_redo = @history.can_redo() and not @is_midway
 
 task guard_unkept_changes {
   run while @saved.has_failed
@@ -43,18 +51,21 @@ task guard_unkept_changes {
 
 pub fn kept_text() -> Text? { Storage.get(:local, storage_key) }
 
-// Returns none if the change was turned down.
+// Returns none if the change was turned down. Each change in a gesture replaces the one before, so
+// the gesture is one step to undo, and the values that it passed through leave no trace.
 pub fn change<R: Owned>(
   make_change: fn(edit Scenario) -> R,
-  is_slide: Bool = false,
+  gesture: Gesture? = none,
 ) -> ignorable R? {
-  before = copy @current
+  if @unfinished?.gesture != gesture { finish_any() }
+  before = copy (@unfinished?.before else @current)
   var next = copy before
   answer = make_change(edit next)
-  if next != before {
-    if not save(next) { return none }
-    if not (is_slide and @is_sliding) { @history.record(before) }
-    @is_sliding = is_slide
+  if next != @current and not save(next) { return none }
+  if gesture is some(begun) {
+    @unfinished = Unfinished { gesture: begun, before }
+  } else if next != before {
+    @history.record(before)
   }
 
   answer
@@ -66,15 +77,23 @@ pub fn has_own_work() -> Bool { @current != Scenario(sample.basin()) }
 // Returns false if it was turned down.
 pub fn replace_all(next: Scenario) -> Bool { change(it => it = copy next) is not none }
 
-pub fn end_slide() { @is_sliding = false }
+// Another control's gesture may have begun by the time that this one hears of its end.
+pub fn finish(gesture: Gesture) {
+  if @unfinished?.gesture == gesture { finish_any() }
+}
+
+fn finish_any() {
+  if @unfinished.take() is some(step) and step.before != @current { @history.record(step.before) }
+}
 
 pub fn step_back() {
-  end_slide()
+  finish_any()
   var next = copy @current
   if @history.undo(edit next) { _ = save(next) }
 }
 
 pub fn step_forward() {
+  finish_any()
   var next = copy @current
   if @history.redo(edit next) { _ = save(next) }
 }
@@ -99,6 +118,6 @@ fn save(next: Scenario) -> Bool {
 
 // Another tab has changed the scenario, and Undo mustn't erase its work.
 fn forget() {
-  end_slide()
+  @unfinished = none
   @history.clear()
 }
