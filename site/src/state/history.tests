@@ -1,0 +1,56 @@
+// Undo and Redo, over many changes and over a key that's held.
+import test_tabs { BrowserTab, css, open_tab }
+import ../rules/basin { Basin }
+import ../rules/fixtures { file_of, steady }
+import ../steps { enter, open_with }
+
+with test_tabs
+
+fn hold(tab: BrowserTab, key: Str, presses: Int) {
+  tab.key_down(key)
+  for _ in 1..presses { tab.key_repeat(key) }
+  tab.key_up(key)
+}
+
+// Returns how many times it could be pressed.
+fn press_until_unavailable(tab: BrowserTab, button: Str) -> Int {
+  var presses = 0
+  while tab.is_enabled(button) {
+    tab.press_in(button, "enter")
+    presses += 1
+  }
+
+  presses
+}
+
+test "holding an arrow on the slider is one step, and Undo goes on past Start over" {
+  set_time_limit(120s)
+  tab = open_tab("/")
+  tab.click("Edit")
+  enter(tab, "Name", "My town")
+  for step in ["Start over", "Replace", "Add a withdrawal here"] { tab.click(step) }
+  tab.focus("Amount")
+  hold(tab, "right", 200)
+  expect tab.value("Units a month") == "230"
+  tab.click("Undo")
+  expect tab.value("Units a month") == "30"
+  tab.click("Undo")
+  expect tab.count(css(".withdrawal")) == 0
+  tab.click("Undo")
+  expect tab.is_visible("Center My town")
+}
+
+// A basin of two places is quick to draw. With the sample, this takes over five minutes.
+test "Undo goes back through 1,200 changes to what was loaded, and Redo forward again" {
+  set_time_limit(10m)
+  var basin = Basin(steady("Spring", :headwater, 50))
+  basin.add_below(0, steady("Ashford", :town, 15))
+  loaded = file_of(basin, [])
+  tab = open_with(loaded)
+  for step in ["Edit", "Remove this place", "Add a withdrawal here"] { tab.press_in(step, "enter") }
+  for amount in 31..=1_230 { enter(tab, "Units a month", "{amount}") }
+  expect press_until_unavailable(tab, "Undo") == 1_202
+  expect tab.stored(:local, "scenario") == loaded and tab.is_visible("Center Ashford")
+  expect press_until_unavailable(tab, "Redo") == 1_202
+  expect not tab.is_visible("Center Ashford") and tab.value("Units a month") == "1230"
+}
