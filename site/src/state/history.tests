@@ -1,7 +1,7 @@
 // Undo and Redo, over many changes and over a key that's held.
 import test_tabs { BrowserTab, css, open_tab }
 import ../rules/basin { Basin }
-import ../rules/fixtures { file_of, steady }
+import ../rules/fixtures { file_of, pumps, steady }
 import ../steps { enter, open_with }
 
 with test_tabs
@@ -53,4 +53,50 @@ test "Undo goes back through 1,200 changes to what was loaded, and Redo forward 
   expect tab.stored(:local, "scenario") == loaded and tab.is_visible("Center Ashford")
   expect press_until_unavailable(tab, "Redo") == 1_202
   expect not tab.is_visible("Center Ashford") and tab.value("Units a month") == "1230"
+}
+
+type Presses = Int where 1 <= it <= 4
+type Step = add | switch | amount(u8) | hold(is_up: Bool, presses: Presses) | undo | redo
+type Steps = List<Step> where it.size <= 10
+
+fn take_step(tab: BrowserTab, step: Step) {
+  card = ".withdrawal:first-child"
+  match step {
+    :add => tab.press_in("Add a withdrawal here", "enter")
+    :switch => tab.press_in(css("{card} [role=switch]"), "space")
+    :amount(units) => enter(tab, css("{card} [aria-label='Units a month']"), "{units}")
+    :hold(is_up, presses) => {
+      tab.focus(css("{card} [aria-label='Amount']"))
+      hold(tab, if is_up { "right" } else { "left" }, presses)
+    }
+    :undo => if tab.is_enabled("Undo") { tab.press_in("Undo", "enter") }
+    :redo => if tab.is_enabled("Redo") { tab.press_in("Redo", "enter") }
+  }
+}
+
+test "Undo and Redo go through just the scenarios that each act ended on" (steps: Steps) {
+  set_time_limit(120s)
+  basin = Basin(steady("Spring", :headwater, 50))
+  loaded = file_of(basin, pumps(basin, 1))
+  tab = open_with(loaded)
+  tab.click("Withdrawals (1)")
+  var seen: List<Text> = [loaded], at = 0
+  for step in steps {
+    take_step(tab, step)
+    kept = tab.stored(:local, "scenario") else panic("it's kept")
+    if step is :undo {
+      at = max(at - 1, 0)
+    } else if step is :redo {
+      at = min(at + 1, seen.size - 1)
+    } else if kept != seen[at] {
+      at += 1
+      seen.truncate(at)
+      seen.push(kept)
+    }
+
+    expect kept == seen[at]
+    expect (tab.is_enabled("Undo"), tab.is_enabled("Redo")) == (at > 0, at < seen.size - 1)
+  }
+
+  expect press_until_unavailable(tab, "Undo") == at and tab.stored(:local, "scenario") == loaded
 }
