@@ -16,14 +16,14 @@ A river basin browser. It follows monthly water through tributaries, reservoirs 
 - **Water balance** accounts for every unit, with and without the withdrawals.
 - **Edit** changes inflows, demands, releases, reservoirs, travel times, evaporation and each year's rain, and adds or removes places. "Flows into" there leads the centered place's reach to another place or to the sea.
 
-The Amount slider ends at 150, and its scale doubles until it's past the amount, up to 99,999. An arrow key moves the amount by one, and the scale holds still during a drag. A number may be typed with commas where the page would print them, as in 5,000, and any other comma is refused.
+The Amount slider ends at 150, and its scale doubles until it's past the amount, up to 99,999. An arrow key moves the amount by one, and the scale holds still during a drag. A drag is one step to undo, and so is holding a key. A number may be typed with commas where the page would print them, as in 5,000, and any other comma is refused.
 
 Moving "From" or "Through" past the other takes the other along. A month may be typed with the list closed. Typing lasts from the first letter until the focus leaves that date, and all that's chosen meanwhile counts as one pick of the last month, and one step to undo. So the other date may move while you type, but it goes back unless the month that you end on is past it. Outside of typing, each pick and each arrow key is a step.
 
-The scenario is kept in the browser. Changes can be undone until the page is reloaded, and Save and Open pass a scenario around as a file.
+The scenario is kept in the browser. Every change can be undone, however many follow it, until the page is reloaded or another tab changes the scenario. Save and Open pass a scenario around as a file.
 
 - Open and Start over ask before they replace anything but the sample.
-- Tabs share the scenario. One that has missed another's change takes it up, and turns down its own next step.
+- Tabs share the scenario, and a change in one empties Undo and Redo in the others. One that has missed another's change takes it up, and turns down its own next step.
 - If what was kept can't be read, as when it has an unknown key or breaks a limit on names or withdrawals, the page says so and offers it as a file, until the next change replaces it.
 - If the browser can't keep a change, the page says so, and the browser asks before it's closed.
 - What's typed in a field but not entered may be lost, as may the last minute of changes in a browser that's killed.

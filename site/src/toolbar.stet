@@ -102,7 +102,7 @@ fn replace_with(next: Scenario, name: Str) {
   is_agreed = not plan.has_own_work()
     or await dialog.confirm(
       "Replace your scenario with {name}?",
-      detail: "Undo can't bring it back once this page is closed or reloaded. To keep it, Save it first.",
+      detail: "Undo can't bring it back once this page is closed or reloaded, or another tab changes the scenario. To keep it, Save it first.",
       accept: "Replace",
       is_destructive: true,
     )

@@ -118,6 +118,8 @@ fn scale_for(amount: Units) -> Int {
 
 data Drag { amount: Units, scale: Int }
 
+fn is_stepping_key(key: Str) -> Bool { key.starts_with("Arrow") or key.starts_with("Page") }
+
 view Amount(withdrawal: Withdrawal) {
   // A drag keeps the scale that it began with. One that ends where it began has no `change` event,
   // so it also stops counting once the amount is set in another way.
@@ -129,6 +131,9 @@ view Amount(withdrawal: Withdrawal) {
   }
   live sliding = Gesture.sliding(withdrawal.id)
 
+  // A held key has a `change` event at each repeat, and the gesture goes on until it's lifted.
+  var is_key_held = false
+
   fn slide(amount: Units) {
     @drag = Drag { amount, scale: @scale }
     plan.change(it => it.set_withdrawal(Withdrawal { ..withdrawal, amount }), gesture: @sliding)
@@ -136,6 +141,11 @@ view Amount(withdrawal: Withdrawal) {
 
   fn let_go() {
     @drag = none
+    if not @is_key_held { plan.finish(@sliding) }
+  }
+
+  fn lift_key() {
+    @is_key_held = false
     plan.finish(@sliding)
   }
 
@@ -149,6 +159,9 @@ view Amount(withdrawal: Withdrawal) {
       on.input={slide(value)}
       on.change={let_go()}
       on.pointerdown={plan.finish(@sliding)}
+      on.keydown={if is_stepping_key(event.key) { @is_key_held = true }}
+      on.keyup={if is_stepping_key(event.key) { lift_key() }}
+      on.blur={lift_key()}
     />
     <NumberField
       aria-label="Units a month"

@@ -100,3 +100,26 @@ test "Undo and Redo go through just the scenarios that each act ended on" (steps
 
   expect press_until_unavailable(tab, "Undo") == at and tab.stored(:local, "scenario") == loaded
 }
+
+test "a held key's step ends with the focus, if the key is lifted somewhere else" {
+  set_time_limit(120s)
+  tab = open_tab("/")
+  tab.click("Add a withdrawal here")
+  tab.focus("Amount")
+  tab.key_down("right")
+  tab.key_repeat("right")
+  tab.focus("Season")
+  tab.key_up("right")
+  for amount in ["50", "60"] { tab.type("Amount", amount) }
+  for amount in ["50", "32", "30"] {
+    tab.click("Undo")
+    expect tab.value("Units a month") == amount
+  }
+}
+
+test "the question before a replacement names all that empties Undo" {
+  set_time_limit(120s)
+  tab = open_tab("/")
+  for step in ["Add a withdrawal here", "Start over"] { tab.click(step) }
+  for cause in ["closed", "reloaded", "another tab"] { expect tab.has_text(css("dialog"), cause) }
+}

@@ -15,7 +15,7 @@ const storage_key = "scenario"
 // It never forgets a step, since the oldest may be the only copy of someone's work.
 type History = undo.History<Scenario> where it.max_steps == Size.largest()
 
-var history: History = undo.History<Scenario>.new(max_steps: 200)
+var history: History = undo.History<Scenario>.new(max_steps: Size.largest())
 
 // A use of a control that passes through other values on its way to the one that's meant. The id is
 // a withdrawal's.
