@@ -42,3 +42,25 @@ test "a swipe up from the Amount slider only scrolls, and a tap there sets the a
   tab.click("Undo")
   expect tab.value("Units a month") == "30"
 }
+
+// The page's text has the buttons that are unavailable and the value in each field.
+fn shown_and_kept(tab: BrowserTab) -> (Text, Text?) {
+  (tab.screen(), tab.stored(:local, "scenario"))
+}
+
+test "a swipe that scrolls changes nothing, from any part of any slider and at any slant" {
+  set_time_limit(120s)
+  tab = phone_with_withdrawal()
+  names = ["Month", "Amount"]
+  expect tab.count(css("input[type=range]")) == names.size
+  (slider, along) = (names[each(0..names.size)], each(0.05, 0.22, 0.8))
+
+  // This leaves a step to redo, which any change would drop.
+  tab.type("Season", "Oct–Mar")
+  tab.click("Undo")
+  before = shown_and_kept(tab)
+  for (right, down) in [(0.0, -170.0), (0.0, 170.0), (40.0, -120.0), (-15.0, 60.0), (50.0, -50.0)] {
+    expect swipe(tab, slider, along, right, down)
+    expect shown_and_kept(tab) == before
+  }
+}
