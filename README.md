@@ -16,7 +16,7 @@ A river basin browser. It follows monthly water through tributaries, reservoirs 
 - **Water balance** accounts for every unit, with and without the withdrawals.
 - **Edit** changes inflows, demands, releases, reservoirs, travel times, evaporation and each year's rain, and adds or removes places. "Flows into" there leads the centered place's reach to another place or to the sea.
 
-The Amount slider ends at 150, and its scale doubles until it's past the amount, up to 99,999. An arrow key moves the amount by one, and the scale holds still during a drag. A drag is one step to undo, and so is holding a key. A number may be typed with commas where the page would print them, as in 5,000, and any other comma is refused.
+The Amount slider ends at 150, and its scale doubles until it's past the amount, up to 99,999. An arrow key moves the amount by one, and the scale holds still during a drag. A drag is one step to undo, and so is holding a key. A swipe that scrolls the page changes nothing, even if it starts on that slider or on the bars that pick the month. A number may be typed with commas where the page would print them, as in 5,000, and any other comma is refused.
 
 Moving "From" or "Through" past the other takes the other along. A month may be typed with the list closed. Typing lasts from the first letter until the focus leaves that date, and all that's chosen meanwhile counts as one pick of the last month, and one step to undo. So the other date may move while you type, but it goes back unless the month that you end on is past it. Outside of typing, each pick and each arrow key is a step.
 

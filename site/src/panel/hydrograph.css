@@ -9,10 +9,10 @@ svg { display: block; width: 100%; height: 4.2rem; overflow: visible }
 .demand, .cursor { fill: none; stroke: var(--foreground); stroke-width: 1.5; vector-effect: non-scaling-stroke }
 
 /* The slider lies unseen over the bars. With a thumb that's one bar wide, the two line up. */
-input { position: absolute; inset: 0; width: 100%; height: 100%; margin: 0; padding: 0; opacity: 0; appearance: none; cursor: ew-resize }
+.plot :global(input) { position: absolute; inset: 0; width: 100%; height: 100%; margin: 0; padding: 0; opacity: 0; appearance: none; cursor: ew-resize }
 .plot { container-type: inline-size }
-input::-webkit-slider-thumb { appearance: none; width: calc(100cqw / 36); height: 4.2rem; border: 0 }
-input::-moz-range-thumb { width: calc(100cqw / 36); height: 4.2rem; border: 0 }
+.plot :global(input)::-webkit-slider-thumb { appearance: none; width: calc(100cqw / 36); height: 4.2rem; border: 0 }
+.plot :global(input)::-moz-range-thumb { width: calc(100cqw / 36); height: 4.2rem; border: 0 }
 
 .years { display: flex }
 .years span { flex: 1; padding: 0.15rem 0.3rem 0; border-left: 1px solid var(--border) }

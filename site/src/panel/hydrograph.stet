@@ -4,6 +4,7 @@ import ../rules/calendar
 import ../state/center
 import ../state/plan
 import ../symbols
+import ./slider { Slider }
 
 // The drawing has a unit of width for each month.
 const height = 100.0
@@ -28,14 +29,13 @@ pub view Hydrograph() {
         if center.place.kind.uses_water { <path class="demand" d={demand_line()}/> }
         <rect class="cursor" x={center.month} y="-6" width="1" height={height + 8.0}/>
       </svg>
-      <input
-        type="range"
+      <Slider
         min="0"
         max={calendar.month_count - 1}
         aria-label="Month"
         aria-valuetext={calendar.long_name(center.month)}
-        value={center.month}
-        on.input={center.set_month(value)}
+        number={center.month}
+        on.slide={center.set_month(value)}
       />
     </div>
     <div class="years" aria-hidden="true">

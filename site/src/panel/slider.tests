@@ -64,3 +64,45 @@ test "a swipe that scrolls changes nothing, from any part of any slider and at a
     expect shown_and_kept(tab) == before
   }
 }
+
+test "a finger's drag along the Amount slider shows as it goes, and each is one step" {
+  set_time_limit(120s)
+  tab = phone_with_withdrawal()
+  box = tab.bounding_box("Amount")
+  expect not swipe(tab, "Amount", 0.22, box.width, 6.0)
+  expect tab.value("Units a month") == "150"
+
+  tab.finger_down("Amount", box.width * 0.8, 8)
+  tab.finger_move("Amount", -20, 8)
+  expect tab.value("Units a month") == "0"
+  tab.finger_up()
+  for amount in ["150", "30"] {
+    tab.click("Undo")
+    expect tab.value("Units a month") == amount
+  }
+}
+
+test "a finger that has only landed changes nothing that another tab could see" {
+  set_time_limit(120s)
+  tab = phone_with_withdrawal()
+  kept = tab.stored(:local, "scenario")
+  tab.finger_down("Amount", tab.bounding_box("Amount").width * 0.8, 8)
+  expect tab.stored(:local, "scenario") == kept
+}
+
+test "after a scroll or an interrupted touch, the keys and a tap still work a slider" {
+  set_time_limit(120s)
+  tab = phone_with_withdrawal()
+  (slider, next, middle) = each(("Amount", "31", "75"), ("Month", "17", "18"))
+  if each(true, false) {
+    expect swipe(tab, slider, 0.8, 0.0, -100.0)
+  } else {
+    tab.finger_down(slider, 20, 8)
+    tab.cancel_touch()
+  }
+
+  tab.press_in(slider, "right")
+  expect tab.value(slider) == next
+  expect not swipe(tab, slider, 0.502, 0.0, 0.0)
+  expect tab.value(slider) == middle
+}

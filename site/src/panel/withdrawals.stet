@@ -11,6 +11,7 @@ import ../words
 import ./costs { Costs }
 import ./limits { MonthlyLimits }
 import ./number_field { NumberField }
+import ./slider { Slider }
 
 const usual_amount = 30
 const usual_scale = 150
@@ -121,8 +122,7 @@ data Drag { amount: Units, scale: Int }
 fn is_stepping_key(key: Str) -> Bool { key.starts_with("Arrow") or key.starts_with("Page") }
 
 view Amount(withdrawal: Withdrawal) {
-  // A drag keeps the scale that it began with. One that ends where it began has no `change` event,
-  // so it also stops counting once the amount is set in another way.
+  // A drag keeps the scale that it began with, unless the amount is set in another way meanwhile.
   var drag: Drag? = none
   live scale = if @drag is some(drag) and drag.amount == withdrawal.amount {
     drag.scale
@@ -131,7 +131,7 @@ view Amount(withdrawal: Withdrawal) {
   }
   live sliding = Gesture.sliding(withdrawal.id)
 
-  // A held key has a `change` event at each repeat, and the gesture goes on until it's lifted.
+  // The slider lets go at each repeat of a held key, but the gesture goes on until it's lifted.
   var is_key_held = false
 
   fn slide(amount: Units) {
@@ -150,15 +150,13 @@ view Amount(withdrawal: Withdrawal) {
   }
 
   <div class="amount">
-    <input
-      type="range"
+    <Slider
       aria-label="Amount"
       min="0"
       max={@scale}
-      value={withdrawal.amount}
-      on.input={slide(value)}
-      on.change={let_go()}
-      on.pointerdown={plan.finish(@sliding)}
+      number={withdrawal.amount}
+      on.slide={slide(value)}
+      on.let_go={let_go()}
       on.keydown={if is_stepping_key(event.key) { @is_key_held = true }}
       on.keyup={if is_stepping_key(event.key) { lift_key() }}
       on.blur={lift_key()}
