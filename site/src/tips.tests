@@ -1,5 +1,6 @@
 // An open tooltip, as what's shown changes under it.
 import test_tabs { BrowserTab, css, open_tab, role, wait }
+import ./rules/fixtures { busy, file_of }
 
 with test_tabs
 
@@ -24,4 +25,45 @@ test "a place's tooltip doesn't keep May's figures while the months play" {
   tab.hover("Center Twin Bridges")
   wait(1s)
   expect tab.texts(role(:tooltip)) == [october]
+}
+
+// None of these is a press or a key, which would close the tooltip anyway.
+type Change = month | center | timing | scenario
+
+fn make(tab: BrowserTab, change: Change) {
+  match change {
+    :month => tab.fire_event("Next month", "click")
+    :center => tab.fire_event(css("[data-place='15'] [data-month='16']"), "click")
+    :timing => tab.fire_event("Same month everywhere", "click")
+    :scenario => {
+      (basin, withdrawals) = busy()
+      tab.store(:local, "scenario", file_of(basin, withdrawals))
+    }
+  }
+}
+
+test "whatever changes, an open tooltip says what's now true of the thing that it's on" {
+  set_time_limit(120s)
+  (target, is_focused) = each(
+    ("Center Ashford", true),
+    ("Center Ashford", false),
+    (css("[data-from='0'] .strand"), false),
+    (css("[data-place='2'] [data-month='17']"), false),
+  )
+
+  // The change comes as the tooltip is about to open, or once it has.
+  rest = each(150ms, 1s)
+  tab = open_tab("/")
+  for change in Change.all {
+    tab.hover(css("h1"))
+    tab.focus("Start over")
+    if is_focused { tab.press_in("Center Highgate Dam", "tab") } else { tab.hover(target) }
+    wait(rest)
+    if rest == 1s { expect tab.count(role(:tooltip)) == 1 }
+    make(tab, change)
+    for pause in [0ms, 200ms, 1s] {
+      wait(pause)
+      expect tab.texts(role(:tooltip)).all(said => said == tab.attribute(target, "data-tip"))
+    }
+  }
 }
