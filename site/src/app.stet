@@ -4,6 +4,7 @@ import widgets/tooltips
 import ./map/map { BasinMap }
 import ./panel/panel { Panel }
 import ./reports/reports { Reports }
+import ./state/center
 import ./state/plan
 import ./toolbar { Toolbar, UnreadableNotice }
 
@@ -29,6 +30,7 @@ view Page() {
     </main>
     <dialog.ConfirmDialog/>
     <toasts.ToastList class="notices"/>
-    <tooltips.Tooltips popup_class="tip"/>
+    // A tooltip reads its words once, so it's closed when anything that they come from changes.
+    <tooltips.Tooltips key={(plan.current, center.at, center.month, map.timing)} popup_class="tip"/>
   </div>
 }

@@ -10,7 +10,7 @@ import ./marker { Marker }
 import ./scene { Strand, Timing }
 import ./terrain { Terrain }
 
-var timing = Timing.with_water
+pub var timing = Timing.with_water
 
 live layout = Layout(plan.basin)
 live months = scene.months_seen(plan.basin, center.at, center.month, @timing)
