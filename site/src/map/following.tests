@@ -67,3 +67,67 @@ test "a phone opens on the centered place, among 40 that each flow into the sea"
   tab.reload()
   expect is_on_map(tab, centered)
 }
+
+// The chart's cell centers a place without touching the map or the focus.
+fn center_from_chart(tab: BrowserTab, at: Int) {
+  tab.fire_event(css("[data-place='{at}'] [data-month='16']"), "click")
+}
+
+// The tallest and the widest that a basin can be, and one between.
+fn shapes() -> List<Basin> {
+  var chain = Basin(steady("Spring", :headwater, 50))
+  for at in 0..39 { chain.add_below(at, steady("Town {at}", :town, 1)) }
+  var comb = mouths(6)
+  for at in 0..12 { comb.add_below(at, steady("Town {at}", :town, 1)) }
+  [mouths(40), chain, comb]
+}
+
+const windows: List<(Int, Int)> = [(390, 800), (844, 390), (1366, 650)]
+
+test "whatever the shape, the window and the zoom, the map shows each place that's centered" {
+  set_time_limit(5m)
+  basin = shapes()[each(0..3)]
+  last = basin.places.size - 1
+  tab = open_with(file_of(basin, []))
+  for (width, height) in windows {
+    tab.resize(width, height)
+    expect is_on_map(tab, centered)
+    tab.reload()
+    expect is_on_map(tab, centered)
+    for zoom in ["Show all", "Zoom in", "Zoom in", "Zoom in"] {
+      tab.press_in(zoom, "enter")
+      for at in [0, last / 2, last - 1, last] {
+        center_from_chart(tab, at)
+        expect is_on_map(tab, centered)
+      }
+    }
+  }
+}
+
+test "a map that's panned away stays there, until the same place is centered again" {
+  set_time_limit(120s)
+  tab = open_tab("/")
+  for _ in 0..3 { tab.press_in("Zoom in", "enter") }
+  center_from_chart(tab, 0)
+  tab.focus("Map of the basin")
+  for _ in 0..10 { tab.press("right") }
+  for step in ["Next month", "Add a withdrawal here"] { tab.click(step) }
+  expect not is_on_map(tab, centered)
+  center_from_chart(tab, 0)
+  expect is_on_map(tab, centered)
+}
+
+test "each place is on the map and in the window as it takes the focus, even while Tab is held" {
+  set_time_limit(5m)
+  (basin, (width, height)) = (shapes()[each(0..3)], windows[each(0..3)])
+  tab = open_with(file_of(basin, []))
+  tab.resize(width, height)
+  for _ in 0..2 { tab.press_in("Zoom in", "enter") }
+  window = BoundingBox { x: 0.0, y: 0.0, width: F64(width), height: F64(height) }
+  tab.focus("Map of the basin")
+  tab.key_down("tab")
+  for at in 0..basin.places.size {
+    if at > 0 { tab.key_repeat("tab") }
+    expect is_on_map(tab, focused) and holds(window, disc(tab, focused))
+  }
+}
