@@ -10,6 +10,7 @@ A river basin browser. It follows monthly water through tributaries, reservoirs 
 ## Using it
 
 - **Press a place to center it.** Each color is one headwater's water, and a place's tooltip says whose it sends on. A tooltip closes when the month, the center or the scenario changes. The panel shows where this month's water came from and where it ends up. The bars there pick the month.
+- **Zoom and pan the map** by hand. It opens on the centered place, and pans to a place whenever that's centered or tabbed to.
 - **Move up or down the river,** and the calendar shifts by the travel time. The map shows each place in the month when that same water passes, or all of them in one month if you prefer.
 - **Add a withdrawal,** and set its amount, dates and season. The panel lists who falls short. If the withdrawals leave less water stored or in transit as December 2029 ends, it then says how much less of each, whichever month is centered. The chart under the map shows each month's loss, apart from shortfalls that would have happened anyway, and hatches the months when it's too soon to be felt. The line under it describes the centered place and month.
 - **Each withdrawal's card** says what it gets. "What it costs" and "Monthly limits" unfold there, and "Trim to spare water" sets the limits so that it costs nothing. Cards whose places have the same name are numbered from the oldest, as in "Meridian #2".

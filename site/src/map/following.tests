@@ -22,7 +22,9 @@ fn disc(tab: BrowserTab, which: Str) -> BoundingBox {
 
 fn is_on_map(tab: BrowserTab, which: Str) -> Bool {
   wait(300ms)
-  holds(tab.bounding_box(css(".frame")), disc(tab, which))
+  place = disc(tab, which)
+  holds(tab.bounding_box(css(".frame")), place)
+    and not place.overlaps(tab.bounding_box(css(".zoomable-buttons")))
 }
 
 // Each headwater flows straight into the sea, which makes the tallest map.
@@ -130,4 +132,29 @@ test "each place is on the map and in the window as it takes the focus, even whi
     if at > 0 { tab.key_repeat("tab") }
     expect is_on_map(tab, focused) and holds(window, disc(tab, focused))
   }
+}
+
+test "a focus that only returns to a place leaves the map where it was panned to" {
+  set_time_limit(120s)
+  tab = open_tab("/")
+  for _ in 0..3 { tab.press_in("Zoom in", "enter") }
+  tab.press_in("Map of the basin", "tab")
+  expect is_on_map(tab, focused)
+  tab.scroll_by("Map of the basin", 900, 0)
+  tab.fire_event("Center Kestrel Glacier", "focus")
+  expect not is_on_map(tab, focused)
+}
+
+test "a drag goes on from where the map was brought to, without a jump" {
+  set_time_limit(120s)
+  tab = open_with(file_of(mouths(8), []))
+  tab.press_in("Zoom in", "enter")
+  center_from_chart(tab, 0)
+  expect is_on_map(tab, centered)
+  before = disc(tab, centered)
+  tab.point_at("Map of the basin", 20, 100)
+  tab.pointer_down()
+  tab.point_at("Map of the basin", 20, 130)
+  after = disc(tab, centered)
+  expect (after.x - before.x).abs() < 1.0 and (after.y - before.y - 30.0).abs() < 1.0
 }

@@ -1,5 +1,8 @@
 // The map: the river as a braid of its headwaters' water, and a marker to press for each place.
+import page
+import extra/gestures { Motion }
 import extra/zoomable { Zoom, Zoomable }
+import extra/zoomable/zoom { Extent }
 import ../rules/calendar
 import ../state/center
 import ../state/plan
@@ -22,23 +25,33 @@ pub view BasinMap() {
   var zoom = Zoom(scale: if Window.size().0 < 700 { 2.6 } else { 1.0 })
 
   fn bring_into_view(at: Int) {
+    if @zoom.scale == 1.0 { return }
+    frame = page.rect("#map-frame") else return
+    picture = page.rect("#map-frame .zoomable-fit") else return
     point = @layout.points[at]
-    edge = 0.5 / @zoom.scale
-    x = (point.x / @layout.width).clamp(edge, 1.0 - edge)
-    y = (point.y / @layout.height).clamp(edge, 1.0 - edge)
-    @zoom = Zoom(scale: @zoom.scale, x: x, y: y)
+    @zoom = Zoom(scale: @zoom.scale, x: point.x / @layout.width, y: point.y / @layout.height)
+
+    // A motion of nothing stops at the edges as a drag does, so the next drag won't jump.
+    (across, down) = (Extent(frame.width, picture.width), Extent(frame.height, picture.height))
+    @zoom.follow(Motion { x: 0.0, y: 0.0 }, across, down, @zoom.scale)
+  }
+
+  fn follow_focus(at: Int) {
+    bring_into_view(at)
+    Window.scroll_into_view("map-frame")
   }
 
   task keep_center_in_view {
-    restart on center.at, @layout
+    restart on center.at, center.moves, @layout
 
+    await next_draw()
     bring_into_view(center.at)
   }
 
   <section class="map" aria-label="Map">
-    <div class="frame" style.aspect-ratio={@layout.width / @layout.height}>
+    <div id="map-frame" class="frame" style.--shape={@layout.width / @layout.height}>
       <Zoomable label="Map of the basin" zoom={edit @zoom} fills={true}>
-        <Drawing on.tab_to={bring_into_view(value)}/>
+        <Drawing on.tab_to={follow_focus(value)}/>
       </Zoomable>
     </div>
     <footer>

@@ -1,13 +1,20 @@
 // A place on the map, as it is in one month.
+import browser
 import icons { Icon }
+import page
 import ../rules/calendar
 import ../state/center
 import ../state/plan
 import ../symbols
 import ./curve { Point }
 
-// `on.tab_to` leaves out the focus that a press gives, or the map would move from under the
-// pointer.
+// This leaves out the focus that a press gives, or the map would move from under the pointer. It
+// also leaves out the focus that returns with the window, which comes from no other element.
+fn is_from_keyboard(focus: BasicEvent) -> Bool {
+  page.exists(".marker:focus-visible")
+    and browser.event_of(focus.handle)?.as<FocusEvent>()?.related_target is not none
+}
+
 pub view Marker(
   at: Int,
   month: Int,
@@ -33,7 +40,7 @@ pub view Marker(
     aria-pressed={at == center.at}
     data-tip={tip}
     on.click={center.go_to(at, month)}
-    on.keyup={if event.key == "Tab" { on.tab_to() }}
+    on.focus={if is_from_keyboard(event) { on.tab_to() }}
     on.keydown.enter={center.go_to(at, month)}
     on.keydown.space.prevent={center.go_to(at, month)}
   >

@@ -7,6 +7,9 @@ import ./plan
 var place_id = 3
 pub var month: Month = 16
 
+// How often a place has been centered, which counts one that already was.
+pub var moves = 0
+
 // If the place has gone, the mouth of the river stands in for it.
 pub live at = plan.basin.find(@place_id) else (plan.basin.sea() - 1)
 pub live place = plan.basin.places[@at]
@@ -15,6 +18,7 @@ pub fn set_month(month: Int) { @month = month.clamp(0, calendar.month_count - 1)
 
 pub fn go_to(at: Int, month: Int) {
   @place_id = plan.basin.places[at].id
+  @moves += 1
   set_month(month)
   if month != @month {
     toasts.show(
