@@ -99,7 +99,11 @@ The proofs stop short of the things below, which are **only tested**. Several ar
 - That reaches on the map don't cross, and the calendar's shift as you move along the river.
 - That Open accepts whatever Save writes, and gives back the same scenario. That's tried on generated edits, and on the largest file that the limits allow.
 - The page's controls, including which edit each one makes, the numbers that a field takes, turning down a removal, putting a trimmed withdrawal into the scenario, and its saving, files and Undo.
-- That a keyboard can read what each tooltip says, and see each place that it tabs to.
+- That typing a month is the same as picking it, which is tried for every month in both dates.
+- That Undo and Redo go through just the scenarios that each act ended on. That's compared with a plain list, and tried over 1,200 changes. The history's type rules out a limit on its steps.
+- That a swipe that scrolls changes nothing, which is tried on both sliders with Chromium's emulated touch.
+- That the map shows the place that's centered or tabbed to, which is tried on the tallest and the widest basins, in three windows.
+- That a keyboard can read what each tooltip says, and that an open tooltip is never out of date.
 
 A file or a saved scenario is **checked as it's read**. It's refused if a figure or a limit is out of range, a withdrawal's `limits` aren't 36 numbers or nulls, water runs uphill, an id is used twice, a withdrawal has no place or crossed dates, or there are over 40 places. It's refused too if it has a key that the page doesn't know, at any depth, or a place's name that's blank or over 24 characters, or over 100 withdrawals, and Open then says which key or which limit. Characters are counted as Unicode code points. A key that has a default may be left out, so a file from before there were limits opens with none. A file is also refused, unread, if it's over 200 KB, and that notice gives the limit on withdrawals too.
 
@@ -107,9 +111,11 @@ A file or a saved scenario is **checked as it's read**. It's refused if a figure
 
 In site/src, rules/ has the model, with no vars or views. state/ holds the scenario and the centered place. map/, panel/ and reports/ are the three parts of the screen. A basin lists each place before the one that it flows into, so leading a reach reorders the list. Whatever has to outlast that goes by a place's id, and not by its position.
 
+A control that passes through other values, as a slider or a typed date does, makes its changes as a gesture (state/plan.stet). Each replaces the one before, and the whole is one step to undo. Steps share what they have in common, so a slider's step holds about 2 KB even in the largest scenario.
+
 A card's cost is only worked out while it's unfolded, by running the 36 months again. With 40 places and 100 withdrawals, a slider step took about 0.1 s in Chromium, and each unfolded cost added under 2 ms. A trim took about 1 s.
 
-It uses Stet's look, icons, data_table, zoomable, undo, uploads, tabs, menus, dialog, toasts and tooltips. The place-by-month chart is a heat map with nothing to sort, so it's drawn by hand, and the next tab has its shortfalls in a data_table. A card's monthly limits are a calendar of fields, like the editor's, since a data_table's 36 rows would push "Who falls short" far away. These parts were left out:
+It uses Stet's look, icons, data_table, zoomable, undo, uploads, tabs, menus, dialog, toasts and tooltips. map/map.css restyles zoomable, to fit its picture to the drawing and keep its buttons off the places. The place-by-month chart is a heat map with nothing to sort, so it's drawn by hand, and the next tab has its shortfalls in a data_table. A card's monthly limits are a calendar of fields, like the editor's, since a data_table's 36 rows would push "Who falls short" far away. These parts were left out:
 
 - panes, because the page scrolls as a whole and stacks on a phone, while panes fill a fixed frame.
 - tree_view, because the map already shows the tree and picks a place.
