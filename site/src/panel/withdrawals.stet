@@ -129,6 +129,7 @@ view Amount(withdrawal: Withdrawal) {
   } else {
     scale_for(withdrawal.amount)
   }
+
   live sliding = Gesture.sliding(withdrawal.id)
 
   // The slider lets go at each repeat of a held key, but the gesture goes on until it's lifted.

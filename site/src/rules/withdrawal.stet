@@ -36,8 +36,8 @@ pub data Withdrawal {
 } where first <= last
 
 pub table End | label: Str {
-  first | "From"
-  last | "Through"
+  first       | "From"
+  last        | "Through"
 }
 
 pub fn Withdrawal.date(self, end: End) -> Month {
@@ -50,6 +50,7 @@ pub fn Withdrawal.with_date(self, end: End, month: Month) -> Withdrawal {
     :first => (month, if month > @last { month } else { @last })
     :last => (if month < @first { month } else { @first }, month)
   }
+
   claim identical(result, Withdrawal { ..self, first: result.first, last: result.last })
 
   match end {
