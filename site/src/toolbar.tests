@@ -36,6 +36,13 @@ test "a saved file brings a scenario back after starting over" {
   expect tab.count(css(".cell.is-harmed")) == 0
 }
 
+test "Start over on the sample asks nothing, says so, and leaves nothing to undo" {
+  tab = open_tab("/")
+  tab.click("Start over")
+  expect tab.count(css("dialog")) == 0
+  expect tab.is_visible("You already have the sample basin.") and tab.is_disabled("Undo")
+}
+
 test "a file that isn't a basin changes nothing" {
   tab = open_tab("/")
   choose_file(tab, "notes.json", `{"basin": 3}`)

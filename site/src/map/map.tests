@@ -36,6 +36,14 @@ test "a lake's area shows how full it is, and the sea shows what gets there" {
   expect tab.texts(css(".mouth text")) == ["Sea", "Aug · 16"]
 }
 
+test "a withdrawal's pipe shows what it takes, and is idle before it begins" {
+  tab = open_tab("/")
+  tab.click("Add a withdrawal here")
+  expect tab.texts(css(".pump")) == ["−30"]
+  tab.click("Previous month")
+  expect tab.texts(css(".pump")) == ["idle"]
+}
+
 test "places that the water gets to after the calendar ends show no figures" {
   tab = open_tab("/")
   tab.type("Month", "35")

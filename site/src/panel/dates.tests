@@ -1,5 +1,5 @@
 // A withdrawal's dates, as they're typed key by key with the list closed.
-import test_tabs { BrowserTab, css, open_tab }
+import test_tabs { BrowserTab, css, in_row, open_tab }
 import ../rules/calendar
 import ../rules/basin { Basin }
 import ../rules/fixtures { file_of, steady }
@@ -20,8 +20,14 @@ fn type_and_leave(tab: BrowserTab, field: Str, text: Str) {
   tab.press("tab")
 }
 
-fn dates(tab: BrowserTab) -> Text {
+// Name the card if there are several.
+fn dates(tab: BrowserTab, card: Str? = none) -> Text {
   ["From", "Through"]
+    .map(label => if card is some(name) {
+      in_row("Withdraw at {name}", label)
+    } else {
+      Text(label)
+    })
     .map(field => calendar.short_name(tab.value(field).to_int() else panic("it shows a month")))
     .join(" to ")
 }
@@ -57,6 +63,25 @@ test "typing into From leaves a later Through alone" {
   expect dates(tab) == "Mar 2028 to Jun 2028"
   expect supplied(tab, "Twin Bridges") == "It gets 120 of the 120 units asked for."
   expect losers(tab) == ["Barley Plain 3", "Cotton Flats 9", "Meridian 15", "Heron Delta 30"]
+}
+
+test "typing a date on one card and then on another makes a step for each" {
+  set_time_limit(120s)
+  tab = with_new_withdrawal()
+  for step in ["Downstream to Barley Plain", "Add a withdrawal here"] { tab.click(step) }
+  type_keys(tab, in_row("Withdraw at Barley Plain", "Through"), "Sep 2029")
+  type_and_leave(tab, in_row("Withdraw at Twin Bridges", "Through"), "Oct 2028")
+  expect supplied(tab, "Barley Plain") == "It gets 345 of the 510 units asked for."
+  expect supplied(tab, "Twin Bridges") == "It gets 180 of the 180 units asked for."
+
+  for expected in [
+    ("May 2028 to Sep 2029", "May 2028 to Oct 2028"),
+    ("May 2028 to Sep 2029", "May 2028 to Dec 2029"),
+    ("May 2028 to Dec 2029", "May 2028 to Dec 2029"),
+  ] {
+    expect (dates(tab, card: "Barley Plain"), dates(tab, card: "Twin Bridges")) == expected
+    tab.click("Undo")
+  }
 }
 
 // A basin of one place is quick to draw.

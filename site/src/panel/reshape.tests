@@ -51,6 +51,28 @@ test "new places get their own names, and take their share" {
   expect figure(tab, "Barley Plain") == "May · 110"
 }
 
+test "a new dam is centered, has the usual figures, and leaves places below it shorter" {
+  set_time_limit(120s)
+  tab = open_tab("/")
+  tab.click("Edit")
+  add(tab, "Dam just downstream")
+  expect tab.texts(css(".panel h2, #month")) == ["New dam", "May 2028"]
+  expect tab.texts(css(".move.down")) == ["Barley Plain same month"]
+  expect (tab.value("Capacity"), tab.value("Evaporation, % a month")) == ("200", "2")
+  expect tab.texts(css("#yearly")).map(text => text.lower_ascii()) == ["release · 720 units a year"]
+
+  tab.click("Its water")
+  expect tab.texts(css(".summary"))
+    == ["330 units here. The lake had 200, gets 130 and lets out 126."]
+  rows = tab.texts(css("[data-place] > .place"))
+  short_anyway = ["Cotton Flats", "Meridian", "Heron Delta"].map(name => {
+    row = rows.find(name) else panic("every place has a row")
+    tab.texts(css("[data-place='{row}'] .is-short")).sum(units => units.to_int() else 0)
+  })
+
+  expect short_anyway == [29, 65, 46]
+}
+
 test "a withdrawal stays with its place as others go, and goes with it" {
   tab = open_tab("/")
   withdraw_for_one_month(tab)

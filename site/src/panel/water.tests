@@ -49,3 +49,13 @@ test "a dry place has no water to trace" {
   expect tab.texts(css(".summary")) == ["0 units here. It needs 20 and passes on 0. It's 20 short."]
   expect tab.count(css("#sources")) == 0
 }
+
+// Larch Fells has 60 in an ordinary May, and 2029 has 75% of the usual rain.
+test "a headwater shows its inflow, and has nothing upstream" {
+  tab = open_tab("/")
+  tab.click("Center Larch Fells")
+  expect tab.texts(css("#month, .summary")) == ["April 2028", "100 units here. The inflow is 100."]
+  expect tab.is_visible("Nothing upstream")
+  tab.type("Month", "28")
+  expect tab.texts(css("#month, .summary")) == ["May 2029", "45 units here. The inflow is 45."]
+}

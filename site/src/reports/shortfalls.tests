@@ -16,3 +16,17 @@ test "the table tells a withdrawal's shortfalls from the dry year's" {
   tab.click(css("tbody button", text: "Cider Vale"))
   expect tab.texts(css(".panel h2, #month")) == ["Cider Vale", "July 2029"]
 }
+
+test "the table begins with the earliest shortfall, and Short sorts it by size either way" {
+  tab = open_tab("/")
+  tab.click("Every shortfall")
+  by_month = table_rows(tab, 6)
+  expect by_month.size == 8 and by_month[0].starts_with("Lantern Ferry|Mar 2029|")
+
+  (least, most) = ("Lantern Ferry|May 2029|6|5|1|0", "Meridian|Sep 2029|45|4|41|0")
+  for (first, last) in [(least, most), (most, least)] {
+    tab.click("Short")
+    by_size = table_rows(tab, 6)
+    expect by_size.first() == first and by_size.last() == last
+  }
+}

@@ -40,6 +40,37 @@ test "holding an arrow on the slider is one step, and Undo goes on past Start ov
   expect tab.is_visible("Center My town")
 }
 
+test "holding Page Up on the slider is one step" {
+  set_time_limit(120s)
+  tab = open_tab("/")
+  tab.click("Add a withdrawal here")
+  tab.focus("Amount")
+  hold(tab, "PageUp", 3)
+  expect tab.value("Units a month") == "75"
+  tab.click("Undo")
+  expect tab.value("Units a month") == "30"
+}
+
+test "a drag that ends where it began leaves a step that was undone for Redo" {
+  set_time_limit(120s)
+  tab = open_tab("/")
+  tab.click("Add a withdrawal here")
+  enter(tab, "Units a month", "0")
+  tab.type("Season", "Apr–Sep")
+  tab.click("Undo")
+
+  tab.point_at("Amount", 4, 8)
+  tab.pointer_down()
+  tab.point_at("Amount", tab.bounding_box("Amount").width / 2.0, 8)
+  expect tab.value("Units a month") == "75"
+  tab.point_at("Amount", -20, 8)
+  tab.pointer_up()
+
+  expect tab.value("Season") == "all_year" and tab.is_enabled("Redo")
+  tab.click("Redo")
+  expect (tab.value("Season"), tab.value("Units a month")) == ("summer", "0")
+}
+
 // A basin of two places is quick to draw. With the sample, this takes over five minutes.
 test "Undo goes back through 1,200 changes to what was loaded, and Redo forward again" {
   set_time_limit(10m)
