@@ -8,7 +8,7 @@ import ../rules/impact { Impact }
 import ../rules/origins { Origins }
 import ../rules/sample
 import ../rules/scenario { Scenario }
-import ../rules/withdrawal { End }
+import ../rules/withdrawal { End, Withdrawal }
 
 const storage_key = "scenario"
 
@@ -64,7 +64,7 @@ pub fn change<R: Owned>(
   before = copy (@unfinished?.before else @current)
   var next = copy before
   answer = make_change(edit next)
-  if next != @current and not save(next) { return none }
+  if next != @current and not keep(next) { return none }
   if gesture is some(begun) {
     @unfinished = Unfinished { gesture: begun, before }
   } else if next != before {
@@ -72,6 +72,17 @@ pub fn change<R: Owned>(
   }
 
   answer
+}
+
+// This edits the withdrawal as it was when any gesture began, and not as its card shows it, where a
+// half-typed date may have taken the other date along.
+pub fn change_withdrawal(id: Int, make_change: fn(edit Withdrawal), gesture: Gesture? = none) {
+  change(it => {
+    found = it.withdrawals.first_where(each => each.id == id) else return
+    var changed = copy found
+    make_change(edit changed)
+    it.set_withdrawal(changed)
+  }, gesture: gesture)
 }
 
 // Whether the scenario is anything but the sample, which can always be had again.
@@ -92,31 +103,31 @@ fn finish_any() {
 pub fn step_back() {
   finish_any()
   var next = copy @current
-  if @history.undo(edit next) { _ = save(next) }
+  if @history.undo(edit next) { _ = keep(next) }
 }
 
 pub fn step_forward() {
   finish_any()
   var next = copy @current
-  if @history.redo(edit next) { _ = save(next) }
+  if @history.redo(edit next) { _ = keep(next) }
 }
 
-// A tab that was frozen may have missed another's save. Its change is then turned down, since it
-// was meant for places that may have moved or gone.
-fn save(next: Scenario) -> Bool {
+// Writes the scenario to the browser's storage. A tab that was frozen may have missed another's
+// write. Its change is then turned down, since it was meant for places that may have moved or gone.
+fn keep(next: Scenario) -> Bool {
   shown = copy @current
-  is_saved = @saved.change(newest => {
+  is_kept = @saved.change(newest => {
     if newest != shown { return false }
     newest = copy next
     true
   })
 
-  if not is_saved {
+  if not is_kept {
     forget()
     toasts.show("Another tab had changed the scenario. Here it is, without your last step.")
   }
 
-  is_saved
+  is_kept
 }
 
 // Another tab has changed the scenario, and Undo mustn't erase its work.
