@@ -8,6 +8,7 @@ import widgets/toasts
 import ./guide { GuideButton }
 import ./rules/sample
 import ./rules/scenario { Scenario }
+import ./state/history
 import ./state/plan
 
 // The fullest scenario's file is a small fraction of this.
@@ -19,7 +20,7 @@ pub view Toolbar() {
       class="ghost icon"
       aria-label="Undo"
       data-tip="Undo"
-      disabled={not plan.can_undo}
+      disabled={not history.can_undo}
       on.click={plan.step_back()}
     >
       <Icon name={icons.undo_2}/>
@@ -28,7 +29,7 @@ pub view Toolbar() {
       class="ghost icon"
       aria-label="Redo"
       data-tip="Redo"
-      disabled={not plan.can_redo}
+      disabled={not history.can_redo}
       on.click={plan.step_forward()}
     >
       <Icon name={icons.redo_2}/>

@@ -1,7 +1,8 @@
 // A withdrawal's amount, as a slider and a field.
 import ../rules/place { Units }
 import ../rules/withdrawal { Withdrawal }
-import ../state/plan { Gesture }
+import ../state/history { Control }
+import ../state/plan
 import ./number_field { NumberField }
 import ./slider { Slider }
 
@@ -17,37 +18,29 @@ fn scale_for(amount: Units) -> Int {
   min(scale, place.most_units)
 }
 
-data Drag { amount: Units, scale: Int }
-
-fn is_stepping_key(key: Str) -> Bool { key.starts_with("Arrow") or key.starts_with("Page") }
+// The scale that a drag began with, and the amount that the drag has got to.
+data HeldScale { scale: Int, amount: Units }
 
 pub view Amount(withdrawal: Withdrawal) {
-  // A drag keeps the scale that it began with, unless the amount is set in another way meanwhile.
-  var drag: Drag? = none
-  live scale = if @drag is some(drag) and drag.amount == withdrawal.amount {
-    drag.scale
+  var control = Control(:sliding(withdrawal.id))
+
+  // The scale holds still under a drag, unless the amount is set in another way meanwhile.
+  var held: HeldScale? = none
+  live scale = if @held is some(held) and held.amount == withdrawal.amount {
+    held.scale
   } else {
     scale_for(withdrawal.amount)
   }
 
-  live sliding = Gesture.sliding(withdrawal.id)
-
-  // The slider lets go at each repeat of a held key, but the gesture goes on until it's lifted.
-  var is_key_held = false
-
   fn slide(amount: Units) {
-    @drag = Drag { amount, scale: @scale }
-    plan.change_withdrawal(withdrawal.id, it => it.amount = amount, gesture: @sliding)
+    @held = HeldScale { scale: @scale, amount }
+    gesture = @control.current_gesture()
+    plan.change_withdrawal(withdrawal.id, it => it.amount = amount, gesture: gesture)
   }
 
   fn let_go() {
-    @drag = none
-    if not @is_key_held { plan.finish(@sliding) }
-  }
-
-  fn lift_key() {
-    @is_key_held = false
-    plan.finish(@sliding)
+    @held = none
+    @control.hear(:let_go)
   }
 
   <div class="amount">
@@ -58,9 +51,9 @@ pub view Amount(withdrawal: Withdrawal) {
       number={withdrawal.amount}
       on.slide={slide(value)}
       on.let_go={let_go()}
-      on.keydown={if is_stepping_key(event.key) { @is_key_held = true }}
-      on.keyup={if is_stepping_key(event.key) { lift_key() }}
-      on.blur={lift_key()}
+      on.keydown={@control.hear(:key_down(event.key))}
+      on.keyup={@control.hear(:key_up(event.key))}
+      on.blur={@control.hear(:blur)}
     />
     <NumberField
       aria-label="Units a month"

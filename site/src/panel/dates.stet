@@ -1,7 +1,8 @@
 // When a withdrawal runs: its two dates and its season.
 import ../rules/calendar { Month }
 import ../rules/withdrawal { End, Season, Withdrawal }
-import ../state/plan { Gesture }
+import ../state/history { Control }
+import ../state/plan
 
 pub view Period(withdrawal: Withdrawal) {
   <div class="period">
@@ -18,32 +19,21 @@ pub view Period(withdrawal: Withdrawal) {
   </div>
 }
 
-// On the way to "Sep 2029", the browser picks Sep 2027 at the "S". It doesn't say when typing has
-// ended, so that lasts from the first letter until the focus leaves.
 view DateChoice(withdrawal: Withdrawal, end: End) {
-  var is_typing = false
-  live typing = Gesture.typing(withdrawal.id, end)
+  var control = Control(:typing(withdrawal.id, end))
 
   fn choose(month: Month) {
-    plan.change_withdrawal(
-      withdrawal.id,
-      it => it = it.with_date(end, month),
-      gesture: if @is_typing { @typing } else { none },
-    )
-  }
-
-  fn leave() {
-    @is_typing = false
-    plan.finish(@typing)
+    gesture = @control.current_gesture()
+    plan.change_withdrawal(withdrawal.id, it => it = it.with_date(end, month), gesture: gesture)
   }
 
   <label>
     {end.label}
     <select
       value={withdrawal.date(end)}
-      on.keydown={if event.key.char_count() == 1 and event.key != " " { @is_typing = true }}
+      on.keydown={@control.hear(:key_down(event.key))}
       on.change={choose(value)}
-      on.blur={leave()}
+      on.blur={@control.hear(:blur)}
     >
       for each in 0..calendar.month_count {
         <option value={each}>{calendar.short_name(each)}</option>

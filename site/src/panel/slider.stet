@@ -1,5 +1,8 @@
 // A slider that a finger can scroll the page from. The browser's own moves as soon as a finger
 // lands on it, before it's known whether that's a tap, a drag or a scroll.
+//
+// It only sends each number that's meant, and says when it's let go. What that makes a step to undo
+// is up to state/history.stet.
 
 type Finger =
   | away

@@ -1,36 +1,22 @@
 // The scenario that's being discussed, and all that follows from it. It's kept in the browser.
 import router
 import storage
-import extra/undo
 import widgets/toasts
 import ../rules/allotment { Allotments }
 import ../rules/impact { Impact }
 import ../rules/origins { Origins }
 import ../rules/sample
 import ../rules/scenario { Scenario }
-import ../rules/withdrawal { End, Withdrawal }
+import ../rules/withdrawal { Withdrawal }
+import ./history { Gesture }
 
 const storage_key = "scenario"
-
-// It never forgets a step, since the oldest may be the only copy of someone's work.
-type History = undo.History<Scenario> where it.max_steps == Size.largest()
-
-var history: History = undo.History<Scenario>.new(max_steps: Size.largest())
-
-// A use of a control that passes through other values on its way to the one that's meant. The id is
-// a withdrawal's.
-pub type Gesture = sliding(id: Int) | typing(id: Int, end: End)
-
-// A gesture only joins the history once it's over, since it may end where it began.
-data Unfinished { gesture: Gesture, before: Scenario }
-
-var unfinished: Unfinished? = none
 
 live saved = storage.slot(
   storage_key,
   Scenario(sample.basin()),
   from_text: scenario.read,
-  on.outside_change: forget(),
+  on.outside_change: history.forget(),
 )
 
 pub live current = @saved.value
@@ -42,9 +28,6 @@ pub live river = @impact.after
 pub live allotments = Allotments(@river)
 pub live origins = Origins(@river)
 pub live is_unreadable = @saved.is_unreadable
-live is_midway = @unfinished is some(step) and step.before != @current
-pub live can_undo = @history.can_undo() or @is_midway
-pub live can_redo = @history.can_redo() and not @is_midway
 
 task guard_unkept_changes {
   run while @saved.has_failed
@@ -54,23 +37,16 @@ task guard_unkept_changes {
 
 pub fn kept_text() -> Text? { Storage.get(:local, storage_key) }
 
-// Returns none if the change was turned down. Each change in a gesture replaces the one before, so
-// the gesture is one step to undo, and the values that it passed through leave no trace.
+// Returns none if the change was turned down. It's a step to undo, or part of a `gesture`'s step.
 pub fn change<R: Owned>(
   make_change: fn(edit Scenario) -> R,
   gesture: Gesture? = none,
 ) -> ignorable R? {
-  if @unfinished?.gesture != gesture { finish_any() }
-  before = copy (@unfinished?.before else @current)
+  before = history.begin_change(@current, gesture)
   var next = copy before
   answer = make_change(edit next)
   if next != @current and not keep(next) { return none }
-  if gesture is some(begun) {
-    @unfinished = Unfinished { gesture: begun, before }
-  } else if next != before {
-    @history.record(before)
-  }
-
+  history.record_change(before, next, gesture)
   answer
 }
 
@@ -91,25 +67,14 @@ pub fn has_own_work() -> Bool { @current != Scenario(sample.basin()) }
 // Returns false if it was turned down.
 pub fn replace_all(next: Scenario) -> Bool { change(it => it = copy next) is not none }
 
-// Another control's gesture may have begun by the time that this one hears of its end.
-pub fn finish(gesture: Gesture) {
-  if @unfinished?.gesture == gesture { finish_any() }
-}
-
-fn finish_any() {
-  if @unfinished.take() is some(step) and step.before != @current { @history.record(step.before) }
-}
-
 pub fn step_back() {
-  finish_any()
   var next = copy @current
-  if @history.undo(edit next) { _ = keep(next) }
+  if history.step_back(edit next) { _ = keep(next) }
 }
 
 pub fn step_forward() {
-  finish_any()
   var next = copy @current
-  if @history.redo(edit next) { _ = keep(next) }
+  if history.step_forward(edit next) { _ = keep(next) }
 }
 
 // Writes the scenario to the browser's storage. A tab that was frozen may have missed another's
@@ -123,15 +88,9 @@ fn keep(next: Scenario) -> Bool {
   })
 
   if not is_kept {
-    forget()
+    history.forget()
     toasts.show("Another tab had changed the scenario. Here it is, without your last step.")
   }
 
   is_kept
-}
-
-// Another tab has changed the scenario, and Undo mustn't erase its work.
-fn forget() {
-  @unfinished = none
-  @history.clear()
 }
