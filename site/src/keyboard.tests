@@ -1,7 +1,7 @@
 // All that a mouse can find out on the page, a keyboard can too.
 import test_tabs { BrowserTab, css, open_tab, role, wait }
 import ./rules/sample
-import ./steps { propose, withdraw_for_one_month }
+import ./steps { open_with_june_withdrawal, withdraw }
 
 with test_tabs
 
@@ -21,8 +21,7 @@ test "only cells, strands and the balance's bar have a tooltip and can't take th
 
 test "centering a cell of any kind shows what its tooltip says" {
   set_time_limit(120s)
-  tab = open_tab("/")
-  withdraw_for_one_month(tab)
+  tab = open_with_june_withdrawal()
   var kinds = Set<Text>()
   for (at, month) in [(11, 5), (15, 5), (15, 6), (15, 33), (0, 0)] {
     tab.press_in("Center {sample.basin().places[at].name}", "enter")
@@ -68,7 +67,7 @@ test "a zoomed map shows each place as it's tabbed to, forward and back" {
 test "a card's costs, trim and limits can all be worked from the keyboard" {
   set_time_limit(120s)
   tab = open_tab("/")
-  propose(tab, "Cotton Flats", 30)
+  withdraw(tab, "Cotton Flats", 30)
   tab.focus("Season")
   for label in ["What it costs", "Trim to spare water", "Clear limits", "Monthly limits"] {
     tab.press("tab")

@@ -1,5 +1,6 @@
-// Steps that several files' page tests share.
-import test_tabs { BrowserTab, css, open_blank_tab }
+// Steps and questions that several files' page tests share. They name a place as the page does, and
+// a month as in "Jun 2027".
+import test_tabs { BrowserTab, css, open_blank_tab, open_tab }
 import ./rules/calendar
 
 pub fn open_with(kept: Str) -> BrowserTab {
@@ -19,12 +20,51 @@ pub fn choose_file(tab: BrowserTab, name: Str, bytes: [u8]) {
   tab.type(css("input[type=file]"), name)
 }
 
-pub fn withdraw(tab: BrowserTab, name: Str, amount: Int, first: Str, last: Str) {
+pub fn table_rows(tab: BrowserTab, columns: Int) -> List<Text> {
+  cells = tab.texts(css("tbody tr > *"))
+  List.filled_by(cells.size / columns, row => cells[row * columns..(row + 1) * columns].join("|"))
+}
+
+// What the map says under a place's name.
+pub fn figure(tab: BrowserTab, name: Str) -> Text {
+  tab.texts(css("[aria-label='Center {name}'] .figure")).join("")
+}
+
+// The centered place and month
+
+pub fn month_number(name: Str) -> Int {
+  List.filled_by(36, month => calendar.short_name(month)).find(name) else panic("it's a month")
+}
+
+pub fn pick_month(tab: BrowserTab, name: Str) { tab.type("Month", "{month_number(name)}") }
+
+// Withdrawals
+
+// Centers a place in the month `from`, and adds a withdrawal there. It becomes the first card.
+pub fn withdraw(
+  tab: BrowserTab,
+  name: Str,
+  amount: Int,
+  from: Str = "Jan 2027",
+  through: Str = "Dec 2029",
+  season: Str = "All year",
+) {
   tab.click("Center {name}")
+  pick_month(tab, from)
   tab.click("Add a withdrawal here")
-  tab.type("From", first)
-  tab.type("Through", last)
-  enter(tab, "Units a month", "{amount}")
+  card = ".withdrawal:first-child"
+  tab.type(css("{card} label:nth-child(2) select"), through)
+  tab.type(css("{card} label:nth-child(3) select"), season)
+  enter(tab, css("{card} [aria-label='Units a month']"), "{amount}")
+}
+
+// The sample, with 60 taken at Cotton Flats in June 2027 alone. It has 130 and uses 55, so 15 go
+// on, and with Date Oasis's 10, Meridian has 25 of the 45 it needs. In July, Heron Delta gets none
+// of its 20.
+pub fn open_with_june_withdrawal() -> BrowserTab {
+  tab = open_tab("/")
+  withdraw(tab, "Cotton Flats", 60, from: "Jun 2027", through: "Jun 2027")
+  tab
 }
 
 // The steps below name a card by what follows "Withdraw at" on it.
@@ -34,15 +74,6 @@ pub fn in_card(name: Str, selector: Str) -> Text {
 
 pub fn card_button(name: Str, label: Str) -> Text {
   css("[aria-label='Withdrawal at {name}'] button", text: label)
-}
-
-// Adds a withdrawal for the whole calendar. It becomes the first card.
-pub fn propose(tab: BrowserTab, name: Str, amount: Int, season: Str = "All year") {
-  tab.click("Center {name}")
-  tab.type("Month", "0")
-  tab.click("Add a withdrawal here")
-  tab.type(css(".withdrawal:first-child label:nth-child(3) select"), season)
-  enter(tab, css(".withdrawal:first-child [aria-label='Units a month']"), "{amount}")
 }
 
 pub fn unfold(tab: BrowserTab, name: Str, title: Str) {
@@ -59,37 +90,29 @@ pub fn costs(tab: BrowserTab, name: Str) -> List<Text> {
   tab.texts(in_card(name, ":is(.costs li, .spare)"))
 }
 
-// Each place under "Who falls short", with its total.
+pub fn limits(tab: BrowserTab, name: Str) -> List<Int?> {
+  unfold(tab, name, "Monthly limits")
+  List.filled_by(36, month => {
+    tab.value(in_card(name, "[aria-label='Limit for {calendar.long_name(month)}']")).to_int()
+  })
+}
+
+// "Who falls short"
+
+// Every line under that heading.
+pub fn verdict(tab: BrowserTab) -> List<Text> { tab.texts(css("#verdict > :not(h3)")) }
+
+// Just the places there, each with its total, as in "Meridian 20".
 pub fn losers(tab: BrowserTab) -> List<Text> {
-  tab.texts(css(".loser")).map(line => Text(line.cut_text(" short").0))
+  tab.texts(css("#verdict .loser")).map(line => Text(line.cut_text(" short").0))
 }
 
-// The limits on the one card that shows them.
-pub fn limits(tab: BrowserTab) -> List<Int?> {
-  List.filled_by(36, month => tab.value("Limit for {calendar.long_name(month)}").to_int())
-}
+// The tests spell out its sentences for themselves, so that a slip in the page's doesn't pass.
+pub const need_not_add_up =
+  "This judges all the withdrawals together. The cards' costs needn't add up to it."
 
-// Takes 60 at Cotton Flats in June 2027 alone. It has 130 and uses 55, so 15 go on, and with Date
-// Oasis's 10, Meridian has 25 of the 45 it needs. In July, Heron Delta gets none of its 20.
-pub fn withdraw_for_one_month(tab: BrowserTab) {
-  tab.click("Center Cotton Flats")
-  tab.type("Month", "5")
-  tab.click("Add a withdrawal here")
-  tab.type("Through", "Jun 2027")
-  enter(tab, "Units a month", "60")
-}
+pub const nobody_short = "Nobody goes any shorter before the calendar ends."
 
-pub fn table_rows(tab: BrowserTab, columns: Int) -> List<Text> {
-  cells = tab.texts(css("tbody tr > *"))
-  List.filled_by(cells.size / columns, row => cells[row * columns..(row + 1) * columns].join("|"))
-}
-
-// What the map says under a place's name.
-pub fn figure(tab: BrowserTab, name: Str) -> Text {
-  tab.texts(css("[aria-label='Center {name}'] .figure")).join("")
-}
-
-// The last sentence of "Who falls short".
 pub fn ending(stored: Int, in_transit: Int) -> Text {
   "The basin ends 2029 with {stored.with_noun("fewer unit", "fewer units")} stored and "
     + "{in_transit.with_commas()} fewer in transit, so places may fall short later."

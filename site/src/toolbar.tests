@@ -3,7 +3,7 @@ import ./rules/basin { Basin }
 import ./rules/fixtures { file_of, fork, pumps, steady }
 import ./rules/place { Place, Reservoir }
 import ./rules/withdrawal { Withdrawal }
-import ./steps { choose_file, withdraw_for_one_month }
+import ./steps { choose_file, open_with_june_withdrawal }
 
 with test_tabs
 
@@ -24,8 +24,7 @@ fn expect_refused(change: fn(Str) -> Text, reason: Str) {
 }
 
 test "a saved file brings a scenario back after starting over" {
-  tab = open_tab("/")
-  withdraw_for_one_month(tab)
+  tab = open_with_june_withdrawal()
   tab.click("Save")
   tab.click("Start over")
   tab.click("Replace")

@@ -1,5 +1,5 @@
 import test_tabs { css, open_tab, role, wait }
-import ../steps { enter, figure }
+import ../steps { enter, figure, pick_month }
 
 with test_tabs
 
@@ -46,7 +46,7 @@ test "a withdrawal's pipe shows what it takes, and is idle before it begins" {
 
 test "places that the water gets to after the calendar ends show no figures" {
   tab = open_tab("/")
-  tab.type("Month", "35")
+  pick_month(tab, "Dec 2029")
   expect figure(tab, "Meridian") == "after 2029"
   expect tab.texts(css(".mouth text")) == ["Sea"]
 }

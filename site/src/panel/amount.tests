@@ -1,13 +1,12 @@
 import test_tabs { BrowserTab, css, open_tab }
 import ../rules/basin { Basin }
 import ../rules/fixtures { file_of, steady }
-import ../steps { enter, open_with, withdraw_for_one_month }
+import ../steps { enter, open_with, open_with_june_withdrawal }
 
 with test_tabs
 
 test "an amount that isn't a whole number of units changes nothing" {
-  tab = open_tab("/")
-  withdraw_for_one_month(tab)
+  tab = open_with_june_withdrawal()
   for text in ["-5", "2.5", "lots", "", "100000"] {
     enter(tab, "Units a month", text)
     expect tab.texts(css(".supplied")) == ["It gets 60 of the 60 units asked for."]

@@ -2,20 +2,18 @@ import test_tabs { css, open_tab }
 import ../rules/fixtures { file_of, fork }
 import ../rules/withdrawal { Withdrawal }
 import ../steps {
-  card_button, costs, ending, enter, in_card, propose, supplied, table_rows, unfold,
+  card_button, costs, ending, in_card, losers, need_not_add_up, pick_month, supplied, table_rows,
+  unfold, verdict, withdraw,
 }
 
 with test_tabs
-
-const need_not_add_up =
-  "This judges all the withdrawals together. The cards' costs needn't add up to it."
 
 // The ticket's first case.
 test "of two withdrawals at one place, each has its own water and its own cost" {
   set_time_limit(120s)
   tab = open_tab("/")
-  propose(tab, "Meridian", 10)
-  propose(tab, "Meridian", 20)
+  withdraw(tab, "Meridian", 10)
+  withdraw(tab, "Meridian", 20)
   expect tab.texts(css(".withdrawal header strong"))
     == ["Withdraw at Meridian #2", "Withdraw at Meridian #1"]
   expect supplied(tab, "Meridian #1") == "It gets 350 of the 360 units asked for."
@@ -35,9 +33,8 @@ test "of two withdrawals at one place, each has its own water and its own cost" 
     "The basin ends 2029 with 0 fewer units stored and 19 fewer in transit.",
   ]
 
-  expect tab.texts(css(".loser strong, .loser b, .drawdown"))
-    == ["Heron Delta", "340 short", ending(0, 29)]
-  tab.type("Month", "35")
+  expect losers(tab) == ["Heron Delta 340"] and verdict(tab).last() == ending(0, 29)
+  pick_month(tab, "Dec 2029")
   tab.click("Water balance")
   expect table_rows(tab, 4)[1] == "Used by new withdrawals|0|1,038|+1,038"
 }
@@ -46,8 +43,8 @@ test "of two withdrawals at one place, each has its own water and its own cost" 
 test "a newer withdrawal upstream costs an older one, and an ending that's no worse isn't listed" {
   set_time_limit(120s)
   tab = open_tab("/")
-  propose(tab, "Cotton Flats", 40, season: "Apr–Sep")
-  propose(tab, "Highgate Dam", 60)
+  withdraw(tab, "Cotton Flats", 40, season: "Apr–Sep")
+  withdraw(tab, "Highgate Dam", 60)
   expect supplied(tab, "Highgate Dam") == "It gets 1,170 of the 2,160 units asked for."
   expect costs(tab, "Highgate Dam") == [
     "Barley Plain 64 short",
@@ -65,9 +62,9 @@ test "a newer withdrawal upstream costs an older one, and an ending that's no wo
 test "only a withdrawal that's on has a cost, and only several that are on needn't add up" {
   set_time_limit(120s)
   tab = open_tab("/")
-  propose(tab, "Cotton Flats", 30)
+  withdraw(tab, "Cotton Flats", 30)
   expect not tab.is_visible(need_not_add_up)
-  propose(tab, "Heron Delta", 5)
+  withdraw(tab, "Heron Delta", 5)
   expect tab.is_visible(need_not_add_up)
   expect costs(tab, "Heron Delta") == ["It takes only spare water."]
   tab.click("Withdraw at Heron Delta")
@@ -78,9 +75,9 @@ test "only a withdrawal that's on has a cost, and only several that are on needn
 test "a cost that's unfolded follows its own card as others come and go" {
   set_time_limit(120s)
   tab = open_tab("/")
-  propose(tab, "Meridian", 10)
+  withdraw(tab, "Meridian", 10)
   alone = costs(tab, "Meridian")
-  propose(tab, "Meridian", 20)
+  withdraw(tab, "Meridian", 20)
   expect tab.texts(css(".costs li"))[0] == "Heron Delta 256 short"
   tab.click("Remove the withdrawal at Meridian #2")
   expect tab.texts(css(".costs li")) == alone
@@ -92,8 +89,8 @@ test "a cost that's unfolded follows its own card as others come and go" {
 test "an unfolded card keeps up when a smaller scenario takes this one's place" {
   set_time_limit(120s)
   tab = open_tab("/")
-  propose(tab, "Meridian", 10)
-  propose(tab, "Cotton Flats", 20)
+  withdraw(tab, "Meridian", 10)
+  withdraw(tab, "Cotton Flats", 20)
   for title in ["What it costs", "Monthly limits"] { unfold(tab, "Meridian", title) }
   tab.store(:local, "scenario", file_of(fork(), [Withdrawal { id: 1, place_id: 3, amount: 15 }]))
   expect tab.texts(css(".spare")) == ["It takes only spare water."]

@@ -1,5 +1,5 @@
 // A withdrawal's dates, as they're typed key by key with the list closed.
-import test_tabs { BrowserTab, css, in_row, open_tab }
+import test_tabs { BrowserTab, in_row, open_tab }
 import ../rules/calendar
 import ../rules/basin { Basin }
 import ../rules/fixtures { file_of, steady }

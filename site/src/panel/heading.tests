@@ -1,4 +1,5 @@
 import test_tabs { BrowserTab, css, open_tab, wait }
+import ../steps { pick_month }
 
 with test_tabs
 
@@ -20,7 +21,7 @@ test "moving along the river shifts the calendar by the travel time" {
 
 test "a move that would leave the calendar stops at its edge, and says so" {
   tab = open_tab("/")
-  tab.type("Month", "0")
+  pick_month(tab, "Jan 2027")
   expect tab.is_disabled("Previous month")
   tab.click("Upstream to Ashford")
   expect where_and_when(tab) == "Ashford, January 2027"

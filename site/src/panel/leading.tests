@@ -5,7 +5,7 @@ import ../rules/fixtures { file_of, fork, hard_cases, pumps, steady }
 import ../rules/model { Model }
 import ../rules/scenario { Scenario }
 import ../steps {
-  card_button, choose_file, costs, limits, open_with, propose, supplied, table_rows, unfold,
+  card_button, choose_file, costs, limits, open_with, pick_month, supplied, table_rows, withdraw,
 }
 
 with test_tabs
@@ -43,7 +43,7 @@ fn shortfalls(tab: BrowserTab) -> List<Int> {
 
 // What the sea gets over the whole calendar, and the balance's total.
 fn balance(tab: BrowserTab) -> List<Text> {
-  tab.type("Month", "35")
+  pick_month(tab, "Dec 2029")
   tab.click("Water balance")
   figures = tab.texts(css("tbody tr > :nth-child(3)"))
   tab.click("Who feels it")
@@ -53,7 +53,7 @@ fn balance(tab: BrowserTab) -> List<Text> {
 // A place's water in May 2028, and then each headwater that it's from.
 fn water_in_may(tab: BrowserTab, name: Str) -> List<Text> {
   center(tab, name, "Its water")
-  tab.type("Month", "16")
+  pick_month(tab, "May 2028")
   tab.texts(css(".summary > strong:first-child, #sources li"))
 }
 
@@ -142,7 +142,7 @@ fn hatched_months(tab: BrowserTab, name: Str) -> List<Int> {
 test "a withdrawal moves with its place, and is felt along the new course" {
   set_time_limit(120s)
   (tab, oasis) = (open_tab("/"), "Date Oasis")
-  propose(tab, oasis, 10)
+  withdraw(tab, oasis, 10)
   expect supplied(tab, oasis) == "It gets 324 of the 360 units asked for."
   expect costs(tab, oasis).filter(line => line.ends_with("short"))
     == ["Meridian 4 short", "Heron Delta 6 short"]
@@ -163,17 +163,15 @@ test "a withdrawal moves with its place, and is felt along the new course" {
 test "a trimmed withdrawal keeps its limits until it's trimmed again" {
   set_time_limit(120s)
   (tab, flats) = (open_tab("/"), "Cotton Flats")
-  propose(tab, flats, 30)
+  withdraw(tab, flats, 30)
   tab.click(card_button(flats, "Trim to spare water"))
   expect supplied(tab, flats) == "It gets 668 of the 668 units asked for."
   expect costs(tab, flats) == ["It takes only spare water."]
-  unfold(tab, flats, "Monthly limits")
-  trimmed = limits(tab)
+  trimmed = limits(tab, flats)
 
   lead(tab, "Date Oasis", "The sea")
   tab.click("Withdrawals (1)")
-  unfold(tab, flats, "Monthly limits")
-  expect limits(tab) == trimmed
+  expect limits(tab, flats) == trimmed
   expect supplied(tab, flats) == "It gets 668 of the 668 units asked for."
   expect costs(tab, flats).filter(line => line.ends_with("short")) == ["Heron Delta 338 short"]
   tab.click(card_button(flats, "Trim to spare water"))

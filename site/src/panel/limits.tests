@@ -1,15 +1,16 @@
 import test_tabs { BrowserTab, css, open_tab }
-import ../steps { enter, limits, propose, unfold }
+import ../steps { enter, limits, losers, unfold, withdraw }
 
 with test_tabs
 
+const dam = "Highgate Dam"
 const january = "Limit for January 2027"
 
 // The ticket's seventh case.
 fn with_typed_limits() -> BrowserTab {
   tab = open_tab("/")
-  propose(tab, "Highgate Dam", 60)
-  unfold(tab, "Highgate Dam", "Monthly limits")
+  withdraw(tab, dam, 60)
+  unfold(tab, dam, "Monthly limits")
   for (month, limit) in [("January", 0), ("February", 0), ("March", 25), ("April", 500)] {
     enter(tab, "Limit for {month} 2027", "{limit}")
   }
@@ -28,18 +29,16 @@ test "typed limits change what's asked for and where hatching starts, until they
   tab = with_typed_limits()
   expect tab.texts(css(".supplied")) == ["It gets 1,103 of the 2,005 units asked for."]
   expect tab.texts(css(".got"))[..5] == ["gets 0", "gets 0", "gets 25", "gets 60", "gets 20"]
-  expect tab.texts(css(".loser strong"))
-    == ["Barley Plain", "Cotton Flats", "Meridian", "Heron Delta"]
-  expect tab.texts(css(".loser b")) == ["64 short", "202 short", "149 short", "103 short"]
+  expect losers(tab) == ["Barley Plain 64", "Cotton Flats 202", "Meridian 149", "Heron Delta 103"]
   expect hatched_at_twin_bridges(tab) == [2]
   expect tab.texts(css(".withdrawal .badge")) == ["4 limits"]
 
   tab.click("Clear limits")
   expect tab.texts(css(".supplied")) == ["It gets 1,170 of the 2,160 units asked for."]
   expect hatched_at_twin_bridges(tab) == [0]
-  expect tab.count(css(".withdrawal .badge")) == 0 and limits(tab).all(limit => limit is none)
+  expect tab.count(css(".withdrawal .badge")) == 0 and limits(tab, dam).all(limit => limit is none)
   tab.click("Undo")
-  expect limits(tab)[..5] == [0, 0, 25, 500, none]
+  expect limits(tab, dam)[..5] == [0, 0, 25, 500, none]
 }
 
 test "a limit is a whole number up to 99,999, and emptying it removes it" {
@@ -54,7 +53,7 @@ test "a limit is a whole number up to 99,999, and emptying it removes it" {
   enter(tab, january, "99,999")
   expect tab.value(january) == "99999"
   enter(tab, january, "")
-  expect limits(tab)[..3] == [none, 0, 25] and tab.texts(css(".got"))[0] == "gets 60"
+  expect limits(tab, dam)[..3] == [none, 0, 25] and tab.texts(css(".got"))[0] == "gets 60"
   enter(tab, january, "-1")
   expect tab.value(january) == ""
 }
@@ -67,7 +66,7 @@ test "the card's other controls leave the limits alone" {
   tab.type("Through", "Dec 2027")
   tab.type("Season", "Apr–Sep")
   for _ in 0..2 { tab.click("Withdraw at Highgate Dam") }
-  expect limits(tab)[..5] == [0, 0, 25, 500, none]
+  expect limits(tab, dam)[..5] == [0, 0, 25, 500, none]
   expect tab.texts(css(".got"))[..5] == ["gets 0", "gets 0", "gets 0", "gets 10", "gets 10"]
   expect tab.count(css(".outside")) == 30
 }

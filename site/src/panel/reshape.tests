@@ -1,7 +1,7 @@
 import json
 import test_tabs { BrowserTab, css, open_tab }
 import ../rules/sample
-import ../steps { ending, figure, withdraw, withdraw_for_one_month }
+import ../steps { ending, figure, losers, open_with_june_withdrawal, verdict, withdraw }
 
 with test_tabs
 
@@ -24,11 +24,6 @@ fn reach_of(tab: BrowserTab, name: Str) -> (Text, Text, Text) {
     tab.value("Travel time"),
     tab.value("Evaporation on the way, %"),
   )
-}
-
-fn verdict(tab: BrowserTab) -> List<Text> {
-  tab.click("Withdrawals (1)")
-  tab.texts(css(".loser b, #verdict p"))
 }
 
 test "a new tributary brings its own water, a month later" {
@@ -74,8 +69,7 @@ test "a new dam is centered, has the usual figures, and leaves places below it s
 }
 
 test "a withdrawal stays with its place as others go, and goes with it" {
-  tab = open_tab("/")
-  withdraw_for_one_month(tab)
+  tab = open_with_june_withdrawal()
   tab.click("Edit")
   tab.click("Center Ashford")
   tab.click("Remove this place")
@@ -114,16 +108,17 @@ test "a menu that's left open while another tab fills the basin doesn't lose the
 test "removing a place doesn't hide anyone below it from a withdrawal, and one Undo restores it" {
   set_time_limit(120s)
   tab = open_tab("/")
-  withdraw(tab, "Highgate Dam", 60, "Jan 2027", "Dec 2029")
+  withdraw(tab, "Highgate Dam", 60)
   kept = tab.stored(:local, "scenario")
-  at_first: List<Text> = ["64 short", "202 short", "183 short", "107 short", ending(168, 86)]
-  expect verdict(tab) == at_first
+  at_first = verdict(tab)
+  expect losers(tab) == ["Barley Plain 64", "Cotton Flats 202", "Meridian 183", "Heron Delta 107"]
+  expect at_first[4..] == [ending(168, 86)]
 
   remove_named(tab, "Ashford")
   expect reach_of(tab, "Highgate Dam") == ("Twin Bridges", "1", "3")
-  expect verdict(tab) == ["30 short", "80 short", "130 short", "87 short", ending(168, 83)]
-  expect tab.texts(css(".loser strong"))
-    == ["Barley Plain", "Cotton Flats", "Meridian", "Heron Delta"]
+  tab.click("Withdrawals (1)")
+  expect losers(tab) == ["Barley Plain 30", "Cotton Flats 80", "Meridian 130", "Heron Delta 87"]
+  expect verdict(tab)[4..] == [ending(168, 83)]
 
   tab.click("Undo")
   expect verdict(tab) == at_first and tab.stored(:local, "scenario") == kept

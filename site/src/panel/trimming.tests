@@ -7,8 +7,8 @@ import ../rules/sample
 import ../rules/scenario
 import ../rules/withdrawal { Withdrawal }
 import ../steps {
-  card_button, choose_file, costs, ending, enter, limits, open_with, propose, supplied, table_rows,
-  unfold,
+  card_button, choose_file, costs, ending, enter, limits, losers, need_not_add_up, nobody_short,
+  open_with, supplied, table_rows, verdict, withdraw,
 }
 
 with test_tabs
@@ -19,18 +19,13 @@ const spare = "It takes only spare water."
 
 fn trim(tab: BrowserTab, name: Str) { tab.click(card_button(name, trim_label)) }
 
-fn limits_of(tab: BrowserTab, name: Str) -> List<Int?> {
-  unfold(tab, name, "Monthly limits")
-  limits(tab)
-}
-
 const ordinary_year: List<Int?> = [25, 25, 30, 29, 20, 17, 17, 17, 16, 18, 21, 23]
 const dry_year: List<Int?> = [25, 20, 25, 17, 15, 12, 11, 11, 0, 0, 16, 0]
 
 test "a trim leaves a withdrawal the spare water, and one Undo takes it back" {
   set_time_limit(120s)
   tab = open_tab("/")
-  propose(tab, flats, 30)
+  withdraw(tab, flats, 30)
   expect supplied(tab, flats) == "It gets 1,050 of the 1,080 units asked for."
   expect costs(tab, flats) == [
     "Meridian 11 short",
@@ -40,21 +35,20 @@ test "a trim leaves a withdrawal the spare water, and one Undo takes it back" {
 
   trim(tab, flats)
   expect tab.is_visible("Trimmed. The withdrawal at Cotton Flats now gets 668 units.")
-  expect limits_of(tab, flats) == ordinary_year + ordinary_year + dry_year
+  expect limits(tab, flats) == ordinary_year + ordinary_year + dry_year
   expect supplied(tab, flats) == "It gets 668 of the 668 units asked for."
   expect costs(tab, flats) == [spare]
-  expect tab.texts(css("#verdict > :not(h3)"))
-    == ["Nobody goes any shorter before the calendar ends."]
+  expect verdict(tab) == [nobody_short]
 
   tab.click("Undo")
   expect supplied(tab, flats) == "It gets 1,050 of the 1,080 units asked for."
-  expect limits(tab).all(limit => limit is none)
+  expect limits(tab, flats).all(limit => limit is none)
 }
 
 test "later edits don't trim it again, and its card shows what they cost" {
   set_time_limit(120s)
   tab = open_tab("/")
-  propose(tab, flats, 30)
+  withdraw(tab, flats, 30)
   trim(tab, flats)
   for (amount, got) in [(20, 592), (60, 668), (30, 668)] {
     enter(tab, "Units a month", "{amount}")
@@ -64,24 +58,24 @@ test "later edits don't trim it again, and its card shows what they cost" {
   tab.click("Edit")
   enter(tab, "Rain in 2028", "80")
   tab.click("Withdrawals (1)")
-  expect limits_of(tab, flats) == ordinary_year + ordinary_year + dry_year
+  expect limits(tab, flats) == ordinary_year + ordinary_year + dry_year
   expect supplied(tab, flats) == "It gets 645 of the 668 units asked for."
   expect costs(tab, flats) == ["Meridian 15 short", "Heron Delta 61 short"]
 
   trim(tab, flats)
   expect supplied(tab, flats) == "It gets 553 of the 553 units asked for."
-  expect limits(tab)[12..24] == [25, 21, 26, 18, 17, 13, 12, 12, 0, 5, 18, 19]
+  expect limits(tab, flats)[12..24] == [25, 21, 26, 18, 17, 13, 12, 12, 0, 5, 18, 19]
 }
 
 test "a lake has little to spare, and a withdrawal that's off can't be trimmed" {
   set_time_limit(120s)
   (tab, dam) = (open_tab("/"), "Highgate Dam")
-  propose(tab, dam, 30)
+  withdraw(tab, dam, 30)
   trim(tab, dam)
   var expected: List<Int?> = List.filled(36, some(0))
   expected[0] = 29
   expected[10] = 1
-  expect limits_of(tab, dam) == expected
+  expect limits(tab, dam) == expected
   expect supplied(tab, dam) == "It gets 30 of the 30 units asked for."
     and costs(tab, dam) == [spare]
 
@@ -92,7 +86,7 @@ test "a lake has little to spare, and a withdrawal that's off can't be trimmed" 
 test "the notice gives the total even if that's 0" {
   set_time_limit(120s)
   tab = open_tab("/")
-  propose(tab, "Highgate Dam", 30)
+  withdraw(tab, "Highgate Dam", 30)
   tab.type("From", "Jan 2029")
   trim(tab, "Highgate Dam")
   expect tab.is_visible("Trimmed. The withdrawal at Highgate Dam now gets 0 units.")
@@ -100,8 +94,8 @@ test "the notice gives the total even if that's 0" {
 
 fn trimmed_above_another() -> BrowserTab {
   tab = open_tab("/")
-  propose(tab, "Meridian", 10)
-  propose(tab, flats, 30, season: "Apr–Sep")
+  withdraw(tab, "Meridian", 10)
+  withdraw(tab, flats, 30, season: "Apr–Sep")
   expect supplied(tab, "Meridian") == "It gets 307 of the 360 units asked for."
   trim(tab, flats)
   tab
@@ -114,7 +108,7 @@ fn in_summer(months: List<Int?>) -> List<Int?> {
 
 fn expect_trimmed_above_another(tab: BrowserTab) {
   ordinary = in_summer([18, 9, 6, 6, 6, 5])
-  expect limits_of(tab, flats) == ordinary + ordinary + in_summer([6, 5, 2, 1, 1, 0])
+  expect limits(tab, flats) == ordinary + ordinary + in_summer([6, 5, 2, 1, 1, 0])
   expect tab.texts(css(".withdrawal header strong, .supplied")) == [
     "Withdraw at Cotton Flats",
     "It gets 115 of the 115 units asked for.",
@@ -123,17 +117,16 @@ fn expect_trimmed_above_another(tab: BrowserTab) {
   ]
 
   expect costs(tab, flats) == [spare]
-  expect tab.texts(css(".loser strong, .loser b, .drawdown"))
-    == ["Heron Delta", "10 short", ending(0, 10)]
+  expect losers(tab) == ["Heron Delta 10"] and verdict(tab).last() == ending(0, 10)
 }
 
 test "a trim leaves another withdrawal its water, and other months without a limit" {
   set_time_limit(120s)
   tab = trimmed_above_another()
   expect_trimmed_above_another(tab)
-  verdict = tab.texts(css(".loser, .drawdown"))
+  with_both_on = verdict(tab)
   tab.click("Withdraw at {flats}")
-  expect tab.texts(css(".loser, .drawdown")) == verdict
+  expect with_both_on == [Text(need_not_add_up)] + verdict(tab)
 }
 
 test "limits come back after a reload and from a file, but one of 100,000 is refused" {
@@ -162,7 +155,7 @@ test "an older file opens with no limits, and with the chart and balance that it
   file = `{"basin":` + json.encode(sample.basin()) + `,"withdrawals":` + withdrawals + "}"
   choose_file(tab, "older.json", file)
   tab.click("Withdrawals (2)")
-  expect limits_of(tab, "Meridian #1").all(limit => limit is none)
+  expect limits(tab, "Meridian #1").all(limit => limit is none)
   expect tab.count(css(".withdrawal .badge")) == 0
   expect tab.texts(css(".cell.is-harmed")) == ["20", "20", "8", "8", "9"]
   tab.click("Water balance")
@@ -199,7 +192,7 @@ test "the largest amount is trimmed among 40 places and 100 withdrawals" {
 test "a trim that another tab's change turns down isn't announced" {
   set_time_limit(120s)
   tab = open_tab("/")
-  propose(tab, flats, 30)
+  withdraw(tab, flats, 30)
   theirs = file_of(sample.basin(), [])
   tab.store(:local, "scenario", theirs, is_heard: false)
   trim(tab, flats)

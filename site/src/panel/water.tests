@@ -1,4 +1,5 @@
 import test_tabs { css, open_tab }
+import ../steps { pick_month }
 
 with test_tabs
 
@@ -18,7 +19,7 @@ test "a confluence shows both headwaters, and when their water set out" {
 test "a town's water is followed to the sea" {
   tab = open_tab("/")
   tab.click("Center Meridian")
-  tab.type("Month", "5")
+  pick_month(tab, "Jun 2027")
   expect tab.texts(css(".summary")) == ["82 units here. It needs 45 and passes on 37."]
   expect tab.texts(css("#destinations li"))
     == ["Meridian Jun 2027 45", "Heron Delta Jul 2027 20", "The sea Jul 2027 16", "Evaporates 1"]
@@ -28,7 +29,7 @@ test "a town's water is followed to the sea" {
 test "the last month's water is still on its way" {
   tab = open_tab("/")
   tab.click("Center Kestrel Glacier")
-  tab.type("Month", "35")
+  pick_month(tab, "Dec 2029")
   expect tab.texts(css("#destinations li"))
     == ["The sea 0", "Evaporates 0", "Still in the basin when the calendar ends 22"]
 }
@@ -37,7 +38,7 @@ test "the last month's water is still on its way" {
 test "a dam's water includes its lake" {
   tab = open_tab("/")
   tab.click("Center Highgate Dam")
-  tab.type("Month", "8")
+  pick_month(tab, "Sep 2027")
   expect tab.texts(css(".summary"))
     == ["579 units here. The lake had 400, gets 179 and lets out 175."]
 }
@@ -45,7 +46,7 @@ test "a dam's water includes its lake" {
 test "a dry place has no water to trace" {
   tab = open_tab("/")
   tab.click("Center Heron Delta")
-  tab.type("Month", "33")
+  pick_month(tab, "Oct 2029")
   expect tab.texts(css(".summary")) == ["0 units here. It needs 20 and passes on 0. It's 20 short."]
   expect tab.count(css("#sources")) == 0
 }
@@ -56,6 +57,6 @@ test "a headwater shows its inflow, and has nothing upstream" {
   tab.click("Center Larch Fells")
   expect tab.texts(css("#month, .summary")) == ["April 2028", "100 units here. The inflow is 100."]
   expect tab.is_visible("Nothing upstream")
-  tab.type("Month", "28")
+  pick_month(tab, "May 2029")
   expect tab.texts(css("#month, .summary")) == ["May 2029", "45 units here. The inflow is 45."]
 }

@@ -1,13 +1,12 @@
 import test_tabs { css, open_tab }
-import ../steps { table_rows, withdraw_for_one_month }
+import ../steps { open_with_june_withdrawal, pick_month, table_rows }
 
 with test_tabs
 
 // Of the 60 units, Meridian and Heron Delta would have used 40, 3 and then 1 would have
 // evaporated, and 16 would have got to the sea.
 test "the balance shows where the withdrawn water would have gone" {
-  tab = open_tab("/")
-  withdraw_for_one_month(tab)
+  tab = open_with_june_withdrawal()
   tab.click("Water balance")
   expect tab.texts(css("tbody td:last-child")) == ["−20", "+60", "−4", "0", "−36", "0", "0"]
   tab.click("Next month")
@@ -19,7 +18,7 @@ test "the balance shows where the withdrawn water would have gone" {
 // January's inflows are 30, 90, 15 and 24, and its demands add up to 137.
 test "the first month's balance adds up" {
   tab = open_tab("/")
-  tab.type("Month", "0")
+  pick_month(tab, "Jan 2027")
   tab.click("Water balance")
   expect tab.has_text(css("#income"), "and 159 more entered by the end of January 2027.")
   figures =

@@ -7,7 +7,9 @@ import ../rules/fixtures { busy, file_of, placed_in }
 import ../rules/model { Model }
 import ../rules/sample
 import ../rules/withdrawal { Withdrawal }
-import ../steps { choose_file, ending, open_with, table_rows }
+import ../steps {
+  choose_file, ending, losers, need_not_add_up, open_with, pick_month, table_rows, verdict,
+}
 import ../words
 
 with test_tabs
@@ -48,7 +50,7 @@ test "the scenario's withdrawals cause some shortfalls, add to some, and have no
 test "the chart and the panel show each loss at its place and month" {
   set_time_limit(120s)
   (tab, all) = (open_busy(), modeled_shortfalls())
-  var losers = List<Text>()
+  var lines: List<Text> = [need_not_add_up]
   for at, place in busy().0.places {
     here = all.filter(each => each.at == at)
     var cells = List.filled(model.end, Text())
@@ -62,11 +64,11 @@ test "the chart and the panel show each loss at its place and month" {
     expect tab.texts(css("[data-place='{at}'] .is-harmed")) == losses.map(each => "{each.extra}")
     if losses.is_empty() { continue }
     months = words.spans(losses.map(each => each.month))
-    losers.push("{place.name} {losses.sum(each => each.extra)} short {months}")
+    lines.push("{place.name} {losses.sum(each => each.extra)} short {months}")
   }
 
   tab.click("Withdrawals (6)")
-  expect tab.texts(css(".loser")) == losers
+  expect losers(tab).size == lines.size - 1 and verdict(tab)[..lines.size] == lines
 }
 
 // The glacier's withdrawal is dated from January, but its season begins in April. Its water takes
@@ -119,7 +121,7 @@ fn modeled_balance(plain: Model, last: Int) -> List<Text> {
 test "the balance has each figure in its row, without the withdrawals and with them" {
   (basin, withdrawals) = busy()
   tab = open_busy()
-  tab.type("Month", "30")
+  pick_month(tab, "Jul 2029")
   tab.click("Water balance")
   expect tab.texts(css("tbody tr > :nth-child(2)")) == modeled_balance(Model(basin, []), 30)
   expect tab.texts(css("tbody tr > :nth-child(3)"))
@@ -137,9 +139,9 @@ fn expect_ending_as_modeled(basin: Basin, withdrawals: [Withdrawal], centered: M
   tab.type("Month", "{centered}")
   tab.click("Withdrawals ({withdrawals.size})")
   if stored + in_transit > 0 {
-    expect tab.texts(css("#verdict > :last-child")) == [ending(stored, in_transit)]
+    expect verdict(tab).last() == ending(stored, in_transit)
   } else {
-    expect not tab.has_text(css("#verdict"), "The basin ends")
+    expect not verdict(tab).any(line => line.contains("The basin ends"))
   }
 }
 

@@ -1,12 +1,11 @@
 import test_tabs { css, open_tab }
-import ../steps { table_rows, withdraw_for_one_month }
+import ../steps { open_with_june_withdrawal, table_rows }
 
 with test_tabs
 
 // In the dry July, Cider Vale gets 75% of Larch Fells' 30.
 test "the table tells a withdrawal's shortfalls from the dry year's" {
-  tab = open_tab("/")
-  withdraw_for_one_month(tab)
+  tab = open_with_june_withdrawal()
   tab.click("Every shortfall")
   listed = table_rows(tab, 6)
   expect listed[..2] == ["Meridian|Jun 2027|45|25|20|20", "Heron Delta|Jul 2027|20|0|20|20"]

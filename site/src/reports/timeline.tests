@@ -1,5 +1,5 @@
 import test_tabs { BrowserTab, css, open_tab }
-import ../steps { withdraw_for_one_month }
+import ../steps { open_with_june_withdrawal }
 
 with test_tabs
 
@@ -15,8 +15,7 @@ fn tip(tab: BrowserTab, at: Int, month: Int) -> Text {
 expect [999, 1499, 12_500].map(compact) == ["999", "1k", "13k"]
 
 test "a withdrawal's effect gets to each place when its water would have" {
-  tab = open_tab("/")
-  withdraw_for_one_month(tab)
+  tab = open_with_june_withdrawal()
   expect tab.texts(css(".cell.is-harmed")) == ["20", "20"]
   expect tab.attribute(css(".cell.is-lower"), "data-tip") == "Cotton Flats, Jun 2027: 60 less water"
   expect tab.attribute(css(".cell.is-too_early"), "data-tip")
@@ -37,7 +36,6 @@ test "pressing a cell centers its place and month, and outlines that water's pat
 }
 
 test "how much less water a place has can be read without a mouse" {
-  tab = open_tab("/")
-  withdraw_for_one_month(tab)
+  tab = open_with_june_withdrawal()
   expect tab.is_visible("Cotton Flats, Jun 2027: 60 less water")
 }

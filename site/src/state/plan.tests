@@ -2,14 +2,13 @@ import json
 import test_tabs { css, open_tab }
 import ../rules/fixtures { file_of, fork, pumps }
 import ../rules/withdrawal { Withdrawal }
-import ../steps { withdraw_for_one_month }
+import ../steps { open_with_june_withdrawal }
 
 with test_tabs
 
 test "Undo brings back a removed place with its withdrawal, and a reload keeps them" {
   set_time_limit(120s)
-  tab = open_tab("/")
-  withdraw_for_one_month(tab)
+  tab = open_with_june_withdrawal()
   tab.click("Edit")
   tab.click("Remove this place")
   tab.click("Undo")
