@@ -1,13 +1,9 @@
 // All that a mouse can find out on the page, a keyboard can too.
-import test_tabs { BrowserTab, css, open_tab, role, wait }
+import test_tabs { css, open_tab, role, wait }
 import ./rules/sample
-import ./steps { open_with_june_withdrawal, withdraw }
+import ./steps { cell, in_reach, open_with_june_withdrawal, pick_month, tip, withdraw }
 
 with test_tabs
-
-fn tip(tab: BrowserTab, selector: Str) -> Text {
-  tab.attribute(css(selector), "data-tip") else panic("it has a tooltip")
-}
 
 // The balance's bar only names the rows of the table under it.
 test "only cells, strands and the balance's bar have a tooltip and can't take the focus" {
@@ -23,12 +19,18 @@ test "centering a cell of any kind shows what its tooltip says" {
   set_time_limit(120s)
   tab = open_with_june_withdrawal()
   var kinds = Set<Text>()
-  for (at, month) in [(11, 5), (15, 5), (15, 6), (15, 33), (0, 0)] {
-    tab.press_in("Center {sample.basin().places[at].name}", "enter")
-    tab.type("Month", "{month}")
-    cell = "[data-place='{at}'] [data-month='{month}']"
-    expect tab.is_visible(tip(tab, cell))
-    kinds.add(tab.attribute(css(cell), "class") else "")
+  for (name, month) in [
+    ("Cotton Flats", "Jun 2027"),
+    ("Heron Delta", "Jun 2027"),
+    ("Heron Delta", "Jul 2027"),
+    ("Heron Delta", "Oct 2029"),
+    ("Kestrel Glacier", "Jan 2027"),
+  ] {
+    tab.press_in("Center {name}", "enter")
+    pick_month(tab, month)
+    target = cell(tab, name, month)
+    expect tab.is_visible(tip(tab, target))
+    kinds.add(tab.attribute(target, "class") else "")
   }
 
   expect kinds.size == 5
@@ -38,12 +40,12 @@ test "tabbing to a place shows what each strand that leaves it says" {
   set_time_limit(120s)
   tab = open_tab("/")
   tab.press_in("Center Kestrel Glacier", "shift+tab")
-  for at in 0..sample.basin().places.size {
+  for place in sample.basin().places {
     tab.press("tab")
     wait(1s)
     strands = List
-      .filled_by(4, source => "[data-from='{at}'] .source-{source}")
-      .filter(strand => tab.count(css(strand)) > 0)
+      .filled_by(4, source => in_reach(tab, place.name, ".source-{source}"))
+      .filter(strand => tab.count(strand) > 0)
     said = tab.texts(role(:tooltip)).join("").strip_prefix("Sends on ") else ""
     expect said.split_text(", ").list().map(part => Text(part)).sorted()
       == strands.map(strand => tip(tab, strand)).sorted()

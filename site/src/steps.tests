@@ -2,17 +2,28 @@
 // a month as in "Jun 2027".
 import test_tabs { BrowserTab, css, open_blank_tab, open_tab }
 import ./rules/calendar
+import ./rules/scenario { Scenario }
 
-pub fn open_with(kept: Str) -> BrowserTab {
-  tab = open_blank_tab()
-  tab.store(:local, "scenario", kept)
-  tab.visit("/")
-  tab
+// The scenario that the browser keeps, and files
+
+const storage_key = "scenario"
+
+pub fn kept(tab: BrowserTab) -> Text? { tab.stored(:local, storage_key) }
+
+pub fn kept_scenario(tab: BrowserTab) -> Scenario {
+  scenario.read(kept(tab) else "") else panic("a sound scenario was kept")
 }
 
-pub fn enter(tab: BrowserTab, field: Str, text: Str) {
-  tab.type(field, text)
-  tab.press_in(field, "enter")
+// A tab that the browser has frozen doesn't hear of it.
+pub fn keep_from_another_tab(tab: BrowserTab, text: Str, is_heard: Bool = true) {
+  tab.store(:local, storage_key, text, is_heard: is_heard)
+}
+
+pub fn open_with(text: Str) -> BrowserTab {
+  tab = open_blank_tab()
+  keep_from_another_tab(tab, text)
+  tab.visit("/")
+  tab
 }
 
 pub fn choose_file(tab: BrowserTab, name: Str, bytes: [u8]) {
@@ -20,14 +31,21 @@ pub fn choose_file(tab: BrowserTab, name: Str, bytes: [u8]) {
   tab.type(css("input[type=file]"), name)
 }
 
+// Fields, tables and tooltips
+
+pub fn enter(tab: BrowserTab, field: Str, text: Str) {
+  tab.type(field, text)
+  tab.press_in(field, "enter")
+}
+
 pub fn table_rows(tab: BrowserTab, columns: Int) -> List<Text> {
   cells = tab.texts(css("tbody tr > *"))
   List.filled_by(cells.size / columns, row => cells[row * columns..(row + 1) * columns].join("|"))
 }
 
-// What the map says under a place's name.
-pub fn figure(tab: BrowserTab, name: Str) -> Text {
-  tab.texts(css("[aria-label='Center {name}'] .figure")).join("")
+// What something's tooltip would say.
+pub fn tip(tab: BrowserTab, target: Str) -> Text {
+  tab.attribute(target, "data-tip") else panic("it has a tooltip")
 }
 
 // The centered place and month
@@ -37,6 +55,58 @@ pub fn month_number(name: Str) -> Int {
 }
 
 pub fn pick_month(tab: BrowserTab, name: Str) { tab.type("Month", "{month_number(name)}") }
+
+// Centers a place, and opens one of the panel's topics, such as "Edit".
+pub fn show(tab: BrowserTab, name: Str, topic: Str) {
+  tab.click("Center {name}")
+  tab.click(topic)
+}
+
+// This reads as "Twin Bridges, May 2028".
+pub fn centered(tab: BrowserTab) -> Text { tab.texts(css(".panel h2, #month")).join(", ") }
+
+// The chart and the map
+
+pub fn chart_rows(tab: BrowserTab) -> List<Text> { tab.texts(css("[data-place] > .place")) }
+
+// The chart and the map both know a place by its position, which is its row's.
+fn position_of(tab: BrowserTab, name: Str) -> Int {
+  chart_rows(tab).find(name) else panic("every place has a row")
+}
+
+pub fn in_chart_row(tab: BrowserTab, name: Str, selector: Str) -> Text {
+  css("[data-place='{position_of(tab, name)}'] {selector}")
+}
+
+pub fn cell(tab: BrowserTab, name: Str, month: Str) -> Text {
+  in_chart_row(tab, name, "[data-month='{month_number(month)}']")
+}
+
+pub fn hatched_months(tab: BrowserTab, name: Str) -> List<Text> {
+  row = position_of(tab, name)
+  List
+    .filled_by(36, month => month)
+    .filter(month => tab.count(css("[data-place='{row}'] .is-too_early[data-month='{month}']")) > 0)
+    .map(month => calendar.short_name(month))
+}
+
+// What Cotton Flats, Meridian and Heron Delta are short anyway, over the whole calendar.
+pub fn lower_river_shortfalls(tab: BrowserTab) -> List<Int> {
+  ["Cotton Flats", "Meridian", "Heron Delta"].map(name => {
+    cells = tab.texts(in_chart_row(tab, name, ".is-short"))
+    cells.sum(units => units.to_int() else panic("it's under 1,000"))
+  })
+}
+
+// Part of the reach that leaves a place on the map.
+pub fn in_reach(tab: BrowserTab, name: Str, selector: Str) -> Text {
+  css("[data-from='{position_of(tab, name)}'] {selector}")
+}
+
+// What the map says under a place's name.
+pub fn figure(tab: BrowserTab, name: Str) -> Text {
+  tab.texts(css("[aria-label='Center {name}'] .figure")).join("")
+}
 
 // Withdrawals
 

@@ -1,6 +1,7 @@
 // An open tooltip, as what's shown changes under it.
 import test_tabs { BrowserTab, css, open_tab, role, wait }
 import ./rules/fixtures { busy, file_of }
+import ./steps { cell, in_reach, keep_from_another_tab, tip }
 
 with test_tabs
 
@@ -33,27 +34,27 @@ type Change = month | center | timing | scenario
 fn make(tab: BrowserTab, change: Change) {
   match change {
     :month => tab.fire_event("Next month", "click")
-    :center => tab.fire_event(css("[data-place='15'] [data-month='16']"), "click")
+    :center => tab.fire_event(cell(tab, "Heron Delta", "May 2028"), "click")
     :timing => tab.fire_event("Same month everywhere", "click")
     :scenario => {
       (basin, withdrawals) = busy()
-      tab.store(:local, "scenario", file_of(basin, withdrawals))
+      keep_from_another_tab(tab, file_of(basin, withdrawals))
     }
   }
 }
 
 test "whatever changes, an open tooltip says what's now true of the thing that it's on" {
   set_time_limit(120s)
+  tab = open_tab("/")
   (target, is_focused) = each(
     ("Center Ashford", true),
     ("Center Ashford", false),
-    (css("[data-from='0'] .strand"), false),
-    (css("[data-place='2'] [data-month='17']"), false),
+    (in_reach(tab, "Kestrel Glacier", ".strand"), false),
+    (cell(tab, "Ashford", "Jun 2028"), false),
   )
 
   // The change comes as the tooltip is about to open, or once it has.
   rest = each(150ms, 1s)
-  tab = open_tab("/")
   for change in Change.all {
     tab.hover(css("h1"))
     tab.focus("Start over")
@@ -63,7 +64,7 @@ test "whatever changes, an open tooltip says what's now true of the thing that i
     make(tab, change)
     for pause in [0ms, 200ms, 1s] {
       wait(pause)
-      expect tab.texts(role(:tooltip)).all(said => said == tab.attribute(target, "data-tip"))
+      expect tab.texts(role(:tooltip)).all(said => said == tip(tab, target))
     }
   }
 }

@@ -1,8 +1,8 @@
 // A zoomed map shows the place that's centered or tabbed to.
 import test_tabs { BoundingBox, BrowserTab, css, open_tab, wait }
 import ../rules/basin { Basin }
-import ../rules/fixtures { file_of, steady }
-import ../steps { open_with }
+import ../rules/fixtures { file_of, lone_spring, steady }
+import ../steps { cell, open_with }
 
 with test_tabs
 
@@ -71,13 +71,13 @@ test "a phone opens on the centered place, among 40 that each flow into the sea"
 }
 
 // The chart's cell centers a place without touching the map or the focus.
-fn center_from_chart(tab: BrowserTab, at: Int) {
-  tab.fire_event(css("[data-place='{at}'] [data-month='16']"), "click")
+fn center_from_chart(tab: BrowserTab, name: Str) {
+  tab.fire_event(cell(tab, name, "May 2028"), "click")
 }
 
 // The tallest and the widest that a basin can be, and one between.
 fn shapes() -> List<Basin> {
-  var chain = Basin(steady("Spring", :headwater, 50))
+  var chain = lone_spring()
   for at in 0..39 { chain.add_below(at, steady("Town {at}", :town, 1)) }
   var comb = mouths(6)
   for at in 0..12 { comb.add_below(at, steady("Town {at}", :town, 1)) }
@@ -99,7 +99,7 @@ test "whatever the shape, the window and the zoom, the map shows each place that
     for zoom in ["Show all", "Zoom in", "Zoom in", "Zoom in"] {
       tab.press_in(zoom, "enter")
       for at in [0, last / 2, last - 1, last] {
-        center_from_chart(tab, at)
+        center_from_chart(tab, basin.places[at].name)
         expect is_on_map(tab, centered)
       }
     }
@@ -110,12 +110,12 @@ test "a map that's panned away stays there, until the same place is centered aga
   set_time_limit(120s)
   tab = open_tab("/")
   for _ in 0..3 { tab.press_in("Zoom in", "enter") }
-  center_from_chart(tab, 0)
+  center_from_chart(tab, "Kestrel Glacier")
   tab.focus("Map of the basin")
   for _ in 0..10 { tab.press("right") }
   for step in ["Next month", "Add a withdrawal here"] { tab.click(step) }
   expect not is_on_map(tab, centered)
-  center_from_chart(tab, 0)
+  center_from_chart(tab, "Kestrel Glacier")
   expect is_on_map(tab, centered)
 }
 
@@ -149,7 +149,7 @@ test "a drag goes on from where the map was brought to, without a jump" {
   set_time_limit(120s)
   tab = open_with(file_of(mouths(8), []))
   tab.press_in("Zoom in", "enter")
-  center_from_chart(tab, 0)
+  center_from_chart(tab, "Spring 0")
   expect is_on_map(tab, centered)
   before = disc(tab, centered)
   tab.point_at("Map of the basin", 20, 100)

@@ -1,5 +1,5 @@
 import test_tabs { css, open_tab, role, wait }
-import ../steps { enter, figure, pick_month }
+import ../steps { enter, figure, in_reach, pick_month, tip }
 
 with test_tabs
 
@@ -12,8 +12,8 @@ test "the map follows the same water from the headwaters down" {
   expect figure(tab, "Twin Bridges") == "May · 157"
 
   // Twin Bridges uses 25, and 2 more evaporate.
-  expect tab.attribute(css("[data-from='5'] .source-0"), "data-tip") == "61 from Kestrel Glacier"
-  expect tab.attribute(css("[data-from='5'] .source-1"), "data-tip") == "69 from Larch Fells"
+  expect tip(tab, in_reach(tab, "Twin Bridges", ".source-0")) == "61 from Kestrel Glacier"
+  expect tip(tab, in_reach(tab, "Twin Bridges", ".source-1")) == "69 from Larch Fells"
 
   tab.click("Same month everywhere")
   expect figure(tab, "Kestrel Glacier") == "May · 190"

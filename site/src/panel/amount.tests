@@ -1,6 +1,5 @@
 import test_tabs { BrowserTab, css, open_tab }
-import ../rules/basin { Basin }
-import ../rules/fixtures { file_of, steady }
+import ../rules/fixtures { file_of, lone_spring }
 import ../steps { enter, open_with, open_with_june_withdrawal }
 
 with test_tabs
@@ -32,9 +31,8 @@ test "an amount may be entered with its comma, but with no other" {
   }
 }
 
-// A basin of one place is quick to draw.
 fn with_amount(amount: Int) -> BrowserTab {
-  tab = open_with(file_of(Basin(steady("Spring", :headwater, 50)), []))
+  tab = open_with(file_of(lone_spring(), []))
   tab.click("Add a withdrawal here")
   enter(tab, "Units a month", "{amount}")
   tab

@@ -2,8 +2,8 @@ import test_tabs { css, open_tab }
 import ../rules/fixtures { file_of, fork }
 import ../rules/withdrawal { Withdrawal }
 import ../steps {
-  card_button, costs, ending, in_card, losers, need_not_add_up, pick_month, supplied, table_rows,
-  unfold, verdict, withdraw,
+  card_button, costs, ending, in_card, keep_from_another_tab, losers, need_not_add_up, pick_month,
+  supplied, table_rows, unfold, verdict, withdraw,
 }
 
 with test_tabs
@@ -92,7 +92,7 @@ test "an unfolded card keeps up when a smaller scenario takes this one's place" 
   withdraw(tab, "Meridian", 10)
   withdraw(tab, "Cotton Flats", 20)
   for title in ["What it costs", "Monthly limits"] { unfold(tab, "Meridian", title) }
-  tab.store(:local, "scenario", file_of(fork(), [Withdrawal { id: 1, place_id: 3, amount: 15 }]))
+  keep_from_another_tab(tab, file_of(fork(), [Withdrawal { id: 1, place_id: 3, amount: 15 }]))
   expect tab.texts(css(".spare")) == ["It takes only spare water."]
   expect tab.texts(css(".got")) == List.filled(36, "gets 10")
 }

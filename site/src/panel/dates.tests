@@ -1,10 +1,9 @@
 // A withdrawal's dates, as they're typed key by key with the list closed.
 import test_tabs { BrowserTab, in_row, open_tab }
 import ../rules/calendar
-import ../rules/basin { Basin }
-import ../rules/fixtures { file_of, steady }
+import ../rules/fixtures { file_of, lone_spring }
 import ../rules/withdrawal { Withdrawal }
-import ../steps { losers, open_with, supplied }
+import ../steps { keep_from_another_tab, kept, losers, open_with, supplied }
 
 with test_tabs
 
@@ -84,17 +83,16 @@ test "typing a date on one card and then on another makes a step for each" {
   }
 }
 
-// A basin of one place is quick to draw.
 fn with_dates(first: Int, last: Int) -> BrowserTab {
   pump = Withdrawal { id: 1, place_id: 0, amount: 30, first, last }
-  tab = open_with(file_of(Basin(steady("Spring", :headwater, 50)), [pump]))
+  tab = open_with(file_of(lone_spring(), [pump]))
   tab.click("Withdrawals (1)")
   tab
 }
 
 // The dates, what's kept, and whether there's a step to undo or to redo.
 fn outcome(tab: BrowserTab) -> (Text, Text?, Bool, Bool) {
-  (dates(tab), tab.stored(:local, "scenario"), tab.is_enabled("Undo"), tab.is_enabled("Redo"))
+  (dates(tab), kept(tab), tab.is_enabled("Undo"), tab.is_enabled("Redo"))
 }
 
 test "typing any month into either date is the same as picking it, and one Undo takes it back" {
@@ -172,7 +170,7 @@ test "typing on after another tab's change builds on that change" {
   tab = with_dates(16, 35)
   type_keys(tab, "Through", "Sep 2029")
   theirs = Withdrawal { id: 1, place_id: 0, amount: 7, first: 2, last: 32 }
-  tab.store(:local, "scenario", file_of(Basin(steady("Spring", :headwater, 50)), [theirs]))
+  keep_from_another_tab(tab, file_of(lone_spring(), [theirs]))
   expect tab.is_disabled("Undo")
   tab.press("up")
   expect tab.value("Amount") == "7" and dates(tab) == "Mar 2027 to Aug 2029"

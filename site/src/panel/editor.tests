@@ -1,12 +1,11 @@
 import test_tabs { BrowserTab, css, open_tab }
-import ../steps { enter, figure }
+import ../steps { enter, figure, show }
 
 with test_tabs
 
 fn editing(name: Str) -> BrowserTab {
   tab = open_tab("/")
-  tab.click("Center {name}")
-  tab.click("Edit")
+  show(tab, "{name}", "Edit")
   tab
 }
 

@@ -1,21 +1,19 @@
-import test_tabs { BrowserTab, css, open_tab, wait }
-import ../steps { pick_month }
+import test_tabs { css, open_tab, wait }
+import ../steps { centered, pick_month }
 
 with test_tabs
 
-fn where_and_when(tab: BrowserTab) -> Text { tab.texts(css(".panel h2, #month")).join(", ") }
-
 test "moving along the river shifts the calendar by the travel time" {
   tab = open_tab("/")
-  expect where_and_when(tab) == "Twin Bridges, May 2028"
+  expect centered(tab) == "Twin Bridges, May 2028"
   tab.click("Downstream to Barley Plain")
-  expect where_and_when(tab) == "Barley Plain, May 2028"
+  expect centered(tab) == "Barley Plain, May 2028"
   tab.click("Downstream to Sunder Dam")
-  expect where_and_when(tab) == "Sunder Dam, June 2028"
+  expect centered(tab) == "Sunder Dam, June 2028"
   tab.click("Upstream to Lantern Ferry")
-  expect where_and_when(tab) == "Lantern Ferry, May 2028"
+  expect centered(tab) == "Lantern Ferry, May 2028"
   tab.click("Center Heron Delta")
-  expect where_and_when(tab) == "Heron Delta, August 2028"
+  expect centered(tab) == "Heron Delta, August 2028"
   expect tab.is_visible("The sea, same month")
 }
 
@@ -24,7 +22,7 @@ test "a move that would leave the calendar stops at its edge, and says so" {
   pick_month(tab, "Jan 2027")
   expect tab.is_disabled("Previous month")
   tab.click("Upstream to Ashford")
-  expect where_and_when(tab) == "Ashford, January 2027"
+  expect centered(tab) == "Ashford, January 2027"
   expect tab.is_visible("December 2026 is off the calendar, so this is January 2027.")
 }
 
@@ -34,12 +32,12 @@ test "the months play until they're paused or run out" {
   wait(1500ms)
   tab.click("Pause")
   wait(5s)
-  expect where_and_when(tab) == "Twin Bridges, July 2028"
+  expect centered(tab) == "Twin Bridges, July 2028"
   tab.click("Play the months")
   wait(1m)
-  expect where_and_when(tab) == "Twin Bridges, December 2029"
+  expect centered(tab) == "Twin Bridges, December 2029"
   tab.click("Play the months")
-  expect where_and_when(tab) == "Twin Bridges, January 2027"
+  expect centered(tab) == "Twin Bridges, January 2027"
 }
 
 // Cider Vale gets the 120 of Larch Fells' March, less 1%. In July it gets 30 and needs 25.

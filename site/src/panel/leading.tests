@@ -5,40 +5,22 @@ import ../rules/fixtures { file_of, fork, hard_cases, pumps, steady }
 import ../rules/model { Model }
 import ../rules/scenario { Scenario }
 import ../steps {
-  card_button, choose_file, costs, limits, open_with, pick_month, supplied, table_rows, withdraw,
+  card_button, centered, choose_file, costs, hatched_months, in_chart_row, keep_from_another_tab,
+  kept_scenario, limits, lower_river_shortfalls, open_with, pick_month, show, supplied, table_rows,
+  withdraw,
 }
 
 with test_tabs
 
 const choice = "Flows into"
 
-fn center(tab: BrowserTab, name: Str, topic: Str) {
-  tab.click("Center {name}")
-  tab.click(topic)
-}
-
 fn lead(tab: BrowserTab, name: Str, outlet: Str) {
-  center(tab, name, "Edit")
+  show(tab, name, "Edit")
   tab.type(choice, outlet)
 }
 
-fn shown(tab: BrowserTab) -> Text {
+fn outlet_shown(tab: BrowserTab) -> Text {
   tab.texts(css(".outlet option[value='{tab.value(choice)}']")).join("")
-}
-
-fn centered(tab: BrowserTab) -> List<Text> { tab.texts(css(".panel h2, #month")) }
-
-// A place's row of the chart, or just the cells of it that match `kind`.
-fn cells(tab: BrowserTab, name: Str, kind: Str = ".cell") -> List<Text> {
-  row = tab.texts(css("[data-place] > .place")).find(name) else panic("every place has a row")
-  tab.texts(css("[data-place='{row}'] {kind}"))
-}
-
-// What Cotton Flats, Meridian and Heron Delta are short anyway, over the whole calendar.
-fn shortfalls(tab: BrowserTab) -> List<Int> {
-  ["Cotton Flats", "Meridian", "Heron Delta"].map(name => {
-    cells(tab, name, ".is-short").sum(units => units.to_int() else panic("it's under 1,000"))
-  })
 }
 
 // What the sea gets over the whole calendar, and the balance's total.
@@ -52,13 +34,13 @@ fn balance(tab: BrowserTab) -> List<Text> {
 
 // A place's water in May 2028, and then each headwater that it's from.
 fn water_in_may(tab: BrowserTab, name: Str) -> List<Text> {
-  center(tab, name, "Its water")
+  show(tab, name, "Its water")
   pick_month(tab, "May 2028")
   tab.texts(css(".summary > strong:first-child, #sources li"))
 }
 
 fn expect_ferry_at_meridian(tab: BrowserTab) {
-  expect shortfalls(tab) == [370, 96, 120] and tab.count(css(".cell.is-harmed")) == 0
+  expect lower_river_shortfalls(tab) == [370, 96, 120] and tab.count(css(".cell.is-harmed")) == 0
   expect balance(tab) == ["1,178", "9,774"]
   water = water_in_may(tab, "Cotton Flats")
   expect water[0] == "111 units" and not water.any(line => line.starts_with("Monsoon Hills"))
@@ -67,11 +49,13 @@ fn expect_ferry_at_meridian(tab: BrowserTab) {
 test "a whole branch moves in one step, and keeps its reach and the center" {
   set_time_limit(120s)
   tab = open_tab("/")
-  center(tab, "Lantern Ferry", "Edit")
-  expect shown(tab) == "Sunder Dam"
+  show(tab, "Lantern Ferry", "Edit")
+  expect outlet_shown(tab) == "Sunder Dam"
   before = centered(tab)
   tab.type(choice, "Meridian")
-  expect centered(tab) == before and before[0] == "Lantern Ferry" and shown(tab) == "Meridian"
+  expect centered(tab) == before
+    and before.starts_with("Lantern Ferry,")
+    and outlet_shown(tab) == "Meridian"
   expect (tab.value("Travel time"), tab.value("Evaporation on the way, %")) == ("1", "3")
   expect tab.is_visible("Upstream to Tea Terraces") and tab.is_visible("Downstream to Meridian")
   expect_ferry_at_meridian(tab)
@@ -82,15 +66,15 @@ test "leading it back brings back the sample, and Undo, a reload and a file all 
   tab = open_tab("/")
   lead(tab, "Lantern Ferry", "Meridian")
   tab.type(choice, "Sunder Dam")
-  expect shortfalls(tab) == [16, 41, 22] and balance(tab) == ["639", "10,081"]
+  expect lower_river_shortfalls(tab) == [16, 41, 22] and balance(tab) == ["639", "10,081"]
 
   tab.click("Undo")
-  expect shown(tab) == "Meridian"
+  expect outlet_shown(tab) == "Meridian"
   expect_ferry_at_meridian(tab)
   tab.reload()
   expect_ferry_at_meridian(tab)
   for step in ["Save", "Start over", "Replace"] { tab.click(step) }
-  expect shortfalls(tab) == [16, 41, 22]
+  expect lower_river_shortfalls(tab) == [16, 41, 22]
   choose_file(tab, "moved.json", tab.downloads()[0].text())
   expect_ferry_at_meridian(tab)
 }
@@ -105,18 +89,18 @@ test "a branch can join farther up the river" {
     expect water.any(line => line.starts_with(headwater))
   }
 
-  expect shortfalls(tab) == [0, 23, 25] and balance(tab)[0] == "608"
+  expect lower_river_shortfalls(tab) == [0, 23, 25] and balance(tab)[0] == "608"
   _ = water_in_may(tab, "Date Oasis")
   tab.click("Downstream to Sunder Dam")
-  expect centered(tab) == ["Sunder Dam", "June 2028"]
+  expect centered(tab) == "Sunder Dam, June 2028"
 }
 
 test "a place that's left with nothing flowing in stays, and goes short" {
   set_time_limit(120s)
   tab = open_tab("/")
   lead(tab, "Meridian", "The sea")
-  expect shown(tab) == "The sea"
-  expect cells(tab, "Heron Delta") == List.filled(36, Text("20"))
+  expect outlet_shown(tab) == "The sea"
+  expect tab.texts(in_chart_row(tab, "Heron Delta", ".cell")) == List.filled(36, Text("20"))
   expect water_in_may(tab, "Heron Delta") == ["0 units"]
   expect balance(tab) == ["1,337", "10,081"]
 }
@@ -133,12 +117,6 @@ test "a branch can flow into a headwater" {
     == ["Barley Plain|Apr 2029|70|43|27|0", "Barley Plain|May 2029|80|59|21|0"]
 }
 
-fn hatched_months(tab: BrowserTab, name: Str) -> List<Int> {
-  List.filled_by(36, month => month).filter(month => {
-    not cells(tab, name, ".is-too_early[data-month='{month}']").is_empty()
-  })
-}
-
 test "a withdrawal moves with its place, and is felt along the new course" {
   set_time_limit(120s)
   (tab, oasis) = (open_tab("/"), "Date Oasis")
@@ -146,7 +124,7 @@ test "a withdrawal moves with its place, and is felt along the new course" {
   expect supplied(tab, oasis) == "It gets 324 of the 360 units asked for."
   expect costs(tab, oasis).filter(line => line.ends_with("short"))
     == ["Meridian 4 short", "Heron Delta 6 short"]
-  expect hatched_months(tab, "Meridian") == [0]
+  expect hatched_months(tab, "Meridian") == ["Jan 2027"]
 
   lead(tab, oasis, "Barley Plain")
   tab.click("Withdrawals (1)")
@@ -157,7 +135,7 @@ test "a withdrawal moves with its place, and is felt along the new course" {
     "Heron Delta 3 short",
     "The basin ends 2029 with 16 fewer units stored and 17 fewer in transit.",
   ]
-  expect hatched_months(tab, "Meridian") == [0, 1, 2]
+  expect hatched_months(tab, "Meridian") == ["Jan 2027", "Feb 2027", "Mar 2027"]
 }
 
 test "a trimmed withdrawal keeps its limits until it's trimmed again" {
@@ -180,15 +158,11 @@ test "a trimmed withdrawal keeps its limits until it's trimmed again" {
 
 test "the places upstream are listed last, and can't be picked" {
   tab = open_with(file_of(fork(), []))
-  center(tab, "Orchard", "Edit")
+  show(tab, "Orchard", "Edit")
   expect tab.texts(css(".outlet option")) == ["The sea", "Mill", "Port", "Spring", "Peak"]
   expect tab.texts(css(".outlet option:disabled")) == ["Peak"]
   tab.click("Center Port")
   expect tab.texts(css(".outlet option:not(:disabled)")) == ["The sea"]
-}
-
-fn kept(tab: BrowserTab) -> Scenario {
-  scenario.read(tab.stored(:local, "scenario") else "") else panic("it was kept")
 }
 
 test "the right one of two namesakes is picked, whatever their ids" {
@@ -197,11 +171,11 @@ test "the right one of two namesakes is picked, whatever their ids" {
   for _ in 0..2 { basin.add_below(basin.sea() - 1, steady("Mill", :town, 5)) }
   file = file_of(basin, []).replace(`"id":0`, `"id":5`).replace(`"id":2`, `"id":` + "{id}")
   tab = open_with(file)
-  center(tab, "Source", "Edit")
+  show(tab, "Source", "Edit")
   label = "Mill (no. {if id < 1 { 1 } else { 2 }}, flowing into the sea)"
   tab.type(choice, label)
-  led = kept(tab).basin
-  expect shown(tab) == label
+  led = kept_scenario(tab).basin
+  expect outlet_shown(tab) == label
   expect led.places[led.downstream[led.find(5) else panic("no place is lost")]].id == id
 }
 
@@ -212,9 +186,9 @@ test "a mouth that stands in for the center stays centered when it's led away" {
   basin.lead(0, basin.sea())
   tab = open_with(file_of(basin, []))
   tab.click("Edit")
-  expect centered(tab) == ["Source", "May 2028"]
+  expect centered(tab) == "Source, May 2028"
   tab.type(choice, "Port")
-  expect centered(tab) == ["Source", "May 2028"] and shown(tab) == "Port"
+  expect centered(tab) == "Source, May 2028" and outlet_shown(tab) == "Port"
 }
 
 test "Undo and Redo keep the center, and the panel follows the water" {
@@ -226,7 +200,7 @@ test "Undo and Redo keep the center, and the panel follows the water" {
   after = tab.texts(css("#destinations li"))
   expect after.any(line => line.starts_with("Ashford"))
   tab.click("Undo")
-  expect centered(tab) == ["Date Oasis", "May 2028"] and tab.is_disabled("Undo")
+  expect centered(tab) == "Date Oasis, May 2028" and tab.is_disabled("Undo")
   expect tab.texts(css(".summary > strong:first-child, #sources li, #destinations li")) == before
   tab.click("Redo")
   expect tab.texts(css("#destinations li")) == after
@@ -234,12 +208,12 @@ test "Undo and Redo keep the center, and the panel follows the water" {
 
 test "two tabs can't lead two places into each other" {
   tab = open_with(file_of(fork(), []))
-  center(tab, "Orchard", "Edit")
+  show(tab, "Orchard", "Edit")
   var theirs = fork()
   theirs.lead(fixtures.spring, fixtures.orchard)
-  tab.store(:local, "scenario", file_of(theirs, []), is_heard: false)
+  keep_from_another_tab(tab, file_of(theirs, []), is_heard: false)
   tab.type(choice, "Spring")
-  expect kept(tab).basin == theirs and shown(tab) == "Mill"
+  expect kept_scenario(tab).basin == theirs and outlet_shown(tab) == "Mill"
   expect tab.texts(css(".outlet option:disabled")) == ["Peak", "Spring"]
 }
 
@@ -253,7 +227,7 @@ test "the lower half of the longest river is led into its source, under 100 with
   tab.type(choice, "The sea")
   tab.press_in("Center 39", "enter")
   tab.type(choice, "0")
-  led = kept(tab)
+  led = kept_scenario(tab)
   expect led.basin.places.map(place => place.id) == List.filled_by(40, at => (at + 20) % 40)
   expect led.basin.downstream == basin.downstream and led.withdrawals == withdrawals
 

@@ -1,5 +1,5 @@
 import test_tabs { BrowserTab, css, open_tab }
-import ../steps { enter, limits, losers, unfold, withdraw }
+import ../steps { enter, hatched_months, limits, losers, unfold, withdraw }
 
 with test_tabs
 
@@ -18,24 +18,18 @@ fn with_typed_limits() -> BrowserTab {
   tab
 }
 
-fn hatched_at_twin_bridges(tab: BrowserTab) -> List<Int> {
-  List
-    .filled_by(36, month => month)
-    .filter(month => tab.count(css("[data-place='5'] .is-too_early[data-month='{month}']")) > 0)
-}
-
 test "typed limits change what's asked for and where hatching starts, until they're cleared" {
   set_time_limit(120s)
   tab = with_typed_limits()
   expect tab.texts(css(".supplied")) == ["It gets 1,103 of the 2,005 units asked for."]
   expect tab.texts(css(".got"))[..5] == ["gets 0", "gets 0", "gets 25", "gets 60", "gets 20"]
   expect losers(tab) == ["Barley Plain 64", "Cotton Flats 202", "Meridian 149", "Heron Delta 103"]
-  expect hatched_at_twin_bridges(tab) == [2]
+  expect hatched_months(tab, "Twin Bridges") == ["Mar 2027"]
   expect tab.texts(css(".withdrawal .badge")) == ["4 limits"]
 
   tab.click("Clear limits")
   expect tab.texts(css(".supplied")) == ["It gets 1,170 of the 2,160 units asked for."]
-  expect hatched_at_twin_bridges(tab) == [0]
+  expect hatched_months(tab, "Twin Bridges") == ["Jan 2027"]
   expect tab.count(css(".withdrawal .badge")) == 0 and limits(tab, dam).all(limit => limit is none)
   tab.click("Undo")
   expect limits(tab, dam)[..5] == [0, 0, 25, 500, none]

@@ -1,7 +1,10 @@
 import json
 import test_tabs { BrowserTab, css, open_tab }
 import ../rules/sample
-import ../steps { ending, figure, losers, open_with_june_withdrawal, verdict, withdraw }
+import ../steps {
+  centered, ending, figure, keep_from_another_tab, kept, losers, lower_river_shortfalls,
+  open_with_june_withdrawal, show, verdict, withdraw,
+}
 
 with test_tabs
 
@@ -11,8 +14,7 @@ fn add(tab: BrowserTab, choice: Str) {
 }
 
 fn remove_named(tab: BrowserTab, name: Str) {
-  tab.click("Center {name}")
-  tab.click("Edit")
+  show(tab, "{name}", "Edit")
   tab.click("Remove this place")
 }
 
@@ -51,7 +53,7 @@ test "a new dam is centered, has the usual figures, and leaves places below it s
   tab = open_tab("/")
   tab.click("Edit")
   add(tab, "Dam just downstream")
-  expect tab.texts(css(".panel h2, #month")) == ["New dam", "May 2028"]
+  expect centered(tab) == "New dam, May 2028"
   expect tab.texts(css(".move.down")) == ["Barley Plain same month"]
   expect (tab.value("Capacity"), tab.value("Evaporation, % a month")) == ("200", "2")
   expect tab.texts(css("#yearly")).map(text => text.lower_ascii()) == ["release · 720 units a year"]
@@ -59,13 +61,7 @@ test "a new dam is centered, has the usual figures, and leaves places below it s
   tab.click("Its water")
   expect tab.texts(css(".summary"))
     == ["330 units here. The lake had 200, gets 130 and lets out 126."]
-  rows = tab.texts(css("[data-place] > .place"))
-  short_anyway = ["Cotton Flats", "Meridian", "Heron Delta"].map(name => {
-    row = rows.find(name) else panic("every place has a row")
-    tab.texts(css("[data-place='{row}'] .is-short")).sum(units => units.to_int() else 0)
-  })
-
-  expect short_anyway == [29, 65, 46]
+  expect lower_river_shortfalls(tab) == [29, 65, 46]
 }
 
 test "a withdrawal stays with its place as others go, and goes with it" {
@@ -94,12 +90,12 @@ test "a menu that's left open while another tab fills the basin doesn't lose the
   var shared = scenario.Scenario(sample.basin())
   while shared.basin.places.size < 39 { _ = shared.add_tributary(0) }
   tab = open_tab("/")
-  tab.store(:local, "scenario", json.encode(shared))
+  keep_from_another_tab(tab, json.encode(shared))
   tab.click("Edit")
   tab.click("Add a place")
 
   _ = shared.add_tributary(0)
-  tab.store(:local, "scenario", json.encode(shared))
+  keep_from_another_tab(tab, json.encode(shared))
   tab.click(each("Tributary that joins here", "Town just downstream"))
   tab.reload()
   expect tab.count(css(".marker")) == 40
@@ -109,7 +105,7 @@ test "removing a place doesn't hide anyone below it from a withdrawal, and one U
   set_time_limit(120s)
   tab = open_tab("/")
   withdraw(tab, "Highgate Dam", 60)
-  kept = tab.stored(:local, "scenario")
+  before = kept(tab)
   at_first = verdict(tab)
   expect losers(tab) == ["Barley Plain 64", "Cotton Flats 202", "Meridian 183", "Heron Delta 107"]
   expect at_first[4..] == [ending(168, 86)]
@@ -121,7 +117,7 @@ test "removing a place doesn't hide anyone below it from a withdrawal, and one U
   expect verdict(tab)[4..] == [ending(168, 83)]
 
   tab.click("Undo")
-  expect verdict(tab) == at_first and tab.stored(:local, "scenario") == kept
+  expect verdict(tab) == at_first and kept(tab) == before
 }
 
 test "evaporations of 5% and 10% make 15%" {
@@ -133,12 +129,11 @@ test "evaporations of 5% and 10% make 15%" {
 test "a place stays if a reach would take over 6 months without it" {
   set_time_limit(120s)
   tab = open_tab("/")
-  tab.click("Center Lantern Ferry")
-  tab.click("Edit")
+  show(tab, "Lantern Ferry", "Edit")
   tab.type("Travel time", "6 months")
-  kept = tab.stored(:local, "scenario")
+  before = kept(tab)
   remove_named(tab, "Sunder Dam")
-  expect tab.value("Name") == "Sunder Dam" and tab.stored(:local, "scenario") == kept
+  expect tab.value("Name") == "Sunder Dam" and kept(tab) == before
   expect tab.is_visible(
     "Sunder Dam can't be removed, since the reach from Lantern Ferry would take over 6 months."
   )

@@ -1,6 +1,6 @@
 // The sliders under a finger, on a phone.
 import test_tabs { BrowserTab, css, open_blank_tab, wait }
-import ../steps { losers }
+import ../steps { kept, losers }
 
 with test_tabs
 
@@ -44,9 +44,7 @@ test "a swipe up from the Amount slider only scrolls, and a tap there sets the a
 }
 
 // The page's text has the buttons that are unavailable and the value in each field.
-fn shown_and_kept(tab: BrowserTab) -> (Text, Text?) {
-  (tab.screen(), tab.stored(:local, "scenario"))
-}
+fn shown_and_kept(tab: BrowserTab) -> (Text, Text?) { (tab.screen(), kept(tab)) }
 
 test "a swipe that scrolls changes nothing, from any part of any slider and at any slant" {
   set_time_limit(120s)
@@ -85,9 +83,9 @@ test "a finger's drag along the Amount slider shows as it goes, and each is one 
 test "a finger that has only landed changes nothing that another tab could see" {
   set_time_limit(120s)
   tab = phone_with_withdrawal()
-  kept = tab.stored(:local, "scenario")
+  before = kept(tab)
   tab.finger_down("Amount", tab.bounding_box("Amount").width * 0.8, 8)
-  expect tab.stored(:local, "scenario") == kept
+  expect kept(tab) == before
 }
 
 test "after a scroll or an interrupted touch, the keys and a tap still work a slider" {

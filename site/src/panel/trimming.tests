@@ -4,11 +4,10 @@ import test_tabs { BrowserTab, css, open_tab }
 import ../rules/fixtures { file_of, hard_cases, pumps }
 import ../rules/model { Model }
 import ../rules/sample
-import ../rules/scenario
 import ../rules/withdrawal { Withdrawal }
 import ../steps {
-  card_button, choose_file, costs, ending, enter, limits, losers, need_not_add_up, nobody_short,
-  open_with, supplied, table_rows, verdict, withdraw,
+  card_button, choose_file, costs, ending, enter, keep_from_another_tab, kept, kept_scenario,
+  limits, losers, need_not_add_up, nobody_short, open_with, supplied, table_rows, verdict, withdraw,
 }
 
 with test_tabs
@@ -181,9 +180,9 @@ test "the largest amount is trimmed among 40 places and 100 withdrawals" {
   trim(tab, name)
   expect costs(tab, name) == [spare]
 
-  kept = scenario.read(tab.stored(:local, "scenario") else "") else panic("it was kept")
-  withdrawals[39].limits = kept.withdrawals[39].limits
-  expect kept.withdrawals == withdrawals and kept.basin == basin
+  after = kept_scenario(tab)
+  withdrawals[39].limits = after.withdrawals[39].limits
+  expect after.withdrawals == withdrawals and after.basin == basin
   plain = Model(basin, withdrawals)
   got = List.filled_by(36, month => plain.got(39, month)).sum().with_commas()
   expect supplied(tab, name) == "It gets {got} of the {got} units asked for."
@@ -194,8 +193,8 @@ test "a trim that another tab's change turns down isn't announced" {
   tab = open_tab("/")
   withdraw(tab, flats, 30)
   theirs = file_of(sample.basin(), [])
-  tab.store(:local, "scenario", theirs, is_heard: false)
+  keep_from_another_tab(tab, theirs, is_heard: false)
   trim(tab, flats)
-  expect tab.stored(:local, "scenario") == theirs
+  expect kept(tab) == theirs
   expect tab.texts(css(".toast")).map(notice => notice.starts_with("Another tab")) == [true]
 }

@@ -8,7 +8,8 @@ import ../rules/model { Model }
 import ../rules/sample
 import ../rules/withdrawal { Withdrawal }
 import ../steps {
-  choose_file, ending, losers, need_not_add_up, open_with, pick_month, table_rows, verdict,
+  cell, chart_rows, choose_file, ending, hatched_months, in_chart_row, losers, need_not_add_up,
+  open_with, pick_month, table_rows, tip, verdict,
 }
 import ../words
 
@@ -51,17 +52,20 @@ test "the chart and the panel show each loss at its place and month" {
   set_time_limit(120s)
   (tab, all) = (open_busy(), modeled_shortfalls())
   var lines: List<Text> = [need_not_add_up]
-  for at, place in busy().0.places {
+  places = busy().0.places
+  expect chart_rows(tab) == places.map(place => place.name)
+  for at, place in places {
     here = all.filter(each => each.at == at)
     var cells = List.filled(model.end, Text())
     for each in here {
       cells[each.month] = "{if each.extra > 0 { each.extra } else { each.short }}"
     }
 
-    expect tab.texts(css("[data-place='{at}'] .cell")) == cells
+    expect tab.texts(in_chart_row(tab, place.name, ".cell")) == cells
 
     losses = here.filter(each => each.extra > 0)
-    expect tab.texts(css("[data-place='{at}'] .is-harmed")) == losses.map(each => "{each.extra}")
+    expect tab.texts(in_chart_row(tab, place.name, ".is-harmed"))
+      == losses.map(each => "{each.extra}")
     if losses.is_empty() { continue }
     months = words.spans(losses.map(each => each.month))
     lines.push("{place.name} {losses.sum(each => each.extra)} short {months}")
@@ -75,18 +79,15 @@ test "the chart and the panel show each loss at its place and month" {
 // two months to get to Twin Bridges, and the withdrawal on the other branch there is switched off.
 test "the chart's wait begins with a withdrawal's season" {
   tab = open_busy()
-  tips = List.filled_by(
-    5,
-    month => tab.attribute(css("[data-place='5'] [data-month='{month}']"), "data-tip") else "",
-  )
-  expect tips == [
+  months = ["Jan 2027", "Feb 2027", "Mar 2027", "Apr 2027", "May 2027"]
+  expect months.map(month => tip(tab, cell(tab, "Twin Bridges", month))) == [
     "Twin Bridges, Jan 2027: no change",
     "Twin Bridges, Feb 2027: no change",
     "Twin Bridges, Mar 2027: no change",
     "Twin Bridges, Apr 2027: too soon to feel it",
     "Twin Bridges, May 2027: too soon to feel it",
   ]
-  expect tab.count(css("[data-place='5'] .is-too_early")) == 2
+  expect hatched_months(tab, "Twin Bridges") == ["Apr 2027", "May 2027"]
 }
 
 test "the table lists every shortfall" {
@@ -128,7 +129,7 @@ test "the balance has each figure in its row, without the withdrawals and with t
     == modeled_balance(Model(basin, withdrawals), 30)
 }
 
-fn expect_ending_as_modeled(basin: Basin, withdrawals: [Withdrawal], centered: Month) {
+fn expect_ending_as_modeled(basin: Basin, withdrawals: [Withdrawal], month: Month) {
   (before, after) = (Model(basin, []), Model(basin, withdrawals))
   last = model.end - 1
   stored =
@@ -136,7 +137,7 @@ fn expect_ending_as_modeled(basin: Basin, withdrawals: [Withdrawal], centered: M
   in_transit = before.in_transit(last) - after.in_transit(last)
 
   tab = open_with(file_of(basin, withdrawals))
-  tab.type("Month", "{centered}")
+  tab.type("Month", "{month}")
   tab.click("Withdrawals ({withdrawals.size})")
   if stored + in_transit > 0 {
     expect verdict(tab).last() == ending(stored, in_transit)
@@ -147,11 +148,11 @@ fn expect_ending_as_modeled(basin: Basin, withdrawals: [Withdrawal], centered: M
 
 test "the verdict ends with the water that 2029 ends without, just when there is some" (
   wishes: [Withdrawal; 3],
-  centered: Month,
+  month: Month,
 ) {
   set_time_limit(120s)
   basin = sample.basin()
-  expect_ending_as_modeled(basin, placed_in(basin, wishes), centered)
+  expect_ending_as_modeled(basin, placed_in(basin, wishes), month)
 }
 
 test "it does so below a list of places that fall short too" {

@@ -1,5 +1,5 @@
 import test_tabs { css, open_tab }
-import ../steps { open_with_june_withdrawal, table_rows }
+import ../steps { centered, open_with_june_withdrawal, table_rows }
 
 with test_tabs
 
@@ -13,7 +13,7 @@ test "the table tells a withdrawal's shortfalls from the dry year's" {
   expect listed[2..].all(row => row.contains("2029") and row.ends_with("|0"))
 
   tab.click(css("tbody button", text: "Cider Vale"))
-  expect tab.texts(css(".panel h2, #month")) == ["Cider Vale", "July 2029"]
+  expect centered(tab) == "Cider Vale, July 2029"
 }
 
 test "the table begins with the earliest shortfall, and Short sorts it by size either way" {

@@ -15,6 +15,9 @@ pub fn steady(
   Place { id: 0, name, kind, monthly: all_year(units), reach: Reach { delay, evaporation } }
 }
 
+// A basin of one place is quick to draw.
+pub fn lone_spring() -> Basin { Basin(steady("Spring", :headwater, 50)) }
+
 // These are the positions in `fork()`.
 pub const peak = 0
 pub const orchard = 1

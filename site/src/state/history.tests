@@ -1,8 +1,7 @@
 // Undo and Redo, over many changes and over a key that's held.
 import test_tabs { BrowserTab, css, open_tab }
-import ../rules/basin { Basin }
-import ../rules/fixtures { file_of, pumps, steady }
-import ../steps { enter, open_with }
+import ../rules/fixtures { file_of, lone_spring, pumps, steady }
+import ../steps { enter, kept, open_with }
 
 with test_tabs
 
@@ -74,14 +73,14 @@ test "a drag that ends where it began leaves a step that was undone for Redo" {
 // A basin of two places is quick to draw. With the sample, this takes over five minutes.
 test "Undo goes back through 1,200 changes to what was loaded, and Redo forward again" {
   set_time_limit(10m)
-  var basin = Basin(steady("Spring", :headwater, 50))
+  var basin = lone_spring()
   basin.add_below(0, steady("Ashford", :town, 15))
   loaded = file_of(basin, [])
   tab = open_with(loaded)
   for step in ["Edit", "Remove this place", "Add a withdrawal here"] { tab.press_in(step, "enter") }
   for amount in 31..=1_230 { enter(tab, "Units a month", "{amount}") }
   expect press_until_unavailable(tab, "Undo") == 1_202
-  expect tab.stored(:local, "scenario") == loaded and tab.is_visible("Center Ashford")
+  expect kept(tab) == loaded and tab.is_visible("Center Ashford")
   expect press_until_unavailable(tab, "Redo") == 1_202
   expect not tab.is_visible("Center Ashford") and tab.value("Units a month") == "1230"
 }
@@ -107,29 +106,29 @@ fn take_step(tab: BrowserTab, step: Step) {
 
 test "Undo and Redo go through just the scenarios that each act ended on" (steps: Steps) {
   set_time_limit(120s)
-  basin = Basin(steady("Spring", :headwater, 50))
+  basin = lone_spring()
   loaded = file_of(basin, pumps(basin, 1))
   tab = open_with(loaded)
   tab.click("Withdrawals (1)")
   var seen: List<Text> = [loaded], at = 0
   for step in steps {
     take_step(tab, step)
-    kept = tab.stored(:local, "scenario") else panic("it's kept")
+    now = kept(tab) else panic("it's kept")
     if step is :undo {
       at = max(at - 1, 0)
     } else if step is :redo {
       at = min(at + 1, seen.size - 1)
-    } else if kept != seen[at] {
+    } else if now != seen[at] {
       at += 1
       seen.truncate(at)
-      seen.push(kept)
+      seen.push(now)
     }
 
-    expect kept == seen[at]
+    expect now == seen[at]
     expect (tab.is_enabled("Undo"), tab.is_enabled("Redo")) == (at > 0, at < seen.size - 1)
   }
 
-  expect press_until_unavailable(tab, "Undo") == at and tab.stored(:local, "scenario") == loaded
+  expect press_until_unavailable(tab, "Undo") == at and kept(tab) == loaded
 }
 
 test "a held key's step ends with the focus, if the key is lifted somewhere else" {

@@ -2,7 +2,7 @@ import json
 import test_tabs { css, open_tab }
 import ../rules/fixtures { file_of, fork, pumps }
 import ../rules/withdrawal { Withdrawal }
-import ../steps { open_with_june_withdrawal }
+import ../steps { keep_from_another_tab, kept, open_with_june_withdrawal }
 
 with test_tabs
 
@@ -53,23 +53,23 @@ test "a tab that missed another's save shows it, and doesn't write over it" {
 
   var theirs = Scenario(sample.basin())
   theirs.remove_place(0)
-  tab.store(:local, "scenario", json.encode(theirs), is_heard: false)
+  keep_from_another_tab(tab, json.encode(theirs), is_heard: false)
 
   steps = each("Add a withdrawal here", "Undo", "Redo", "Add a place,Town just downstream")
   for step in steps.split(',') { tab.click(step) }
   expect tab.count(css(".marker")) == 15
-  expect tab.stored(:local, "scenario") == json.encode(theirs)
+  expect kept(tab) == json.encode(theirs)
   expect tab.is_disabled("Undo") and tab.is_disabled("Redo")
 }
 
 test "two tabs can't both add the hundredth withdrawal" {
   set_time_limit(120s)
   tab = open_tab("/")
-  tab.store(:local, "scenario", file_of(fork(), pumps(fork(), 99)))
+  keep_from_another_tab(tab, file_of(fork(), pumps(fork(), 99)))
   theirs = file_of(fork(), pumps(fork(), 100))
-  tab.store(:local, "scenario", theirs, is_heard: false)
+  keep_from_another_tab(tab, theirs, is_heard: false)
   tab.click("Add a withdrawal here")
-  expect tab.stored(:local, "scenario") == theirs and tab.is_disabled("Add a withdrawal here")
+  expect kept(tab) == theirs and tab.is_disabled("Add a withdrawal here")
 }
 
 test "changes build on each other while the browser's storage is full" {
@@ -89,33 +89,33 @@ test "a kept scenario that can't be read isn't dropped in silence" {
   set_time_limit(120s)
   tab = open_tab("/")
   tab.click("Add a withdrawal here")
-  from_another_version = (tab.stored(:local, "scenario") else "").replace("all_year", "spring")
-  tab.store(:local, "scenario", from_another_version)
+  from_another_version = (kept(tab) else "").replace("all_year", "spring")
+  keep_from_another_tab(tab, from_another_version)
   tab.reload()
   expect tab.has_text(css("body"), "can't be read")
 }
 
 test "whatever was kept is either shown or offered as a file, until it's replaced" {
   set_time_limit(120s)
-  kept = file_of(fork(), [Withdrawal { id: 1, place_id: 2, amount: 5 }])
+  sound = file_of(fork(), [Withdrawal { id: 1, place_id: 2, amount: 5 }])
   tab = open_tab("/")
-  tab.store(:local, "scenario", kept)
+  keep_from_another_tab(tab, sound)
   expect tab.count(css(".marker")) == 5 and not tab.is_visible("Save it as a file")
 
   damaged: List<Text> = [
-    kept.first_bytes(kept.size / 2),
-    kept.replace(`"amount":5`, `"amount":-5`),
-    kept.replace(`"place_id":2`, `"place_id":99`),
-    kept.replace("farm", "factory"),
-    kept.replace("delay", "dealy"),
-    kept.replace("Mill", " "),
-    kept.replace("Mill", "M".repeat(25)),
+    sound.first_bytes(sound.size / 2),
+    sound.replace(`"amount":5`, `"amount":-5`),
+    sound.replace(`"place_id":2`, `"place_id":99`),
+    sound.replace("farm", "factory"),
+    sound.replace("delay", "dealy"),
+    sound.replace("Mill", " "),
+    sound.replace("Mill", "M".repeat(25)),
     file_of(fork(), pumps(fork(), 101)),
     file_of(fork(), pumps(fork(), 3_000)),
   ]
 
   for text in damaged {
-    tab.store(:local, "scenario", text)
+    keep_from_another_tab(tab, text)
     tab.reload()
     tab.click("Save it as a file")
     expect tab.downloads().last()?.text() == text
