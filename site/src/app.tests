@@ -30,7 +30,7 @@ test "every part fits a phone, and the timeline opens at the centered month" {
   }
 }
 
-test "so does an unfolded card, with the widest names and figures" {
+test "an unfolded card fits a phone, with the widest names and figures" {
   set_time_limit(120s)
   name = "W".repeat(24)
   var basin = Basin(steady(name, :headwater, 99_999, delay: 1))
@@ -46,7 +46,7 @@ test "so does an unfolded card, with the widest names and figures" {
   }
 }
 
-test "so does the choice of where a place flows, with the widest namesakes" {
+test "the choice of where a place flows fits a phone, with the widest namesakes" {
   set_time_limit(120s)
   name = "W".repeat(24)
   var basin = Basin(steady(name, :headwater, 50))

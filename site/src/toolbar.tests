@@ -143,7 +143,7 @@ test "a file with over 100 withdrawals is refused, and the limit is given" {
   expect_refused(_ => file_of(fork(), pumps(fork(), 101)), limit)
 }
 
-test "so is one with 3,000, which is too large to be read" {
+test "a file with 3,000 withdrawals is refused as too large to read, and the limit is given" {
   set_time_limit(120s)
   reason = "It's over 200 KB. A scenario has room for 100 withdrawals, on or off."
   expect_refused(_ => file_of(fork(), pumps(fork(), 3_000)), reason)

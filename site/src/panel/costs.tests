@@ -8,7 +8,8 @@ import ../steps {
 
 with test_tabs
 
-// The ticket's first case.
+// The older one is served first, so the newer one costs it nothing. Their costs to Heron Delta come
+// to more than its loss, since each is judged with the other still on.
 test "of two withdrawals at one place, each has its own water and its own cost" {
   set_time_limit(120s)
   tab = open_tab("/")
@@ -39,7 +40,6 @@ test "of two withdrawals at one place, each has its own water and its own cost" 
   expect table_rows(tab, 4)[1] == "Used by new withdrawals|0|1,038|+1,038"
 }
 
-// The ticket's second case.
 test "a newer withdrawal upstream costs an older one, and an ending that's no worse isn't listed" {
   set_time_limit(120s)
   tab = open_tab("/")

@@ -115,7 +115,7 @@ test "typing any month into either date is the same as picking it, and one Undo 
   }
 }
 
-test "each pick and each arrow is a step of its own, and so is each visit's typing" {
+test "in a date, each pick and each arrow is a step of its own, and so is each visit's typing" {
   set_time_limit(120s)
   tab = with_dates(16, 16)
   tab.press_in("Through", "up")
@@ -135,7 +135,7 @@ test "each pick and each arrow is a step of its own, and so is each visit's typi
   expect dates(tab) == "May 2028 to May 2028" and tab.is_disabled("Undo")
 }
 
-test "typing shows at once, and may be finished by an arrow or a pick" {
+test "a date that's being typed shows at once, and may be finished by an arrow or a pick" {
   set_time_limit(120s)
   tab = with_dates(16, 35)
   type_keys(tab, "Through", "Apr 2028")
@@ -151,7 +151,7 @@ test "typing shows at once, and may be finished by an arrow or a pick" {
   expect dates(tab) == "May 2028 to Dec 2029" and tab.is_disabled("Undo")
 }
 
-test "a drag that ends the typing is one more step" {
+test "dragging the amount ends the typing of a date, and is one more step" {
   set_time_limit(120s)
   tab = with_dates(16, 35)
   type_keys(tab, "Through", "Sep 2029")
@@ -165,7 +165,7 @@ test "a drag that ends the typing is one more step" {
   expect dates(tab) == "May 2028 to Dec 2029" and tab.is_disabled("Undo")
 }
 
-test "typing on after another tab's change builds on that change" {
+test "typing on in a date after another tab's change builds on that change" {
   set_time_limit(120s)
   tab = with_dates(16, 35)
   type_keys(tab, "Through", "Sep 2029")

@@ -1,4 +1,4 @@
-// "Flows into": first the ticket's cases, and then the odd ones.
+// "Flows into", which leads the centered place's reach to another place or to the sea.
 import test_tabs { BrowserTab, css, open_tab }
 import ../rules/basin { Basin }
 import ../rules/fixtures { file_of, fork, hard_cases, pumps, steady }
@@ -39,6 +39,7 @@ fn water_in_may(tab: BrowserTab, name: Str) -> List<Text> {
   tab.texts(css(".summary > strong:first-child, #sources li"))
 }
 
+// The figures for the sample with Lantern Ferry flowing into Meridian, and not into Sunder Dam.
 fn expect_ferry_at_meridian(tab: BrowserTab) {
   expect lower_river_shortfalls(tab) == [370, 96, 120] and tab.count(css(".cell.is-harmed")) == 0
   expect balance(tab) == ["1,178", "9,774"]
@@ -46,7 +47,7 @@ fn expect_ferry_at_meridian(tab: BrowserTab) {
   expect water[0] == "111 units" and not water.any(line => line.starts_with("Monsoon Hills"))
 }
 
-test "a whole branch moves in one step, and keeps its reach and the center" {
+test "leading a place elsewhere moves its whole branch, and keeps its reach and the center" {
   set_time_limit(120s)
   tab = open_tab("/")
   show(tab, "Lantern Ferry", "Edit")
@@ -61,7 +62,7 @@ test "a whole branch moves in one step, and keeps its reach and the center" {
   expect_ferry_at_meridian(tab)
 }
 
-test "leading it back brings back the sample, and Undo, a reload and a file all keep the move" {
+test "leading a branch back restores the sample, and Undo, a reload and a file all keep a move" {
   set_time_limit(120s)
   tab = open_tab("/")
   lead(tab, "Lantern Ferry", "Meridian")
@@ -138,7 +139,7 @@ test "a withdrawal moves with its place, and is felt along the new course" {
   expect hatched_months(tab, "Meridian") == ["Jan 2027", "Feb 2027", "Mar 2027"]
 }
 
-test "a trimmed withdrawal keeps its limits until it's trimmed again" {
+test "a trimmed withdrawal keeps its limits when a branch is led away, until it's trimmed again" {
   set_time_limit(120s)
   (tab, flats) = (open_tab("/"), "Cotton Flats")
   withdraw(tab, flats, 30)
@@ -156,7 +157,7 @@ test "a trimmed withdrawal keeps its limits until it's trimmed again" {
   expect supplied(tab, flats) == "It gets 269 of the 269 units asked for."
 }
 
-test "the places upstream are listed last, and can't be picked" {
+test "Flows into lists the places upstream last, and they can't be picked" {
   tab = open_with(file_of(fork(), []))
   show(tab, "Orchard", "Edit")
   expect tab.texts(css(".outlet option")) == ["The sea", "Mill", "Port", "Spring", "Peak"]
@@ -165,7 +166,7 @@ test "the places upstream are listed last, and can't be picked" {
   expect tab.texts(css(".outlet option:not(:disabled)")) == ["The sea"]
 }
 
-test "the right one of two namesakes is picked, whatever their ids" {
+test "Flows into picks the right one of two namesakes, whatever their ids" {
   id = each(0, 7, Int.max_value(), Int.min_value())
   var basin = Basin(steady("Source", :headwater, 50))
   for _ in 0..2 { basin.add_below(basin.sea() - 1, steady("Mill", :town, 5)) }
@@ -191,7 +192,7 @@ test "a mouth that stands in for the center stays centered when it's led away" {
   expect centered(tab) == "Source, May 2028" and outlet_shown(tab) == "Port"
 }
 
-test "Undo and Redo keep the center, and the panel follows the water" {
+test "undoing and redoing a branch's move keeps the center, and the panel follows the water" {
   set_time_limit(120s)
   tab = open_tab("/")
   before = water_in_may(tab, "Date Oasis") + tab.texts(css("#destinations li"))

@@ -6,7 +6,7 @@ with test_tabs
 const dam = "Highgate Dam"
 const january = "Limit for January 2027"
 
-// The ticket's seventh case.
+// It takes 60 a month from the lake, but for two limits of 0, one below the amount and one above.
 fn with_typed_limits() -> BrowserTab {
   tab = open_tab("/")
   withdraw(tab, dam, 60)
@@ -52,7 +52,7 @@ test "a limit is a whole number up to 99,999, and emptying it removes it" {
   expect tab.value(january) == ""
 }
 
-test "the card's other controls leave the limits alone" {
+test "a card's amount, dates, season and switch leave its limits alone" {
   set_time_limit(120s)
   tab = with_typed_limits()
   tab.type("Amount", "10")

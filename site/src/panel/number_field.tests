@@ -3,7 +3,11 @@ test "a number reads as the page prints it, with its commas or without" (number:
   expect read_number(" {number} ") == Int(number)
 }
 
-test "a comma anywhere else is refused" (number: u32, at: u8, is_grouped: Bool) {
+test "a number is refused if it has a comma where the page wouldn't print one" (
+  number: u32,
+  at: u8,
+  is_grouped: Bool,
+) {
   printed = Int(number).with_commas()
   plain = if is_grouped { copy printed } else { "{number}" }
   cut = Int(at) % (plain.size + 1)

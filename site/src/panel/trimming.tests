@@ -1,4 +1,4 @@
-// The ticket's cases for "Trim to spare water".
+// "Trim to spare water", which sets a withdrawal's limits so that it costs nobody anything.
 import json
 import test_tabs { BrowserTab, css, open_tab }
 import ../rules/fixtures { file_of, hard_cases, pumps }
@@ -18,6 +18,7 @@ const spare = "It takes only spare water."
 
 fn trim(tab: BrowserTab, name: Str) { tab.click(card_button(name, trim_label)) }
 
+// What Cotton Flats can spare in each month, of the 30 that are asked for.
 const ordinary_year: List<Int?> = [25, 25, 30, 29, 20, 17, 17, 17, 16, 18, 21, 23]
 const dry_year: List<Int?> = [25, 20, 25, 17, 15, 12, 11, 11, 0, 0, 16, 0]
 
@@ -44,7 +45,7 @@ test "a trim leaves a withdrawal the spare water, and one Undo takes it back" {
   expect limits(tab, flats).all(limit => limit is none)
 }
 
-test "later edits don't trim it again, and its card shows what they cost" {
+test "later edits don't trim a withdrawal again, and its card shows what they cost" {
   set_time_limit(120s)
   tab = open_tab("/")
   withdraw(tab, flats, 30)
@@ -82,7 +83,7 @@ test "a lake has little to spare, and a withdrawal that's off can't be trimmed" 
   expect tab.is_disabled(trim_label) and tab.count(css(".costs, .spare")) == 0
 }
 
-test "the notice gives the total even if that's 0" {
+test "a trim's notice gives the total even if that's 0" {
   set_time_limit(120s)
   tab = open_tab("/")
   withdraw(tab, "Highgate Dam", 30)
@@ -91,6 +92,7 @@ test "the notice gives the total even if that's 0" {
   expect tab.is_visible("Trimmed. The withdrawal at Highgate Dam now gets 0 units.")
 }
 
+// A summer withdrawal at Cotton Flats is trimmed, upstream of an older one at Meridian.
 fn trimmed_above_another() -> BrowserTab {
   tab = open_tab("/")
   withdraw(tab, "Meridian", 10)
@@ -128,7 +130,7 @@ test "a trim leaves another withdrawal its water, and other months without a lim
   expect with_both_on == [Text(need_not_add_up)] + verdict(tab)
 }
 
-test "limits come back after a reload and from a file, but one of 100,000 is refused" {
+test "limits come back after a reload and from a file, but a limit of 100,000 is refused" {
   set_time_limit(120s)
   tab = trimmed_above_another()
   tab.reload()

@@ -24,7 +24,7 @@ test "a withdrawal gets no more than the place has left" {
   expect tab.texts(css("#destinations li"))[1] == "Withdrawn at Cotton Flats Jun 2027 75"
 }
 
-test "one that's small, switched off or removed leaves nobody short" {
+test "a withdrawal that's small, switched off or removed leaves nobody short" {
   tab = open_with_june_withdrawal()
   tab.click("Withdraw at Cotton Flats")
   expect tab.is_visible(nobody_short) and tab.is_visible("It's switched off.")

@@ -41,7 +41,7 @@ fn modeled_shortfalls() -> List<Shortfall> {
   found
 }
 
-test "the scenario's withdrawals cause some shortfalls, add to some, and have no part in others" {
+test "the busy scenario's withdrawals cause some shortfalls, add to some, and leave others alone" {
   all = modeled_shortfalls()
   expect all.any(each => each.extra == each.short)
   expect all.any(each => 0 < each.extra < each.short)
@@ -90,7 +90,7 @@ test "the chart's wait begins with a withdrawal's season" {
   expect hatched_months(tab, "Twin Bridges") == ["Apr 2027", "May 2027"]
 }
 
-test "the table lists every shortfall" {
+test "the table of shortfalls lists each one that the plain model finds" {
   set_time_limit(120s)
   tab = open_busy()
   tab.click("Every shortfall")
@@ -155,7 +155,7 @@ test "the verdict ends with the water that 2029 ends without, just when there is
   expect_ending_as_modeled(basin, placed_in(basin, wishes), month)
 }
 
-test "it does so below a list of places that fall short too" {
+test "the verdict ends with the water that 2029 ends without, below the places that fall short" {
   set_time_limit(120s)
   (basin, withdrawals) = busy()
   expect_ending_as_modeled(basin, withdrawals, 0)

@@ -4,7 +4,7 @@ import ../steps { centered, open_with_june_withdrawal, table_rows }
 with test_tabs
 
 // In the dry July, Cider Vale gets 75% of Larch Fells' 30.
-test "the table tells a withdrawal's shortfalls from the dry year's" {
+test "the table of shortfalls tells a withdrawal's from the dry year's" {
   tab = open_with_june_withdrawal()
   tab.click("Every shortfall")
   listed = table_rows(tab, 6)
@@ -16,7 +16,7 @@ test "the table tells a withdrawal's shortfalls from the dry year's" {
   expect centered(tab) == "Cider Vale, July 2029"
 }
 
-test "the table begins with the earliest shortfall, and Short sorts it by size either way" {
+test "the table of shortfalls begins with the earliest, and Short sorts it by size either way" {
   tab = open_tab("/")
   tab.click("Every shortfall")
   by_month = table_rows(tab, 6)

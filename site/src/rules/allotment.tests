@@ -5,7 +5,7 @@ import ./model { Model }
 import ./withdrawal { Withdrawal }
 
 // The orchard has 60 to spare.
-test "the last in the list is served first, whatever its id" {
+test "the last withdrawal in the list is served first, whatever its id" {
   basin = fork()
   pump = Withdrawal { id: 0, place_id: basin.places[orchard].id, amount: 25 }
   river = River(basin, [2, 9, 4, 1].map(id => Withdrawal { ..pump, id }))
@@ -30,6 +30,6 @@ test "what each withdrawal gets matches a plain model, and adds up to the balanc
   expect_as_modeled(basin, withdrawals)
 }
 
-test "it does in a busy river and the largest ones too" {
+test "what each withdrawal gets matches a plain model in a busy river and the largest ones" {
   for (basin, withdrawals) in hard_cases() { expect_as_modeled(basin, withdrawals) }
 }

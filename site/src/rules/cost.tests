@@ -41,7 +41,7 @@ test "a withdrawal's cost matches a plain model" (sketch: Sketch, pick: u8) {
   expect_as_modeled(basin, withdrawals, Int(pick) % withdrawals.size)
 }
 
-test "each one's does in a busy river and the largest ones too" {
+test "each withdrawal's cost matches a plain model in a busy river and the largest ones" {
   for (basin, withdrawals) in hard_cases() {
     for index in 0..withdrawals.size { expect_as_modeled(basin, withdrawals, index) }
   }

@@ -111,6 +111,6 @@ test "each destination's share matches a plain model" (sketch: Sketch) {
   expect_as_modeled(basin, withdrawals)
 }
 
-test "those of a busy river and the largest ones match it too" {
+test "each destination's share matches a plain model in a busy river and the largest ones" {
   for (basin, withdrawals) in hard_cases() { expect_as_modeled(basin, withdrawals) }
 }

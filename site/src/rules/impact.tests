@@ -45,7 +45,7 @@ test "a withdrawal that's off, for nothing or never in season changes nothing" {
   expect impact.wait(port) is none
 }
 
-test "nothing changes before the earliest month that's reported" (
+test "nothing changes at a place before the month in which its wait is said to end" (
   growth: List<Growth>,
   wishes: List<Withdrawal>,
 ) {
@@ -120,6 +120,6 @@ test "the losses, waits and conditions match a plain model" (sketch: Sketch) {
   expect_as_modeled(basin, withdrawals)
 }
 
-test "those of a busy river and the largest ones match it too" {
+test "the losses, waits and conditions match a plain model in a busy river and the largest ones" {
   for (basin, withdrawals) in hard_cases() { expect_as_modeled(basin, withdrawals) }
 }

@@ -4,7 +4,7 @@ import ./model { Model, Turn }
 import ./place { Place, Reservoir }
 import ./withdrawal { Withdrawal }
 
-test "a year of the fork, with a withdrawal in its last month" {
+test "a year's ledger has the figures worked out by hand, with a withdrawal in its last month" {
   basin = fork()
   pump = Withdrawal { id: 1, place_id: basin.places[peak].id, amount: 50, first: 11 }
   year = Ledger.through(River(basin, [pump]), 11)
@@ -42,12 +42,12 @@ fn expect_as_modeled(basin: Basin, withdrawals: [Withdrawal], last: Month) {
   expect account.to_sea == List.filled_by(last + 1, month => plain.to_sea(month)).sum()
 }
 
-test "every figure matches a plain model" (sketch: Sketch, last: Month) {
+test "every figure in the ledger matches a plain model" (sketch: Sketch, last: Month) {
   (basin, withdrawals) = sketch.build()
   expect_as_modeled(basin, withdrawals, last)
 }
 
-test "those of a busy river and the largest ones match it too" {
+test "the ledger matches a plain model in a busy river and the largest ones" {
   last = each(0, 17, 35)
   for (basin, withdrawals) in hard_cases() { expect_as_modeled(basin, withdrawals, last) }
 }

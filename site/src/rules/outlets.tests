@@ -8,7 +8,7 @@ fn renamed(take basin: Basin, names: [Text]) -> Basin {
 
 fn labels(basin: Basin, from: Int) -> List<Text> { others(basin, from).map(each => each.label) }
 
-test "the other places are listed by name, and those upstream are marked" {
+test "a place's possible outlets are listed by name, and those upstream are marked" {
   expect others(fork(), orchard).map(each => (each.label, each.is_upstream))
     == [("Mill", false), ("Peak", true), ("Port", false), ("Spring", false)]
   expect others(Basin(fork().places[0]), 0).is_empty()
@@ -26,7 +26,7 @@ test "places that share a name are numbered from the oldest, whichever is center
   expect labels(basin, mill)[..2] == labels(basin, orchard)[1..3]
 }
 
-test "names that only look the same are told apart too, and so is a place called the sea" {
+test "names that only look the same are told apart, and so is a place called the sea" {
   basin = renamed(fork(), ["Old Mill", "old  mill ", "The sea", "B", "Port"])
   expect labels(basin, port) == [
     "B",

@@ -47,7 +47,7 @@ test "the river matches a plain model" (sketch: Sketch) {
   expect_as_modeled(basin, withdrawals)
 }
 
-test "a busy river and the largest ones match it too" {
+test "a busy river and the largest ones match a plain model" {
   for (basin, withdrawals) in hard_cases() { expect_as_modeled(basin, withdrawals) }
 }
 

@@ -25,7 +25,7 @@ type Edit =
   | set_withdrawal(Withdrawal)
   | remove_withdrawal(Int)
 
-test "whatever edits make reads back as it was saved" (edits: List<(u8, Edit)>) {
+test "a scenario reads back as it was saved, whatever edits made it" (edits: List<(u8, Edit)>) {
   var saved = Scenario(sample.basin())
   for (spot, step) in edits {
     at = Int(spot) % saved.basin.places.size
@@ -148,7 +148,7 @@ test "every key that has a default may be left out" {
     == [Withdrawal { id: 1, place_id: 1, amount: 5 }]
 }
 
-test "a key that belongs elsewhere, comes twice or holds deep lists is unknown too" {
+test "a file is refused if a key belongs elsewhere, or is unknown and repeated or deeply nested" {
   deep = "[".repeat(5_000) + "]".repeat(5_000)
   member = each(`"delay":1`, `"x":1,"x":2`, `"x":` + deep, `"stet_version":1`)
   expect read(busy_file().replace(`"is_on"`, member + `,"is_on"`)) is none

@@ -18,8 +18,9 @@ fn is_felt(basin: Basin, others: [Withdrawal], on: Model, off: Model) -> Bool {
     or on.in_transit(last) != off.in_transit(last)
 }
 
-// The ticket's "must hold", by the plain model. One more unit is tried in the `months` given, both
-// as the trim judged it and beside the later months' limits.
+// By the plain model, a trimmed withdrawal gets all that it asks for and nobody else feels it, but
+// one more unit would be felt or not be had. That unit is tried in the `months` given, both as the
+// trim judged it and beside the later months' limits.
 fn expect_well_trimmed(basin: Basin, withdrawals: [Withdrawal], index: Int, months: [Month]) {
   own = trimmed(River(basin, withdrawals), index)
   expect own == Withdrawal { ..withdrawals[index], limits: own.limits }
@@ -58,7 +59,7 @@ test "a trim takes all the spare water and no more, in any basin" (
 }
 
 // Generated basins seldom have water that's only just enough, as the sample does.
-test "it does in the sample, among older and newer withdrawals" (
+test "a trim takes just the spare water in the sample, among older and newer withdrawals" (
   sites: [u8; 3],
   amounts: [u8; 3],
   month: Month,
@@ -73,7 +74,7 @@ test "it does in the sample, among older and newer withdrawals" (
   expect_well_trimmed(basin, withdrawals, 1, [month])
 }
 
-test "it does in every month of a busy river" {
+test "a trim takes just the spare water in every month of a busy river" {
   (basin, withdrawals) = busy()
   expect_well_trimmed(basin, withdrawals, each(0, 1, 2, 3, 5), List.filled_by(36, month => month))
 }
