@@ -4,10 +4,12 @@ import ../steps { kept, losers }
 
 with test_tabs
 
+const window_height = 800
+
 fn phone_with_withdrawal() -> BrowserTab {
   tab = open_blank_tab()
   tab.add_touch_screen()
-  tab.resize(390, 800)
+  tab.resize(390, window_height)
   tab.visit("/")
   tab.click("Add a withdrawal here")
   tab
@@ -15,8 +17,21 @@ fn phone_with_withdrawal() -> BrowserTab {
 
 fn page_top(tab: BrowserTab) -> F64 { tab.bounding_box(css(".app")).y }
 
+// A finger can't leave the screen, and how far a swipe scrolls varies with how busy the machine is.
+// So each swipe starts from the middle of the window, and not from where the last one left off.
+fn scroll_to_middle(tab: BrowserTab, slider: Str) {
+  middle = F64(window_height) / 2.0
+  tab.hover(slider)
+  tab.scroll_by(slider, 0, tab.bounding_box(slider).y - middle)
+  expect (tab.bounding_box(slider).y - middle).abs() < 1.0
+
+  // The mouse that turned the wheel waits in the page's margin, where it can't open a tooltip.
+  tab.point_at(css(".app"), 4, middle - page_top(tab))
+}
+
 // Puts a finger some way along a slider, and moves it. Returns whether the page scrolled.
 fn swipe(tab: BrowserTab, slider: Str, along: F64, right: F64, down: F64) -> Bool {
+  scroll_to_middle(tab, slider)
   box = tab.bounding_box(slider)
   (x, y) = (box.width * along, box.height / 2.0)
   tab.finger_down(slider, x, y)
