@@ -52,20 +52,6 @@ test "tabbing to a place shows what each strand that leaves it says" {
   }
 }
 
-test "a zoomed map shows each place as it's tabbed to, forward and back" {
-  set_time_limit(120s)
-  tab = open_tab("/")
-  for _ in 0..2 { tab.press_in("Zoom in", "enter") }
-  tab.focus("Center Kestrel Glacier")
-  for key in ["tab", "shift+tab"] {
-    for _ in 1..sample.basin().places.size {
-      tab.press(key)
-      wait(500ms)
-      expect tab.bounding_box(css(".marker:focus .disc")).overlaps(tab.bounding_box(css(".frame")))
-    }
-  }
-}
-
 test "a card's costs, trim and limits can all be worked from the keyboard" {
   set_time_limit(120s)
   tab = open_tab("/")

@@ -2,12 +2,16 @@
 import test_tabs { BoundingBox, BrowserTab, css, open_tab, wait }
 import ../rules/basin { Basin }
 import ../rules/fixtures { file_of, lone_spring, steady }
-import ../steps { cell, open_with }
+import ../rules/sample
+import ../steps { cell, enter, open_with }
 
 with test_tabs
 
-const centered = "[aria-pressed=true]"
+// These three say which place's marker is meant.
+const pressed = "[aria-pressed=true]"
 const focused = ":focus"
+
+fn named(name: Str) -> Text { "[aria-label='Center {name}']" }
 
 fn holds(outer: BoundingBox, inner: BoundingBox) -> Bool {
   outer.x <= inner.x
@@ -20,7 +24,8 @@ fn disc(tab: BrowserTab, which: Str) -> BoundingBox {
   tab.bounding_box(css(".marker{which} .disc"))
 }
 
-fn is_on_map(tab: BrowserTab, which: Str) -> Bool {
+// All of its disc is in the frame, and none is under the zoom buttons.
+fn is_in_view(tab: BrowserTab, which: Str) -> Bool {
   wait(300ms)
   place = disc(tab, which)
   holds(tab.bounding_box(css(".frame")), place)
@@ -52,13 +57,13 @@ test "a tall basin's zoomed map follows the center downstream, and each place th
   for step in ["Center Cotton Flats", "Zoom in", "Zoom in"] { tab.press_in(step, "enter") }
   for name in ["Meridian", "Heron Delta"] {
     tab.click("Downstream to {name}")
-    expect is_on_map(tab, "[aria-label='Center {name}']")
+    expect is_in_view(tab, named(name))
   }
 
   tab.focus("Map of the basin")
   for _ in 0..16 + tributaries {
     tab.press("tab")
-    expect is_on_map(tab, focused)
+    expect is_in_view(tab, focused)
   }
 }
 
@@ -67,7 +72,7 @@ test "a phone opens on the centered place, among 40 that each flow into the sea"
   tab = open_with(file_of(mouths(40), []))
   tab.resize(390, 800)
   tab.reload()
-  expect is_on_map(tab, centered)
+  expect is_in_view(tab, pressed)
 }
 
 // The chart's cell centers a place without touching the map or the focus.
@@ -93,14 +98,14 @@ test "whatever the shape, the window and the zoom, the map shows each place that
   tab = open_with(file_of(basin, []))
   for (width, height) in windows {
     tab.resize(width, height)
-    expect is_on_map(tab, centered)
+    expect is_in_view(tab, pressed)
     tab.reload()
-    expect is_on_map(tab, centered)
+    expect is_in_view(tab, pressed)
     for zoom in ["Show all", "Zoom in", "Zoom in", "Zoom in"] {
       tab.press_in(zoom, "enter")
       for at in [0, last / 2, last - 1, last] {
         center_from_chart(tab, basin.places[at].name)
-        expect is_on_map(tab, centered)
+        expect is_in_view(tab, pressed)
       }
     }
   }
@@ -114,12 +119,12 @@ test "a map that's panned away stays there, until the same place is centered aga
   tab.focus("Map of the basin")
   for _ in 0..10 { tab.press("right") }
   for step in ["Next month", "Add a withdrawal here"] { tab.click(step) }
-  expect not is_on_map(tab, centered)
+  expect not is_in_view(tab, pressed)
   center_from_chart(tab, "Kestrel Glacier")
-  expect is_on_map(tab, centered)
+  expect is_in_view(tab, pressed)
 }
 
-test "each place is on the map and in the window as it takes the focus, even while Tab is held" {
+test "each place is in the frame and in the window as it takes the focus, even while Tab is held" {
   set_time_limit(5m)
   (basin, (width, height)) = (shapes()[each(0..3)], windows[each(0..3)])
   tab = open_with(file_of(basin, []))
@@ -130,7 +135,7 @@ test "each place is on the map and in the window as it takes the focus, even whi
   tab.key_down("tab")
   for at in 0..basin.places.size {
     if at > 0 { tab.key_repeat("tab") }
-    expect is_on_map(tab, focused) and holds(window, disc(tab, focused))
+    expect is_in_view(tab, focused) and holds(window, disc(tab, focused))
   }
 }
 
@@ -139,10 +144,10 @@ test "a focus that only returns to a place leaves the map where it was panned to
   tab = open_tab("/")
   for _ in 0..3 { tab.press_in("Zoom in", "enter") }
   tab.press_in("Map of the basin", "tab")
-  expect is_on_map(tab, focused)
+  expect is_in_view(tab, focused)
   tab.scroll_by("Map of the basin", 900, 0)
   tab.fire_event("Center Kestrel Glacier", "focus")
-  expect not is_on_map(tab, focused)
+  expect not is_in_view(tab, focused)
 }
 
 test "a drag goes on from where the map was brought to, without a jump" {
@@ -150,11 +155,50 @@ test "a drag goes on from where the map was brought to, without a jump" {
   tab = open_with(file_of(mouths(8), []))
   tab.press_in("Zoom in", "enter")
   center_from_chart(tab, "Spring 0")
-  expect is_on_map(tab, centered)
-  before = disc(tab, centered)
+  expect is_in_view(tab, pressed)
+  before = disc(tab, pressed)
   tab.point_at("Map of the basin", 20, 100)
   tab.pointer_down()
   tab.point_at("Map of the basin", 20, 130)
-  after = disc(tab, centered)
+  after = disc(tab, pressed)
   expect (after.x - before.x).abs() < 1.0 and (after.y - before.y - 30.0).abs() < 1.0
+}
+
+test "a zoomed map shows each place as it's tabbed to, forward and back" {
+  set_time_limit(120s)
+  tab = open_tab("/")
+  for _ in 0..2 { tab.press_in("Zoom in", "enter") }
+  tab.focus("Center Kestrel Glacier")
+  for key in ["tab", "shift+tab"] {
+    for _ in 1..sample.basin().places.size {
+      tab.press(key)
+      expect is_in_view(tab, focused)
+    }
+  }
+}
+
+// Heron Delta goes from the coast to the far end of the map, though it's still first in the basin.
+test "a phone's map keeps the center in view when its reach is led elsewhere" {
+  set_time_limit(120s)
+  tab = open_tab("/")
+  tab.resize(390, 800)
+  tab.reload()
+  tab.click("Edit")
+  for (name, outlet) in [("Meridian", "The sea"), ("Heron Delta", "Kestrel Glacier")] {
+    tab.press_in("Center {name}", "enter")
+    tab.type("Flows into", outlet)
+    expect is_in_view(tab, named(name))
+  }
+}
+
+test "an edit that moves nothing leaves the map where it was" {
+  set_time_limit(120s)
+  tab = open_tab("/")
+  tab.resize(390, 800)
+  tab.reload()
+  tab.click("Edit")
+  tab.press_in("Center Meridian", "tab")
+  enter(tab, "April", "30")
+  wait(1s)
+  expect is_in_view(tab, named("Heron Delta"))
 }

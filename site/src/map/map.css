@@ -1,12 +1,8 @@
 .map { border: 1px solid var(--border); border-radius: var(--radius); background: var(--card); overflow: hidden }
-.frame { aspect-ratio: var(--shape); min-height: 20rem; max-height: 75vh; width: 100%; background: var(--land) }
-/* A zoom aims at a share of the picture, so that has to be just as wide as the drawing in it. */
-.frame :global(.zoomable-fit) { width: min(100%, 100cqh * var(--shape)) }
 svg { overflow: visible; user-select: none }
-footer { display: flex; flex-wrap: wrap; gap: 0.5rem 1rem; align-items: center; justify-content: space-between; padding: 0.5rem 8rem 0.5rem 1rem }
 
-/* Any corner of the frame can hold a place, so the zoom buttons sit just below it, in the footer. */
-.frame :global(.zoomable-buttons) { inset-block: calc(100% + 0.5rem) auto }
+/* Its end is left clear for the zoom buttons. */
+footer { display: flex; flex-wrap: wrap; gap: 0.5rem 1rem; align-items: center; justify-content: space-between; padding: 0.5rem 8rem 0.5rem 1rem }
 
 @media (max-width: 30rem) {
   footer { padding-inline-end: 1rem }

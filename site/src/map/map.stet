@@ -1,13 +1,10 @@
 // The map: the river as a braid of its headwaters' water, and a marker to press for each place.
-import page
-import extra/gestures { Motion }
-import extra/zoomable { Zoom, Zoomable }
-import extra/zoomable/zoom { Extent }
 import ../rules/calendar
 import ../state/center
 import ../state/plan
 import ../symbols
 import ./curve { Curve }
+import ./following
 import ./layout { Layout }
 import ./marker { Marker }
 import ./scene { Strand, Timing }
@@ -21,39 +18,8 @@ live scale = scene.width_per_unit(plan.impact.before)
 live braids = scene.braids(plan.river, plan.origins, @layout, @months, @scale)
 
 pub view BasinMap() {
-  // The whole basin is too small to read on a phone.
-  var zoom = Zoom(scale: if Window.size().0 < 700 { 2.6 } else { 1.0 })
-
-  fn bring_into_view(at: Int) {
-    if @zoom.scale == 1.0 { return }
-    frame = page.rect("#map-frame") else return
-    picture = page.rect("#map-frame .zoomable-fit") else return
-    point = @layout.points[at]
-    @zoom = Zoom(scale: @zoom.scale, x: point.x / @layout.width, y: point.y / @layout.height)
-
-    // A motion of nothing stops at the edges as a drag does, so the next drag won't jump.
-    (across, down) = (Extent(frame.width, picture.width), Extent(frame.height, picture.height))
-    @zoom.follow(Motion { x: 0.0, y: 0.0 }, across, down, @zoom.scale)
-  }
-
-  fn follow_focus(at: Int) {
-    bring_into_view(at)
-    Window.scroll_into_view("map-frame")
-  }
-
-  task keep_center_in_view {
-    restart on center.at, center.moves, @layout
-
-    await next_draw()
-    bring_into_view(center.at)
-  }
-
   <section class="map" aria-label="Map">
-    <div id="map-frame" class="frame" style.--shape={@layout.width / @layout.height}>
-      <Zoomable label="Map of the basin" zoom={edit @zoom} fills={true}>
-        <Drawing on.tab_to={follow_focus(value)}/>
-      </Zoomable>
-    </div>
+    <following.Frame layout={@layout}><Drawing/></following.Frame>
     <footer>
       <ul class="legend" aria-label="Whose water">
         for source, at in plan.origins.headwaters key at {
@@ -73,7 +39,7 @@ pub view BasinMap() {
   </section>
 }
 
-view Drawing(on.tab_to: Int) {
+view Drawing() {
   <svg viewBox="0 0 {@layout.width} {@layout.height}" role="group" aria-label="Places">
     <Terrain basin={plan.basin} layout={@layout}/>
     for at, place in plan.basin.places {
@@ -87,7 +53,7 @@ view Drawing(on.tab_to: Int) {
         has_label_above={@layout.has_label_above(plan.basin, at)}
         is_faded={center.month_passing(at) is none}
         tip={describe_reach(@braids[at])}
-        on.tab_to={on.tab_to(at)}
+        on.focus={following.follow_focus(@layout, at, event)}
       />
     }
     <Mouth/>

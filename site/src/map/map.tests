@@ -1,5 +1,5 @@
 import test_tabs { css, open_tab, role, wait }
-import ../steps { enter, figure, in_reach, pick_month, tip }
+import ../steps { figure, in_reach, pick_month, tip }
 
 with test_tabs
 
@@ -69,33 +69,4 @@ test "a place's tooltip doesn't stop the mouse from pressing the place under it"
   tab.pointer_down()
   tab.pointer_up()
   expect tab.texts(css(".panel h2")) == ["Tea Terraces"]
-}
-
-// Heron Delta goes from the coast to the far end of the map, though it's still first in the basin.
-test "a phone's map keeps the center in view when its reach is led elsewhere" {
-  set_time_limit(120s)
-  tab = open_tab("/")
-  tab.resize(390, 800)
-  tab.reload()
-  tab.click("Edit")
-  for (name, outlet) in [("Meridian", "The sea"), ("Heron Delta", "Kestrel Glacier")] {
-    tab.press_in("Center {name}", "enter")
-    tab.type("Flows into", outlet)
-    wait(1s)
-    disc = tab.bounding_box(css("[aria-label='Center {name}'] .disc"))
-    expect disc.overlaps(tab.bounding_box(css(".frame")))
-  }
-}
-
-test "an edit that moves nothing leaves the map where it was" {
-  set_time_limit(120s)
-  tab = open_tab("/")
-  tab.resize(390, 800)
-  tab.reload()
-  tab.click("Edit")
-  tab.press_in("Center Meridian", "tab")
-  enter(tab, "April", "30")
-  wait(1s)
-  disc = tab.bounding_box(css("[aria-label='Center Heron Delta'] .disc"))
-  expect disc.overlaps(tab.bounding_box(css(".frame")))
 }

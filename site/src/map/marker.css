@@ -1,7 +1,4 @@
 .marker { cursor: pointer; outline: none; --ring: var(--foreground) }
-/* The browser would scroll the page to where a focused place is before the map pans, far outside the frame.
-   With this margin it always counts as in view, and map.stet scrolls to the frame instead. */
-.marker:focus-visible { scroll-margin: 100000px }
 .faded { opacity: 0.62 }
 .marker:hover, .marker:focus-visible { opacity: 1 }
 .short { --ring: var(--short) }

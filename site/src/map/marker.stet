@@ -1,19 +1,10 @@
 // A place on the map, as it is in one month.
-import browser
 import icons { Icon }
-import page
 import ../rules/calendar
 import ../state/center
 import ../state/plan
 import ../symbols
 import ./curve { Point }
-
-// This leaves out the focus that a press gives, or the map would move from under the pointer. It
-// also leaves out the focus that returns with the window, which comes from no other element.
-fn is_from_keyboard(focus: BasicEvent) -> Bool {
-  page.exists(".marker:focus-visible")
-    and browser.event_of(focus.handle)?.as<FocusEvent>()?.related_target is not none
-}
 
 pub view Marker(
   at: Int,
@@ -22,7 +13,7 @@ pub view Marker(
   has_label_above: Bool,
   is_faded: Bool,
   tip: Text?,
-  on.tab_to,
+  ...g,
 ) {
   live place = plan.basin.places[at]
   live is_known = plan.river.covers(month)
@@ -40,9 +31,9 @@ pub view Marker(
     aria-pressed={at == center.at}
     data-tip={tip}
     on.click={center.go_to(at, month)}
-    on.focus={if is_from_keyboard(event) { on.tab_to() }}
     on.keydown.enter={center.go_to(at, month)}
     on.keydown.space.prevent={center.go_to(at, month)}
+    ...
   >
     if @place.capacity() > 0 {
       <ellipse class="shore" cx="-12" rx="42" ry="27"/>

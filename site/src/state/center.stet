@@ -7,8 +7,9 @@ import ./plan
 var place_id = 3
 pub var month: Month = 16
 
-// How often a place has been centered, which counts one that already was.
-pub var moves = 0
+// The map watches this, so that it returns to a place that it was panned away from when that same
+// place is centered again. `at` doesn't change then.
+pub var times_centered = 0
 
 // If the place has gone, the mouth of the river stands in for it.
 pub live at = plan.basin.find(@place_id) else (plan.basin.sea() - 1)
@@ -18,7 +19,7 @@ pub fn set_month(month: Int) { @month = month.clamp(0, calendar.month_count - 1)
 
 pub fn go_to(at: Int, month: Int) {
   @place_id = plan.basin.places[at].id
-  @moves += 1
+  @times_centered += 1
   set_month(month)
   if month != @month {
     toasts.show(
