@@ -96,7 +96,7 @@ view ReservoirFields(at: Int, shown: Place) {
 
 view ReachFields(at: Int, shown: Place) {
   <section>
-    <h3>"The reach to {plan.basin.places.get(plan.basin.downstream[at])?.name else "the sea"}"</h3>
+    <h3>"The reach to {outlets.name_below(plan.basin, at)}"</h3>
     <OutletChoice at={at}/>
     <div class="fields">
       <label>
@@ -120,7 +120,7 @@ view ReachFields(at: Int, shown: Place) {
 
 view OutletChoice(at: Int) {
   live places = outlets.others(plan.basin, at)
-  live below: Int? = plan.basin.places.get(plan.basin.downstream[at])?.id
+  live below: Int? = plan.basin.place_below(at)?.id
 
   <label class="outlet">
     "Flows into"

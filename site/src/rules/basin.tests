@@ -12,6 +12,11 @@ test "branches join, and each has its course to the sea" {
   expect names(basin, basin.course(spring)) == "Spring Mill Port"
 }
 
+test "a place has another below it, unless it flows into the sea" {
+  expect [orchard, spring].all(at => fork().place_below(at)?.name == "Mill")
+  expect fork().place_below(port) is none
+}
+
 test "water travels down the river, and not up it or across it" {
   expect fork().travel_time(peak, port) == 4
   expect fork().travel_time(mill, mill) == 0

@@ -22,6 +22,9 @@ pub fn others(basin: Basin, from: Int) -> List<Outlet> {
     })
 }
 
+// What `at` flows into, as it's named in the middle of a sentence.
+pub fn name_below(basin: Basin, at: Int) -> Text { basin.place_below(at)?.name else "the sea" }
+
 // A list shows a run of spaces as one, and a capital is too little to tell two places apart by.
 fn as_read(name: Str) -> Text { unicode.name_key(name.words().list().join(" ")) }
 
@@ -31,6 +34,5 @@ fn label(basin: Basin, names: [Text], at: Int) -> Text {
   namesakes = List.filled_by(names.size, other => other).filter(other => names[other] == names[at])
   if namesakes.size == 1 and names[at] != as_read(sea_label) { return place.name }
   number = namesakes.count(other => basin.places[other].id <= place.id)
-  below = basin.places.get(basin.downstream[at])?.name else "the sea"
-  "{place.name} (no. {number}, flowing into {below})"
+  "{place.name} (no. {number}, flowing into {name_below(basin, at)})"
 }

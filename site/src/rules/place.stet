@@ -31,8 +31,12 @@ pub fn Reach.followed_by(self, next: Reach) -> Reach {
   require @delay + next.delay <= longest_delay
   claim is_joining_of(result, self, next)
 
+  // Losses of a% and then b% come to a + b − ab/100. Adding half a percent before dividing rounds
+  // that to the nearest whole one, halves up.
   (first, second) = (@evaporation, next.evaporation)
-  Reach { delay: @delay + next.delay, evaporation: first + second - (first * second + 49) / 100 }
+  hundredths = 100 * (first + second) - first * second
+  half_a_percent = 50
+  Reach { delay: @delay + next.delay, evaporation: (hundredths + half_a_percent) / 100 }
 }
 
 // The second reach loses its part of what the first leaves. That's rounded to the nearest whole
