@@ -1,15 +1,16 @@
 // Phrases that several views use.
 import ./rules/calendar
+import ./rules/drawdown { Drawdown }
 
 pub fn units(count: Int) -> Text { count.with_noun("unit", "units") }
 
 pub fn months(count: Int) -> Text { count.with_noun("month", "months") }
 
 // How much less water the basin has as the calendar ends.
-pub fn ending(stored: Int, in_transit: Int) -> Text {
+pub fn ending(less: Drawdown) -> Text {
   "The basin ends {calendar.year(calendar.month_count - 1)} "
-    + "with {stored.with_noun("fewer unit", "fewer units")} stored "
-    + "and {in_transit.with_commas()} fewer in transit"
+    + "with {less.stored.with_noun("fewer unit", "fewer units")} stored "
+    + "and {less.in_transit.with_commas()} fewer in transit"
 }
 
 // A move along the calendar.

@@ -17,8 +17,8 @@ pub view Costs(index: Int) {
     for other, name in plan.withdrawal_names key other {
       <Charge name="The withdrawal at {name}" units={@found.withdrawals[other]} how="less"/>
     }
-    if @found.stored != 0 or @found.in_transit != 0 {
-      <li class="ending">"{words.ending(@found.stored, @found.in_transit)}."</li>
+    if not @found.drawdown.is_nothing() {
+      <li class="ending">"{words.ending(@found.drawdown)}."</li>
     }
   </ul>
 }

@@ -5,6 +5,7 @@ import ../words
 
 pub view Verdict() {
   live losses = List.filled_by(plan.basin.sea(), at => plan.impact.losses(at))
+  live drawdown = plan.impact.drawdown()
 
   <section id="verdict">
     <h3>"Who falls short"</h3>
@@ -24,10 +25,8 @@ pub view Verdict() {
         <small>{words.spans(@losses[at].map(loss => loss.month))}</small>
       </button>
     }
-    if plan.impact.drawdown() is some(less) {
-      <p class="drawdown">
-        "{words.ending(less.stored, less.in_transit)}, so places may fall short later."
-      </p>
+    if not @drawdown.is_nothing() {
+      <p class="drawdown">"{words.ending(@drawdown)}, so places may fall short later."</p>
     }
   </section>
 }

@@ -1,15 +1,14 @@
 // What one withdrawal costs everyone else: the same river, run with it and with it switched off.
 import ./allotment { Allotments, allotted, total_allotted }
 import ./calendar { month_count }
-import ./impact { last_in_transit, last_stored }
-import ./ledger { Ledger }
+import ./drawdown { Drawdown, is_drawdown_of }
 import ./rivalry { differ_at, is_as_good, is_unfelt, shortfall_in }
 import ./river { River }
 import ./withdrawal { Withdrawal }
 
 // How much shorter each place goes and how much less each other withdrawal gets, over the whole
 // calendar, and how much less is stored and in transit as it ends.
-pub data Cost { places: List<Int>, withdrawals: List<Int>, stored: Int, in_transit: Int }
+pub data Cost { places: List<Int>, withdrawals: List<Int>, drawdown: Drawdown }
 
 pub spec fn is_cost_of(cost: Cost, on: River, off: River, index: Int) -> Bool {
   months = range_list(0, month_count)
@@ -25,8 +24,7 @@ pub spec fn is_cost_of(cost: Cost, on: River, off: River, index: Int) -> Bool {
       units
         == if other == index { 0 } else { total_allotted(off, other) - total_allotted(on, other) }
     })
-    and cost.stored == last_stored(off) - last_stored(on)
-    and cost.in_transit == last_in_transit(off) - last_in_transit(on)
+    and is_drawdown_of(cost.drawdown, off, on)
 }
 
 pub fn Cost.of(river: River, index: Int) -> Cost {
@@ -35,7 +33,7 @@ pub fn Cost.of(river: River, index: Int) -> Cost {
 
   // A cost is never a gain, so nothing hides in a total.
   claim result.places.all(units => units >= 0) and result.withdrawals.all(units => units >= 0)
-  claim result.stored >= 0 and result.in_transit >= 0
+  claim result.drawdown.stored >= 0 and result.drawdown.in_transit >= 0
   claim if without(river, index) returns off { result.is_nothing() == is_unfelt(river, off, index) }
 
   Cost.between(river, without(river, index), index)
@@ -64,18 +62,16 @@ pub fn Cost.between(on: River, off: River, index: Int) -> Cost {
   proved require differ_at(on, off, index) and not off.withdrawals[index].is_on
   claim is_cost_of(result, on, off, index)
   claim result.places.all(units => units >= 0) and result.withdrawals.all(units => units >= 0)
-  claim result.stored >= 0 and result.in_transit >= 0
+  claim result.drawdown.stored >= 0 and result.drawdown.in_transit >= 0
   claim result.is_nothing() == is_unfelt(on, off, index)
 
   (got, would_get) = (Allotments(on), Allotments(off))
-  (now, was) = (Ledger.for_month(on, month_count - 1), Ledger.for_month(off, month_count - 1))
   cost = Cost {
     places: List.filled_by(on.flows.size, at => total_short(on, at) - total_short(off, at)),
     withdrawals: List.filled_by(on.withdrawals.size, other => {
       if other == index { 0 } else { would_get.total(other) - got.total(other) }
     }),
-    stored: was.stored - now.stored,
-    in_transit: was.in_transit - now.in_transit,
+    drawdown: Drawdown.between(off, on),
   }
 
   proof nothing_hides(cost, on, off, index)
@@ -95,7 +91,7 @@ fn total_short(river: River, at: Int) -> Int {
 proof fn nothing_hides(cost: Cost, on: River, off: River, index: Int) {
   require is_cost_of(cost, on, off, index) and not off.withdrawals[index].is_on
   claim cost.places.all(units => units >= 0) and cost.withdrawals.all(units => units >= 0)
-  claim cost.stored >= 0 and cost.in_transit >= 0
+  claim cost.drawdown.stored >= 0 and cost.drawdown.in_transit >= 0
   claim cost.is_nothing() == is_unfelt(on, off, index)
 
   rivalry.asking_less_is_as_good(off, on, index)
@@ -141,6 +137,5 @@ proof fn equal_totals(less: [Int], more: [Int]) {
 pub fn Cost.is_nothing(self) -> Bool {
   @places.all(units => units == 0)
     and @withdrawals.all(units => units == 0)
-    and @stored == 0
-    and @in_transit == 0
+    and @drawdown.is_nothing()
 }

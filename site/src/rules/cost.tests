@@ -11,10 +11,17 @@ test "a withdrawal costs the places and the withdrawals below it, even older one
     Withdrawal { id: 1, place_id: basin.places[mill].id, amount: 50 },
   ])
 
-  expect Cost.of(river, 0)
-    == Cost { places: [0, 0, 0, 5 * 34, 0], withdrawals: [0, 40 * 34], stored: 0, in_transit: 90 }
-  expect Cost.of(river, 1)
-    == Cost { places: [0, 0, 0, 0, 2 * 30], withdrawals: [0, 0], stored: 0, in_transit: 0 }
+  expect Cost.of(river, 0) == Cost {
+    places: [0, 0, 0, 5 * 34, 0],
+    withdrawals: [0, 40 * 34],
+    drawdown: Drawdown { stored: 0, in_transit: 90 },
+  }
+
+  expect Cost.of(river, 1) == Cost {
+    places: [0, 0, 0, 0, 2 * 30],
+    withdrawals: [0, 0],
+    drawdown: Drawdown { stored: 0, in_transit: 0 },
+  }
 }
 
 fn expect_as_modeled(basin: Basin, withdrawals: [Withdrawal], index: Int) {
@@ -30,8 +37,11 @@ fn expect_as_modeled(basin: Basin, withdrawals: [Withdrawal], index: Int) {
       if each.id == own.id { return 0 }
       months.sum(month => off.got(each.id, month) - on.got(each.id, month))
     }),
-    stored: off.total(last, last, turn => turn.stored) - on.total(last, last, turn => turn.stored),
-    in_transit: off.in_transit(last) - on.in_transit(last),
+    drawdown: Drawdown {
+      stored: off.total(last, last, turn => turn.stored)
+        - on.total(last, last, turn => turn.stored),
+      in_transit: off.in_transit(last) - on.in_transit(last),
+    },
   }
 }
 

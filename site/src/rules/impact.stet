@@ -4,8 +4,9 @@ import ./calendar { lead_in, step_count }
 import ./causality {
   could_arrive, differ_by, has_drawn_above, is_in_run, is_no_better, never_felt_early, nobody_gains,
 }
+import ./drawdown { Drawdown, is_drawdown_of, never_ends_fuller }
 import ./flow { is_shared_out }
-import ./ledger { Ledger, held, travelling }
+import ./ledger { held }
 import ./river { River }
 import ./withdrawal { Withdrawal }
 
@@ -190,67 +191,16 @@ pub fn Impact.losses(self, at: Int) -> List<Loss> {
 }
 
 // How much less water the withdrawals leave in the basin as the calendar ends.
-pub data Drawdown { stored: Int, in_transit: Int }
-
-pub fn Impact.drawdown(self) -> Drawdown? {
+pub fn Impact.drawdown(self) -> Drawdown {
   spec sea = @after.flows.size
-  claim (result is none) == (held(@after, step_count, sea) >= held(@before, step_count, sea))
-  claim if result is some(less) {
-    less.stored == last_stored(@before) - last_stored(@after)
-      and less.in_transit == last_in_transit(@before) - last_in_transit(@after)
-  }
+  claim is_drawdown_of(result, @before, @after)
+  claim result.is_nothing() == (held(@after, step_count, sea) >= held(@before, step_count, sea))
 
   // More of one never makes up for less of the other.
-  claim if result is some(less) { less.stored >= 0 and less.in_transit >= 0 }
-  claim if result is none {
-    last_stored(@after) == last_stored(@before)
-      and last_in_transit(@after) == last_in_transit(@before)
-  }
+  claim result.stored >= 0 and result.in_transit >= 0
 
   proof never_ends_fuller(@before, @after, sea)
-
-  last = calendar.month_count - 1
-  (was, now) = (Ledger.for_month(@before, last), Ledger.for_month(@after, last))
-  less = Drawdown { stored: was.stored - now.stored, in_transit: was.in_transit - now.in_transit }
-  if less.stored == 0 and less.in_transit == 0 { none } else { less }
-}
-
-pub spec fn last_stored(river: River) -> Int { river.flows.sum(row => row[step_count - 1].stored) }
-
-pub spec fn last_in_transit(river: River) -> Int {
-  range_list(0, river.flows.size).sum(at => travelling(river, at, step_count))
-}
-
-pub spec fn is_never_better(before: River, after: River) -> Bool {
-  identical(after.basin, before.basin) and every at in 0..after.flows.size {
-    every step in 0..step_count { is_no_better(before.flows[at][step], after.flows[at][step]) }
-  }
-}
-
-// The lakes and reaches of the first `count` places end with no more than they would have had.
-pub proof fn never_ends_fuller(before: River, after: River, count: Int) {
-  require is_never_better(before, after) and 0 <= count <= after.flows.size
-  decreases count
-  claim after.flows[..count].sum(row => row[step_count - 1].stored)
-    <= before.flows[..count].sum(row => row[step_count - 1].stored)
-  claim range_list(0, count).sum(at => travelling(after, at, step_count))
-    <= range_list(0, count).sum(at => travelling(before, at, step_count))
-
-  if count > 0 {
-    never_ends_fuller(before, after, count - 1)
-    set_out = step_count - after.basin.places[count - 1].reach.delay
-    sends_no_more(before, after, count - 1, set_out, step_count)
-  }
-}
-
-proof fn sends_no_more(before: River, after: River, at: Int, start: Int, end: Int) {
-  require is_never_better(before, after)
-  require 0 <= at < after.flows.size and 0 <= start <= end <= step_count
-  decreases end
-  claim after.flows[at][start..end].sum(flow => flow.sent)
-    <= before.flows[at][start..end].sum(flow => flow.sent)
-
-  if start < end { sends_no_more(before, after, at, start, end - 1) }
+  Drawdown.between(@before, @after)
 }
 
 // How a place is doing in a month. The first that applies counts.

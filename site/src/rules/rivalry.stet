@@ -2,7 +2,7 @@
 import ./allotment { allotted }
 import ./calendar { lead_in, month_count, step_count }
 import ./causality { asking_more_leaves_less }
-import ./impact { is_never_better, last_in_transit, last_stored, never_ends_fuller }
+import ./drawdown { last_in_transit, last_stored, never_ends_fuller }
 import ./river { River, is_settled }
 import ./withdrawal { Withdrawal }
 
