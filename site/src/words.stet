@@ -8,7 +8,7 @@ pub fn months(count: Int) -> Text { count.with_noun("month", "months") }
 
 // How much less water the basin has as the calendar ends.
 pub fn ending(less: Drawdown) -> Text {
-  "The basin ends {calendar.year(calendar.month_count - 1)} "
+  "The basin ends {calendar.year(calendar.last_month)} "
     + "with {less.stored.with_noun("fewer unit", "fewer units")} stored "
     + "and {less.in_transit.with_commas()} fewer in transit"
 }

@@ -72,7 +72,7 @@ view Pump(withdrawn: Int, is_below: Bool) {
 }
 
 fn caption(at: Int, month: Int) -> Text {
-  if not plan.river.covers(month) { return "after {calendar.year(calendar.month_count - 1)}" }
+  if not plan.river.covers(month) { return "after {calendar.year(calendar.last_month)}" }
   flow = plan.river.flow(at, month)
   when = calendar.abbreviation(month)
   if flow.shortfall() > 0 { return "{when} · {flow.shortfall().with_commas()} short" }

@@ -7,8 +7,6 @@ import ../symbols
 import ../words
 import ./hydrograph { Hydrograph }
 
-const last_month = calendar.month_count - 1
-
 pub view Heading() {
   <header>
     <div class="title">
@@ -33,8 +31,8 @@ view MonthButtons() {
   task play {
     run while @is_playing
 
-    if center.month == last_month { center.set_month(0) }
-    while center.month < last_month {
+    if center.month == calendar.last_month { center.set_month(0) }
+    while center.month < calendar.last_month {
       await sleep(700ms)
       center.set_month(center.month + 1)
     }
@@ -61,7 +59,7 @@ view MonthButtons() {
     <button
       class="ghost icon"
       aria-label="Next month"
-      disabled={center.month == last_month}
+      disabled={center.month == calendar.last_month}
       on.click={center.set_month(center.month + 1)}
     >
       <Icon name={icons.chevron_right}/>

@@ -31,7 +31,7 @@ pub view Hydrograph() {
       </svg>
       <Slider
         min="0"
-        max={calendar.month_count - 1}
+        max={calendar.last_month}
         aria-label="Month"
         aria-valuetext={calendar.long_name(center.month)}
         number={center.month}

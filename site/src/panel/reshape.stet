@@ -12,10 +12,10 @@ import ../words
 const no_room = "A basin has room for {scenario.max_places} places."
 
 pub view Reshape(at: Int) {
-  live is_full = plan.current.is_full()
+  live has_room = plan.current.can_add_place()
 
   <div class="row">
-    <menus.Menu disabled={@is_full}>
+    <menus.Menu disabled={not @has_room}>
       view label() { <Icon name={icons.plus}/>"Add a place" }
       <menus.MenuItem on.click={add_tributary(at)}>
         <Icon name={symbols.icon_of(:headwater)}/>"Tributary that joins here"
@@ -31,7 +31,7 @@ pub view Reshape(at: Int) {
       <Icon name={icons.trash_2}/>"Remove this place"
     </button>
   </div>
-  if @is_full {
+  if not @has_room {
     <small class="muted">{no_room}</small>
   }
 }

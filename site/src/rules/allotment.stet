@@ -1,5 +1,5 @@
 // How the withdrawals at a place share the water that they take there.
-import ./calendar { Month, lead_in, month_count }
+import ./calendar { Month, last_month, lead_in, month_count }
 import ./ledger { Ledger }
 import ./river { River }
 
@@ -31,7 +31,7 @@ pub fn Allotments.new(river: River) -> Allotments {
   }
 
   // The cards' figures add up to the water balance's.
-  claim if Ledger.through(river, month_count - 1) returns balance {
+  claim if Ledger.through(river, last_month) returns balance {
     range_list(0, river.withdrawals.size).sum(index => total_of(result, index)) == balance.withdrawn
   }
 

@@ -4,6 +4,7 @@
 pub const first_year = 2027
 pub const year_count = 3
 pub const month_count = 36
+pub const last_month = month_count - 1
 
 // The river runs for this many months first, which is as long as the journey through the largest
 // basin. It's the same for every basin, or a longer reach would give a lake above it longer to
@@ -33,5 +34,5 @@ pub fn short_name(month: Int) -> Text { "{abbreviation(month)} {year(month)}" }
 pub fn long_name(month: Int) -> Text { "{month_names[of_year(month)]} {year(month)}" }
 
 expect long_name(0) == "January 2027"
-expect long_name(month_count - 1) == "December 2029"
+expect long_name(last_month) == "December 2029"
 expect short_name(-1) == "Dec 2026"

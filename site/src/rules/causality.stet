@@ -30,8 +30,9 @@ pub spec fn has_drawn_above(basin: Basin, withdrawal: Withdrawal, at: Int, month
   }
 }
 
-// The added withdrawals may be anywhere in the list, since the page puts a new one first.
-pub spec fn differ_by(before: River, after: River, added: [Withdrawal]) -> Bool {
+// Two runs of one basin, where `after` has the `added` withdrawals too. They may be anywhere in the
+// list, since the page puts a new one first.
+pub spec fn only_adds_withdrawals(before: River, after: River, added: [Withdrawal]) -> Bool {
   identical(after.basin, before.basin)
     and is_permutation(after.withdrawals, before.withdrawals + added)
 }
@@ -49,7 +50,7 @@ pub proof fn never_felt_early(
   at: Int,
   step: Int,
 ) {
-  require differ_by(before, after, added) and is_in_run(before, at, step)
+  require only_adds_withdrawals(before, after, added) and is_in_run(before, at, step)
   require every each in added { not could_arrive(before.basin, each, at, step - lead_in) }
 
   decreases at + step
@@ -90,7 +91,7 @@ pub proof fn never_felt_early(
 
 // A withdrawal never leaves any place with more water to use, store or send on.
 pub proof fn nobody_gains(before: River, after: River, added: [Withdrawal], at: Int, step: Int) {
-  require differ_by(before, after, added) and is_in_run(before, at, step)
+  require only_adds_withdrawals(before, after, added) and is_in_run(before, at, step)
   claim is_no_better(before.flows[at][step], after.flows[at][step])
 
   prove every site in 0..before.flows.size {
@@ -159,7 +160,7 @@ pub spec fn is_no_better(before: Flow, after: Flow) -> Bool {
 
 // The order of the withdrawals doesn't change what they ask for together.
 proof fn asks_add_up(before: River, after: River, added: [Withdrawal], place_id: Int, month: Int) {
-  require differ_by(before, after, added)
+  require only_adds_withdrawals(before, after, added)
   claim after.withdrawals.sum(each => each.asks(place_id, month))
     == before.withdrawals.sum(each => each.asks(place_id, month))
       + added.sum(each => each.asks(place_id, month))

@@ -2,7 +2,7 @@
 import ./allotment { Allotments, allotted, total_allotted }
 import ./calendar { month_count }
 import ./drawdown { Drawdown, is_drawdown_of }
-import ./rivalry { differ_at, is_as_good, is_unfelt, shortfall_in }
+import ./rivalry { is_as_good, is_unfelt, only_changes_withdrawal, shortfall_in }
 import ./river { River }
 import ./withdrawal { Withdrawal }
 
@@ -12,7 +12,7 @@ pub data Cost { places: List<Int>, withdrawals: List<Int>, drawdown: Drawdown }
 
 pub spec fn is_cost_of(cost: Cost, on: River, off: River, index: Int) -> Bool {
   months = range_list(0, month_count)
-  differ_at(on, off, index)
+  only_changes_withdrawal(on, off, index)
     and cost.places.size == on.flows.size
     and cost.withdrawals.size == on.withdrawals.size
     and (every at, units in cost.places {
@@ -42,7 +42,7 @@ pub fn Cost.of(river: River, index: Int) -> Cost {
 // The same river, with one withdrawal switched off.
 pub fn without(river: River, index: Int) -> River {
   require 0 <= index < river.withdrawals.size
-  claim differ_at(result, river, index) and not result.withdrawals[index].is_on
+  claim only_changes_withdrawal(result, river, index) and not result.withdrawals[index].is_on
 
   rerun_with(river, index, Withdrawal { ..river.withdrawals[index], is_on: false })
 }
@@ -51,7 +51,8 @@ pub fn without(river: River, index: Int) -> River {
 pub fn rerun_with(river: River, index: Int, changed: Withdrawal) -> River {
   require 0 <= index < river.withdrawals.size
   require changed.place_id == river.withdrawals[index].place_id
-  claim differ_at(result, river, index) and identical(result.withdrawals[index], changed)
+  claim only_changes_withdrawal(result, river, index)
+    and identical(result.withdrawals[index], changed)
 
   var withdrawals = copy river.withdrawals
   withdrawals[index] = changed
@@ -59,7 +60,7 @@ pub fn rerun_with(river: River, index: Int, changed: Withdrawal) -> River {
 }
 
 pub fn Cost.between(on: River, off: River, index: Int) -> Cost {
-  proved require differ_at(on, off, index) and not off.withdrawals[index].is_on
+  proved require only_changes_withdrawal(on, off, index) and not off.withdrawals[index].is_on
   claim is_cost_of(result, on, off, index)
   claim result.places.all(units => units >= 0) and result.withdrawals.all(units => units >= 0)
   claim result.drawdown.stored >= 0 and result.drawdown.in_transit >= 0

@@ -1,5 +1,5 @@
 // How much less water one run of a basin ends the calendar with than another.
-import ./calendar { step_count }
+import ./calendar { last_month, step_count }
 import ./causality { is_no_better }
 import ./ledger { Ledger, travelling }
 import ./river { River }
@@ -10,8 +10,7 @@ pub data Drawdown { stored: Int, in_transit: Int }
 pub fn Drawdown.between(before: River, after: River) -> Drawdown {
   claim is_drawdown_of(result, before, after)
 
-  last = calendar.month_count - 1
-  (was, now) = (Ledger.for_month(before, last), Ledger.for_month(after, last))
+  (was, now) = (Ledger.for_month(before, last_month), Ledger.for_month(after, last_month))
   Drawdown { stored: was.stored - now.stored, in_transit: was.in_transit - now.in_transit }
 }
 

@@ -2,7 +2,8 @@
 import ./basin { Basin }
 import ./calendar { lead_in, step_count }
 import ./causality {
-  could_arrive, differ_by, has_drawn_above, is_in_run, is_no_better, never_felt_early, nobody_gains,
+  could_arrive, has_drawn_above, is_in_run, is_no_better, never_felt_early, nobody_gains,
+  only_adds_withdrawals,
 }
 import ./drawdown { Drawdown, is_drawdown_of, never_ends_fuller }
 import ./flow { is_shared_out }
@@ -11,12 +12,13 @@ import ./river { River }
 import ./withdrawal { Withdrawal }
 
 pub type Impact { pub readonly before: River, pub readonly after: River }
-  claim @before.withdrawals.is_empty() and differ_by(@before, @after, @after.withdrawals)
+  claim @before.withdrawals.is_empty()
+    and only_adds_withdrawals(@before, @after, @after.withdrawals)
   claim every at in 0..@after.flows.size { is_fair_to(@before, @after, at) }
 
 // The place is never better off, and nothing changes there until the water could have arrived.
 pub spec fn is_fair_to(before: River, after: River, at: Int) -> Bool {
-  require differ_by(before, after, after.withdrawals) and 0 <= at < after.flows.size
+  require only_adds_withdrawals(before, after, after.withdrawals) and 0 <= at < after.flows.size
 
   every step in 0..step_count {
     is_no_better(before.flows[at][step], after.flows[at][step])
@@ -51,7 +53,7 @@ pub proof fn idle_withdrawals_go_unfelt(impact: Impact, at: Int, step: Int) {
 }
 
 proof fn always_fair(before: River, after: River, at: Int) {
-  require differ_by(before, after, after.withdrawals) and 0 <= at < after.flows.size
+  require only_adds_withdrawals(before, after, after.withdrawals) and 0 <= at < after.flows.size
   claim is_fair_to(before, after, at)
 
   added = after.withdrawals

@@ -7,7 +7,7 @@ import ./river { River, is_settled }
 import ./withdrawal { Withdrawal }
 
 // Two runs of one scenario, in which only the withdrawal at `index` may differ. It keeps its place.
-pub spec fn differ_at(one: River, other: River, index: Int) -> Bool {
+pub spec fn only_changes_withdrawal(one: River, other: River, index: Int) -> Bool {
   identical(one.basin, other.basin)
     and 0 <= index < one.withdrawals.size == other.withdrawals.size
     and one.withdrawals[index].place_id == other.withdrawals[index].place_id
@@ -24,7 +24,7 @@ pub spec fn wanted(withdrawal: Withdrawal, month: Int) -> Int {
 
 // In `more`, the withdrawal asks for at least as much in every month up to `end`.
 pub spec fn asks_more(less: River, more: River, index: Int, end: Int) -> Bool {
-  differ_at(less, more, index) and end <= month_count and every month in 0..end {
+  only_changes_withdrawal(less, more, index) and end <= month_count and every month in 0..end {
     wanted(less.withdrawals[index], month) <= wanted(more.withdrawals[index], month)
   }
 }
@@ -39,7 +39,7 @@ pub spec fn shortfall_in(river: River, at: Int, month: Int) -> Int {
 // In every month, no place goes shorter in `one` and no other withdrawal gets less. It ends with as
 // much stored and in transit.
 pub spec fn is_as_good(one: River, other: River, index: Int) -> Bool {
-  differ_at(one, other, index)
+  only_changes_withdrawal(one, other, index)
     and last_stored(one) >= last_stored(other)
     and last_in_transit(one) >= last_in_transit(other)
     and every month in 0..month_count {

@@ -81,7 +81,7 @@ pub fn Scenario.withdrawal_names(self) -> List<Text> {
 
 pub fn Scenario.can_add_withdrawal(self) -> Bool { @withdrawals.size < max_withdrawals }
 
-// The newest withdrawal goes first, where it will be seen. A full scenario stays as it is.
+// The newest withdrawal goes first, where it will be seen. If there's no room, nothing changes.
 pub fn Scenario.add_withdrawal(edit self, at: Int, amount: Units, first: Month) {
   claim if old @withdrawals.size == max_withdrawals {
     identical(self, old self)
@@ -113,13 +113,13 @@ pub fn Scenario.set_rainfall(edit self, year: Int, rainfall: Rainfall) {
   @basin.rainfall[year] = rainfall
 }
 
-pub fn Scenario.is_full(self) -> Bool { @basin.places.size == max_places }
+pub fn Scenario.can_add_place(self) -> Bool { @basin.places.size < max_places }
 
 // Returns the position of a new headwater, which is a month upstream of `at`.
 pub fn Scenario.add_tributary(edit self, at: Int) -> Int? {
   claim (result is none) == (old @basin.places.size == max_places)
 
-  if @is_full() { return none }
+  if not @can_add_place() { return none }
   @basin.add_branch(at, Place { ..@new_place(:headwater), reach: Reach { delay: 1 } })
 }
 
@@ -128,7 +128,7 @@ pub fn Scenario.add_tributary(edit self, at: Int) -> Int? {
 pub fn Scenario.add_downstream(edit self, at: Int, kind: Kind) -> Int? {
   claim (result is none) == (old @basin.places.size == max_places)
 
-  if @is_full() { return none }
+  if not @can_add_place() { return none }
   @basin.add_below(at, @new_place(kind))
 }
 

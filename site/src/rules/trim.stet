@@ -3,7 +3,7 @@ import ./allotment { Allotments, allotted }
 import ./calendar { Month, month_count }
 import ./cost { Cost }
 import ./place { Units }
-import ./rivalry { asking_less_is_as_good, differ_at, is_unfelt, wanted }
+import ./rivalry { asking_less_is_as_good, is_unfelt, only_changes_withdrawal, wanted }
 import ./river { River }
 import ./withdrawal { Withdrawal, no_limits }
 
@@ -12,7 +12,7 @@ part trim_lemmas
 // With `own` put in at `index`, it gets all that it asks for, and nobody can tell that it's on.
 pub spec fn takes_only_spare(off: River, index: Int, own: Withdrawal) -> Bool {
   every on: River {
-    if differ_at(on, off, index) and identical(on.withdrawals[index], own) {
+    if only_changes_withdrawal(on, off, index) and identical(on.withdrawals[index], own) {
       is_unfelt(on, off, index)
         and every month in 0..month_count { allotted(on, index, month) == wanted(own, month) }
     }
@@ -87,13 +87,13 @@ fn trim_month(off: River, index: Int, own: Withdrawal, month: Month) -> Withdraw
   proved require can_take_its_place(off, index, own) and own.is_on and own.covers(month)
   proved require takes_only_spare(off, index, own) and own.limits[month] == 0
   proved require every later in month + 1..month_count { wanted(own, later) == 0 }
-  claim differ_in(own, result, month)
+  claim only_changes_limit(own, result, month)
   claim takes_only_spare(off, index, result) and is_trimmed_in(off, index, result, month)
 
   var best = copy own, low: Units = 0, high = own.amount
   while low < high {
     invariant low <= high <= own.amount
-    invariant differ_in(own, best, month) and best.limits[month] == low
+    invariant only_changes_limit(own, best, month) and best.limits[month] == low
 
     // `low` is spare, and nothing above `high` is.
     invariant takes_only_spare(off, index, best)
@@ -133,7 +133,9 @@ fn is_spare(off: River, index: Int, trial: Withdrawal) -> Bool {
 
 // So raising a trimmed month's limit gets no more water then, or has a cost.
 pub proof fn not_one_unit_more(off: River, index: Int, on: River, raised: River, month: Int) {
-  require differ_at(on, off, index) and differ_at(raised, off, index) and 0 <= month < month_count
+  require only_changes_withdrawal(on, off, index)
+    and only_changes_withdrawal(raised, off, index)
+    and 0 <= month < month_count
 
   spec own = on.withdrawals[index]
 

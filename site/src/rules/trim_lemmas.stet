@@ -7,8 +7,8 @@ spec fn can_take_its_place(off: River, index: Int, own: Withdrawal) -> Bool {
     and own.place_id == off.withdrawals[index].place_id
 }
 
-// They're the same but for one month's limit.
-spec fn differ_in(one: Withdrawal, other: Withdrawal, month: Int) -> Bool {
+// Two withdrawals that are the same but for one month's limit.
+spec fn only_changes_limit(one: Withdrawal, other: Withdrawal, month: Int) -> Bool {
   identical(other, Withdrawal { ..one, limits: other.limits })
     and every each in 0..month_count { each == month or other.limits[each] == one.limits[each] }
 }
@@ -22,7 +22,7 @@ spec fn is_too_much(off: River, index: Int, trial: Withdrawal) -> Bool {
 
 // Any other run that asks for as much does no better by anyone else.
 proof fn one_run_tells(on: River, off: River, index: Int) {
-  require differ_at(on, off, index) and not off.withdrawals[index].is_on
+  require only_changes_withdrawal(on, off, index) and not off.withdrawals[index].is_on
 
   spec own = on.withdrawals[index]
   claim if is_unfelt(on, off, index) and gets_what_is_asked(on, index, own, month_count) {
@@ -43,11 +43,11 @@ proof fn one_run_tells(on: River, off: River, index: Int) {
 
   if is_unfelt(on, off, index) and gets_what_is_asked(on, index, own, month_count) {
     prove every other: River {
-      if differ_at(other, off, index) and identical(other.withdrawals[index], own) {
+      if only_changes_withdrawal(other, off, index) and identical(other.withdrawals[index], own) {
         is_unfelt(other, off, index) and gets_what_is_asked(other, index, own, month_count)
       }
     } by {
-      if differ_at(other, off, index) and identical(other.withdrawals[index], own) {
+      if only_changes_withdrawal(other, off, index) and identical(other.withdrawals[index], own) {
         less_is_spare_too(other, on, off, index)
       }
     }
@@ -55,7 +55,7 @@ proof fn one_run_tells(on: River, off: River, index: Int) {
 }
 
 proof fn less_is_spare_too(less: River, more: River, off: River, index: Int) {
-  require differ_at(less, off, index) and not off.withdrawals[index].is_on
+  require only_changes_withdrawal(less, off, index) and not off.withdrawals[index].is_on
   require is_unfelt(more, off, index)
   require gets_what_is_asked(more, index, less.withdrawals[index], month_count)
   claim is_unfelt(less, off, index)
@@ -71,11 +71,11 @@ proof fn nothing_is_spare(off: River, index: Int, own: Withdrawal) {
   claim takes_only_spare(off, index, own)
 
   prove every on: River {
-    if differ_at(on, off, index) and identical(on.withdrawals[index], own) {
+    if only_changes_withdrawal(on, off, index) and identical(on.withdrawals[index], own) {
       is_unfelt(on, off, index)
     }
   } by {
-    if differ_at(on, off, index) and identical(on.withdrawals[index], own) {
+    if only_changes_withdrawal(on, off, index) and identical(on.withdrawals[index], own) {
       asking_less_is_as_good(on, off, index)
       asking_less_is_as_good(off, on, index)
     }
@@ -90,7 +90,7 @@ proof fn too_much_is_a_ceiling(
   month: Int,
 ) {
   require 0 <= month < month_count
-    and differ_in(own, trial, month)
+    and only_changes_limit(own, trial, month)
     and is_too_much(off, index, trial)
   require every later in month + 1..month_count { wanted(own, later) == 0 }
   claim cannot_top(off, index, own, month, wanted(trial, month) - 1)
@@ -108,7 +108,7 @@ proof fn ceiling_stays(
   month: Int,
   units: Int,
 ) {
-  require 0 <= month <= changed < month_count and differ_in(was, now, changed)
+  require 0 <= month <= changed < month_count and only_changes_limit(was, now, changed)
   claim if cannot_top(off, index, was, month, units) { cannot_top(off, index, now, month, units) }
 }
 
@@ -120,7 +120,7 @@ proof fn stays_trimmed(
   changed: Int,
   month: Int,
 ) {
-  require 0 <= month < changed < month_count and differ_in(was, now, changed)
+  require 0 <= month < changed < month_count and only_changes_limit(was, now, changed)
   require is_trimmed_in(off, index, was, month)
   claim is_trimmed_in(off, index, now, month)
 }

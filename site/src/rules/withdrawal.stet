@@ -29,7 +29,7 @@ pub data Withdrawal {
   place_id: Int,
   amount: Units,
   first: Month = 0,
-  last: Month = calendar.month_count - 1,
+  last: Month = calendar.last_month,
   season: Season = :all_year,
   is_on: Bool = true,
   limits: Limits = no_limits,

@@ -15,7 +15,7 @@ pub var times_centered = 0
 pub live at = plan.basin.find(@place_id) else (plan.basin.sea() - 1)
 pub live place = plan.basin.places[@at]
 
-pub fn set_month(month: Int) { @month = month.clamp(0, calendar.month_count - 1) }
+pub fn set_month(month: Int) { @month = month.clamp(0, calendar.last_month) }
 
 pub fn go_to(at: Int, month: Int) {
   @place_id = plan.basin.places[at].id
