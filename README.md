@@ -17,7 +17,7 @@ A river basin browser. It follows monthly water through tributaries, reservoirs 
 - **Water balance** accounts for every unit, with and without the withdrawals.
 - **Edit** changes inflows, demands, releases, reservoirs, travel times, evaporation and each year's rain, and adds or removes places. "Flows into" there leads the centered place's reach to another place or to the sea.
 
-The Amount slider ends at 150, and its scale doubles until it's past the amount, up to 99,999. An arrow key moves the amount by one, and the scale holds still during a drag. A drag is one step to undo, and so is holding a key. A swipe that scrolls the page changes nothing, even if it starts on that slider or on the bars that pick the month. A number may be typed with commas where the page would print them, as in 5,000, and any other comma is refused.
+The Amount slider ends at 150, and its scale doubles until it's past the amount, up to 99,999. An arrow key moves the amount by one, and the scale holds still during a drag. A drag is one step to undo, and so is holding an arrow key, Page Up or Page Down. Holding End makes a step each time that the scale doubles. A swipe that scrolls the page changes nothing, even if it starts on that slider or on the bars that pick the month. A number may be typed with commas where the page would print them, as in 5,000, and any other comma is refused.
 
 Moving "From" or "Through" past the other takes the other along. A month may be typed with the list closed. Typing lasts from the first letter until the focus leaves that date, and all that's chosen meanwhile counts as one pick of the last month, and one step to undo. So the other date may move while you type, but it goes back unless the month that you end on is past it. Outside of typing, each pick and each arrow key is a step.
 
@@ -27,7 +27,6 @@ The scenario is kept in the browser. Every change can be undone, however many fo
 - Tabs share the scenario, and a change in one empties Undo and Redo in the others. One that has missed another's change takes it up, and turns down its own next step.
 - If what was kept can't be read, as when it has an unknown key or breaks a limit on names or withdrawals, the page says so and offers it as a file, until the next change replaces it.
 - If the browser can't keep a change, the page says so, and the browser asks before it's closed.
-- What's typed in a field but not entered may be lost, as may the last minute of changes in a browser that's killed.
 
 ## The model
 
@@ -106,6 +105,17 @@ The proofs stop short of the things below, which are **only tested**. Several ar
 - That a keyboard can read what each tooltip says, and that an open tooltip is never out of date.
 
 A file or a saved scenario is **checked as it's read**. It's refused if a figure or a limit is out of range, a withdrawal's `limits` aren't 36 numbers or nulls, water runs uphill, an id is used twice, a withdrawal has no place or crossed dates, or there are over 40 places. It's refused too if it has a key that the page doesn't know, at any depth, or a place's name that's blank or over 24 characters, or over 100 withdrawals, and Open then says which key or which limit. Characters are counted as Unicode code points. A key that has a default may be left out, so a file from before there were limits opens with none. A file is also refused, unread, if it's over 200 KB, and that notice gives the limit on withdrawals too.
+
+## Known limits
+
+- A press on "Trim to spare water" can be lost if it comes straight after typing an amount, because the button moves as the amount is entered. A second press works.
+- Typing into "Season", "Travel time" or "Flows into" makes a step to undo for each option that it passes.
+- What's typed in a field but not entered may be lost, as may the last minute of changes in a browser that's killed.
+- Undo doesn't bring back a kept scenario that couldn't be read, and Open replaces one without asking.
+- A tab that couldn't keep a change may never keep one again if another tab then changes the scenario. It does go on saying so.
+- If two tabs change the scenario at the same instant, only one change is kept, and neither tab says so.
+- Two cards can have the same name, as when "Well" has two withdrawals and another place is named "Well #2".
+- Long names can print over each other on the map, and on a phone, three-digit shortfalls don't fit the chart's cells.
 
 ## The code
 
