@@ -1,110 +1,128 @@
 # Upstream and Downstream
 
-A river basin browser. It follows monthly water through tributaries, reservoirs and farms, and shows whose water arrives at a place and who feels a new withdrawal. It runs in the browser, with no server. It's written in Stet, whose pages are experimental, and has only been tried in Chromium.
+This page is for water planners who share a long river, and need to discuss how one place affects another. It follows monthly water through an invented basin of tributaries, reservoirs, towns and farms. It shows whose water arrives at a place, and who would feel a new withdrawal.
 
-    stet run --watch    # serves the page, and needs Node 22.15 or later
-    stet test           # runs the tests, many of them in Chromium
+It runs in the browser, with no server. It's written in Stet, whose pages are experimental, and it has only been tried in Chromium. Run these in the project's folder:
+
+    stet run --watch    # serves the page at http://127.0.0.1:8080, and needs Node 22.15 or later
+    stet test           # runs the tests, many of them in Chromium, which takes several minutes
     stet prove          # proves the rules
     stet release        # writes the site to site/dist
 
-## Using it
+## An example
 
-- **Press a place to center it.** Each color is one headwater's water, and a place's tooltip says whose it sends on. A tooltip closes when the month, the center or the scenario changes. The panel shows where this month's water came from and where it ends up. The bars there pick the month.
-- **Zoom and pan the map** by hand. It opens on the centered place, and pans to a place whenever that's centered or tabbed to.
-- **Move up or down the river,** and the calendar shifts by the travel time. The map shows each place in the month when that same water passes, or all of them in one month if you prefer.
-- **Add a withdrawal,** and set its amount, dates and season. The panel lists who falls short. If the withdrawals leave less water stored or in transit as December 2029 ends, it then says how much less of each, whichever month is centered. The chart under the map shows each month's loss, apart from shortfalls that would have happened anyway, and hatches the months when it's too soon to be felt. The line under it describes the centered place and month.
-- **Each withdrawal's card** says what it gets. "What it costs" and "Monthly limits" unfold there, and "Trim to spare water" sets the limits so that it costs nothing. Cards whose places have the same name are numbered from the oldest, as in "Meridian #2".
-- **Water balance** accounts for every unit, with and without the withdrawals.
-- **Edit** changes inflows, demands, releases, reservoirs, travel times, evaporation and each year's rain, and adds or removes places. "Flows into" there leads the centered place's reach to another place or to the sea.
+The page opens on a sample basin, centered on Twin Bridges in May 2028. If you've changed it, press "Start over" and "Replace", and then reload.
 
-The Amount slider ends at 150, and its scale doubles until it's past the amount, up to 99,999. An arrow key moves the amount by one, and the scale holds still during a drag. A drag is one step to undo, and so is holding an arrow key, Page Up or Page Down. Holding End makes a step each time that the scale doubles. A swipe that scrolls the page changes nothing, even if it starts on that slider or on the bars that pick the month. A number may be typed with commas where the page would print them, as in 5,000, and any other comma is refused.
+1. **See whose water it is.** The panel says that Twin Bridges has 157 units. Of those, 74 came from Kestrel Glacier and 83 from Larch Fells. The town uses 25, Barley Plain will use 80, and only 5 will reach the sea.
+2. **Follow it downstream.** In the panel, press "Barley Plain" and then "Sunder Dam". The calendar moves on to June 2028, because the water takes a month to get there. Press Twin Bridges on the map to go back.
+3. **Press "Add a withdrawal here".** It asks for 30 units a month from May 2028 through December 2029, and its card says that it gets all 600.
+4. **Read "Who falls short",** under the card. It lists these four places, and then says that the basin ends 2029 with 83 fewer units stored and 29 fewer in transit.
 
-Moving "From" or "Through" past the other takes the other along. A month may be typed with the list closed. Typing lasts from the first letter until the focus leaves that date, and all that's chosen meanwhile counts as one pick of the last month, and one step to undo. So the other date may move while you type, but it goes back unless the month that you end on is past it. Outside of typing, each pick and each arrow key is a step.
+   | Place | Units short | When |
+   |-|-|-|
+   | Barley Plain | 94 | Jun–Aug 2028, May–Aug 2029 |
+   | Cotton Flats | 129 | Jul–Sep 2029 |
+   | Meridian | 82 | Jul–Aug 2029 |
+   | Heron Delta | 53 | Oct 2028, Aug–Sep 2029, Nov 2029 |
 
-The scenario is kept in the browser. Every change can be undone, however many follow it, until the page is reloaded or another tab changes the scenario. Save and Open pass a scenario around as a file.
+The chart under the map shows the same losses in red, month by month. From here you can change the withdrawal, trim it so that it costs nobody anything, or reshape the basin under "Edit".
 
-- Open and Start over ask before they replace anything but the sample.
-- Tabs share the scenario, and a change in one empties Undo and Redo in the others. One that has missed another's change takes it up, and turns down its own next step.
-- If what was kept can't be read, as when it has an unknown key or breaks a limit on names or withdrawals, the page says so and offers it as a file, until the next change replaces it.
-- If the browser can't keep a change, the page says so, and the browser asks before it's closed.
+## What is proved, and what is only tested
 
-## The model
+SPEC.md's three rules are proved for every basin, set of withdrawals and month. The files that are named here and below are in site/src/rules.
 
-- The calendar is 2027 to 2029. The river starts empty 20 ordinary years earlier. Nothing is worked out after 2029, and a move that would leave the calendar stops at its edge and says so.
-- Upstream takes first. A place meets its own demand before any withdrawal there. Used water doesn't return, and a shortfall isn't made up later.
-- A reservoir loses its evaporation, makes its scheduled release, supplies withdrawals, and spills what it can't hold. A missed release isn't itself a shortfall. It shows as less water there, and as any shortfalls that it causes downstream.
-- Evaporation and a year's scaled inflow are rounded down. Water that meets mixes completely.
-- A scenario has at most 100 withdrawals, on or off. At 100, adding one is unavailable, and the page says why.
-- Rivers join and never split. A basin has up to 40 places, a reach takes up to 6 months, and a monthly figure or a capacity is at most 99,999. Colors repeat after eight headwaters.
-- Withdrawals at one place take its water oldest first. The oldest is the lowest card, which is the last in a file, whatever its id.
-- "Who falls short" and the chart judge the withdrawals together, against a river that has none.
-- A card's cost compares the scenario with the same one in which only that withdrawal is off. It lists each place that goes shorter and each other withdrawal that gets less, as totals for the calendar, and how much less is stored and in transit as 2029 ends. The cards' costs needn't add up to "Who falls short", and the page says so when several are on.
-- A withdrawal may have a limit, from 0 to 99,999, in any month of the calendar. It then asks for the smaller of its amount and that limit, still only within its dates and season. A limit of 0 isn't the same as none: it asks for nothing, so hatching doesn't start there. Only typing or emptying a limit, "Clear limits" and a trim change the limits.
-- A trim replaces one withdrawal's limits and changes nothing else, and it's unavailable while that one is off. It goes through the months within the dates and season, earliest first. Each limit is the most, up to the amount, that the withdrawal would really get then with no cost to list, with the earlier months as just trimmed and nothing taken in the later ones. Other months get no limit. A notice gives the total that it now gets.
-- A trim is one step to undo, unless it leaves the limits as they were. Later edits don't trim again.
-- A place's months are hatched only until the first withdrawal's water could have arrived. A later withdrawal's wait isn't hatched again.
-- A reach may be led into a place of any kind, or into the sea, which several rivers may reach. It keeps its travel time and evaporation, and all that flowed into its place still does. A place with nothing flowing in stays. Every figure is worked out as if the basin had always been that way, and withdrawals keep their places, order and limits. It's one step to undo, and the centered place and month stay. If the centered place moves on a zoomed map, the map follows it. The chart lists the moved branch just above the place that it joins, or last if that's the sea.
-- A reach can't be led into a place upstream of it. The ticket for "Flows into" said "anywhere in the basin", but that water would go in a circle, and every place must drain to the sea. Those places are listed last, as unavailable. To turn two places around, first lead the upper one somewhere else.
-- "Flows into" lists the sea and then the other places by name. Places that share a name are numbered from the oldest and say where they flow, as in "Meridian (no. 2, flowing into Heron Delta)". So does a place that's named "The sea".
-- When a place is removed, each reach that flowed into it takes over its reach. Their travel times add, and evaporations of a% and b% become a + b − ab/100, rounded to the nearest whole percent, halves up. If nothing flows into it, its reach goes with it. Its withdrawals go too, and one Undo restores it all.
-- A removal is refused if any reach would then take over 6 months. A notice names that reach's place, and the scenario, Undo and the centered place stay as they were.
+1. In whole units, all water that enters the basin is used, lost, stored, in transit or delivered to the sea (ledger.stet).
+2. No place takes more than reaches it, counting what its own reservoir kept (flow.stet).
+3. A withdrawal changes nothing at a place before its water could have arrived, counting from the first month in which it asks for any. So it changes nothing upstream or on another branch, and one that's off or for 0 units changes nothing at all (causality.stet, impact.stet).
 
-## The rules that it keeps
+So is each rule below that's marked **Proved**. Count the others as only tested. The proofs stop short of these things too:
 
-These are **proved** for every basin, set of withdrawals and month. The files are in site/src/rules.
+- They cover the calculations that finish. That none overflows, panics or runs forever is only tested.
+- They take each place's inflow, demand, release and capacity on trust, as well as the scaling by a year's rain.
+- They don't cover what the page draws, or which edit a control makes. That includes passing the right place and month to a rule, totaling "Who falls short", and putting a trimmed withdrawal into the scenario.
+- They don't say that a new place or withdrawal goes where you asked, or that changing a figure changes only that.
 
-| Rule | Where |
-|-|-|
-| In whole units, all water that enters is used, lost, stored, in transit or delivered to the sea. | ledger.stet |
-| Each figure in the water balance is the river's own total of that kind, from January 2027 through the chosen month. What's stored and what's in transit are each as that month ends. | ledger.stet |
-| No place takes more than reaches it, counting what its own reservoir kept. None goes short while water that it could have had goes by. | flow.stet |
-| What arrives at a place is exactly what left the places just above it, less each reach's evaporation and after its travel time. | river.stet |
-| A withdrawal asks for its amount, or the month's limit if that's less, at its own place, between its dates, in its season and while it's switched on, and otherwise for nothing. | withdrawal.stet |
-| Setting one of a withdrawal's dates moves the other only if it's past it, and then to the same month. Nothing else about the withdrawal changes. | withdrawal.stet |
-| Adding a withdrawal changes nothing at a place before its water could have arrived, counting from the first month in which it asks for any. So it changes nothing upstream or on another branch, and one that's off or for 0 units changes nothing at all. | causality.stet, impact.stet |
-| Adding a withdrawal never leaves a place with more water arriving, or more to use, store or send on. | causality.stet |
-| The shortfall that's put down to withdrawals is exactly what the place would have used without them and now doesn't get. It's never more than the place lacks. A place's losses list every such month of the calendar once, in order, and no other. | impact.stet |
-| A month is "too soon" just when the place isn't short, a withdrawal upstream has begun to ask, and no withdrawal's water could have arrived yet. | impact.stet |
-| A month is "short anyway" just when the place is short, and by as much without the withdrawals. It's "less water" just when the place isn't short but is left with less. Where it's "too soon" or "no change", the place gets, uses, stores and sends on what it would have. | impact.stet |
-| Less water at the end of 2029 is reported just when the withdrawals leave less in the lakes and reaches. Its two figures are the changes in what's stored and what's in transit then, and neither is ever a gain. | impact.stet |
-| The withdrawals at a place are served from the lowest card up. In each month, each gets what it asks for, or else all that's left for it. The withdrawals' totals add up to the water balance's for the whole calendar. | allotment.stet |
-| Each figure in a withdrawal's cost is the difference from the run in which only it is off, and none is ever a gain. There's nothing to list just when every place's shortfall and every other withdrawal's water are the same in every month, and 2029 ends with as much stored and in transit. | cost.stet, rivalry.stet |
-| Just after a trim, the withdrawal gets all that it asks for, with no cost to list. Only its limits have changed. Just the months within its dates and season have one, and none is above its amount. | trim.stet |
-| Each trimmed month gets the most that it can at no cost, up to the amount, given the earlier months as trimmed. Taking less in later months would free no more for it. | trim.stet |
-| However a basin is edited, every place drains to the sea. | basin.stet |
-| Joining a new place to the river, as a tributary or just downstream, leaves the other places as they were. | basin.stet |
-| Leading a reach elsewhere changes where that one reach ends, and nothing else about any place, reach, withdrawal or year's rain. Only the order of the places may differ. A reach may end anywhere but at its own place or upstream of it. | basin.stet, scenario.stet |
-| A reach that was just led away can be led back, and that brings back every place's water and shortfall in every month. The order of the places never makes a difference to those. | leading.stet |
-| When a place is removed, the reaches that flowed into it go on to the next place down, with the evaporation given above. Its withdrawals go with it, and nothing else changes. | basin.stet, place.stet, scenario.stet |
-| Removing a place never changes the travel time between any places that remain, or from one to the sea. The check before a removal objects just when a reach would take over 6 months. | basin.stet, scenario.stet |
-| No edit leaves a scenario with over 40 places or 100 withdrawals, a blank or overlong name, an id that's used twice, or a withdrawal that has no place. For names, that rests on a check each time one is set. Adding a place is refused just when there are 40, and adding a withdrawal just when there are 100. | basin.stet, scenario.stet |
-| The units under "Where it came from" add up to the water that's there, and so do those under "Where it goes next". None is negative, and the only places that the water goes to are those on its way to the sea. | origins.stet, fate.stet, shares.stet |
+The tests compare the river's figures with a plain model, a second and simpler working in model.tests that calls none of the code that it checks. They do that on generated basins, a busy one and two of the largest. The page's tests work its controls, and compare what it shows with that model or with known answers. Touch has only been tried with Chromium's emulation.
 
-The Amount slider's scale is proved to be at least 150, and past the amount unless that's 99,999. Holding it still during a drag is only tested.
+## The rules
 
-The step by which Open and Start over replace a scenario is proved, in site/src/app.stet, to come only after a yes, or after the page has found that the scenario is the sample. Finding that is only tested.
+### The river
 
-The proofs stop short of the things below, which are **only tested**. Several are compared with the plain model, a second and simpler working of the river in model.tests, which calls none of the code that it checks. That's done on generated basins with withdrawals, on a busy one and on two of the largest.
+- The calendar is 2027 to 2029. The river starts empty 20 ordinary years earlier, and nothing is worked out after 2029.
+- Rivers join and never split, and upstream takes first. A place meets its own demand before any withdrawal there. Used water doesn't return, and a shortfall isn't made up later.
+- A reservoir loses its evaporation, makes its scheduled release, supplies withdrawals, and spills what it can't hold. A missed release isn't a shortfall, but shows as less water there and as any shortfalls downstream.
+- Evaporation and a year's scaled inflow are rounded down.
+- **Proved:** What arrives at a place is what left the places just above it, less each reach's evaporation and after its travel time. No place goes short while water that it could have had goes by (river.stet, flow.stet).
+- **Proved:** Each figure in "Water balance", with the withdrawals or without, is the river's own total from January 2027 through the chosen month. What's stored and in transit is as that month ends (ledger.stet).
 
-- That no calculation overflows, panics or fails to finish. The proofs are about those that do finish.
-- Looking up a place's inflow, demand, release and capacity, and scaling the inflow by the year's rain. The proofs take those figures on trust, so the whole run is compared with the plain model.
-- That the lowest card is the oldest, since no proof says that a new withdrawal goes on top.
-- That a new place or withdrawal goes where you asked for it, and that changing a place's figures, the rain or a withdrawal changes only that.
-- Which names count as blank or overlong. The proof and the editor use the same check, so it's tried on generated names.
-- How many units are put down to each headwater or destination, and that those headwaters are upstream. That's worked out in fractions, which are checked on every call to add up to 1. Each share is compared with the model's, rounded to a whole number next to it.
-- All that the page draws, which includes passing the right run, place and month to the rules, picking the rows of "Every shortfall" and totaling "Who falls short". A busy scenario's shortfalls and balance are read back from the page and compared with the model's, and so is the sentence on how 2029 ends, for generated withdrawals.
-- What a card shows: its name, the total that it asks for, and passing on what it gets and costs. Those are read back for scenarios whose answers are known.
-- What "Flows into" lists and shows, that no two of its labels are the same, and that a pick leads the centered place to the one that was picked and keeps the center. Leading is also compared with the plain model, which writes the basin out afresh.
-- That reaches on the map don't cross, and the calendar's shift as you move along the river.
-- That Open accepts whatever Save writes, and gives back the same scenario. That's tried on generated edits, and on the largest file that the limits allow.
-- The page's controls, including which edit each one makes, the numbers that a field takes, turning down a removal, putting a trimmed withdrawal into the scenario, and its saving, files and Undo.
-- That typing a month is the same as picking it, which is tried for every month in both dates.
-- That Undo and Redo go through just the scenarios that each act ended on. That's compared with a plain list, and tried over 1,200 changes. The history's type rules out a limit on its steps.
-- That a swipe that scrolls changes nothing, which is tried on both sliders with Chromium's emulated touch.
-- That the map shows the place that's centered or tabbed to, which is tried on the tallest and the widest basins, in three windows.
-- That a keyboard can read what each tooltip says, and that an open tooltip is never out of date.
+### Following the water
 
-A file or a saved scenario is **checked as it's read**. It's refused if a figure or a limit is out of range, a withdrawal's `limits` aren't 36 numbers or nulls, water runs uphill, an id is used twice, a withdrawal has no place or crossed dates, or there are over 40 places. It's refused too if it has a key that the page doesn't know, at any depth, or a place's name that's blank or over 24 characters, or over 100 withdrawals, and Open then says which key or which limit. Characters are counted as Unicode code points. A key that has a default may be left out, so a file from before there were limits opens with none. A file is also refused, unread, if it's over 200 KB, and that notice gives the limit on withdrawals too.
+- Pressing a place centers it, and the bars in the panel pick the month. Moving along the river shifts the calendar by the travel time. A move that would leave the calendar stops at its edge, and says so.
+- The map shows each place in the month when the same water passes, or all of them in one month if you prefer. Its reaches never cross. Each color is one headwater's water, and colors repeat after eight.
+- The map can be zoomed and panned. It opens on the centered place, and pans to a place that's centered or tabbed to, or to the centered place if an edit moves it.
+- A place's tooltip says whose water it sends on. A keyboard can read what any tooltip says, and a tooltip closes when the month, the center or the scenario changes.
+- Water that meets mixes completely. Its shares are worked out as fractions, which are checked on every call to add up to 1, and each is rounded to a whole number next to it.
+- **Proved:** The units under "Where it came from" add up to the water that's there, and so do those under "Where it goes next". None is negative, and the water only goes to places on its way to the sea (origins.stet, fate.stet, shares.stet).
+
+### Withdrawals
+
+- Each withdrawal has a card, which says what it gets. A new one goes on top, so the lowest is the oldest. That's the last in a file, whatever its id. Cards whose places share a name are numbered from the oldest, as in "Meridian #2".
+- **Proved:** A withdrawal asks for its amount, or the month's limit if that's less, at its own place, within its dates and season, and while it's on. Otherwise it asks for nothing (withdrawal.stet).
+- **Proved:** Withdrawals at one place are served from the lowest card up, and each gets what it asks for or all that's left. Their totals add up to the water balance's for the whole calendar (allotment.stet).
+- **Proved:** Setting one date moves the other only if it's past it, and then to the same month. Nothing else changes (withdrawal.stet).
+- Any month may have a limit. A limit of 0 isn't the same as none, since it asks for nothing. Only typing or emptying a limit, "Clear limits" and a trim change the limits.
+- **Proved:** Outside of a drag, the Amount slider's scale is at least 150, and is past the amount unless that's 99,999 (../panel/amount.stet).
+- That scale doubles from 150 as needed, and holds still during a drag. An arrow key moves the amount by one. A swipe that scrolls the page changes nothing, even if it starts on this slider or on the bars that pick the month.
+
+### Who falls short
+
+- "Who falls short" and the chart judge all the withdrawals together, against a river that has none. The list covers the whole calendar, whichever month is centered. The line under the chart describes the centered place and month.
+- **Proved:** Adding a withdrawal never leaves a place with more water arriving, or more to use, store or send on (causality.stet).
+- **Proved:** The shortfall that's put down to withdrawals is exactly what the place would have used and now doesn't get, and is never more than it lacks. Its losses list every such month once, in order, and no other (impact.stet).
+- **Proved:** A month is "short anyway" just when the place is short, and by as much without the withdrawals. It's "less water" just when the place isn't short but is left with less. It's "too soon" just when the place isn't short, a withdrawal upstream has begun to ask, and no withdrawal's water could have arrived yet. Where it's "too soon" or "no change", the place gets, uses, stores and sends on what it would have (impact.stet).
+- The chart hatches the months that are too soon. So a later withdrawal's wait isn't hatched again, and hatching doesn't start at a limit of 0.
+- **Proved:** Less water at the end of 2029 is reported just when the withdrawals leave less in the lakes and reaches. Its two figures are the changes in what's stored and in transit then, and neither is ever a gain (impact.stet, drawdown.stet).
+
+### Costs and trimming
+
+- "What it costs" compares the scenario with the same one in which only that withdrawal is off. It lists each place that goes shorter and each other withdrawal that gets less, over the whole calendar, and how much less 2029 ends with. The cards' costs needn't add up to "Who falls short", and the page says so when several are on.
+- **Proved:** Each figure in a cost is the difference between those two runs, and none is ever a gain. There's nothing to list just when every shortfall and every other withdrawal's water are the same in every month, and 2029 ends with as much stored and in transit (cost.stet, rivalry.stet).
+- **Proved:** "Trim to spare water" changes only that withdrawal's limits, and leaves it getting all that it asks for, with no cost to list. Just the months within its dates and season get a limit. Each is the most, up to the amount, that it can get at no cost, given the earlier months as trimmed. Taking less in later months would free no more (trim.stet).
+- A trim is unavailable while the withdrawal is off. A notice gives the total that it now gets, and later edits don't trim it again.
+
+### Editing the basin
+
+- "Edit" changes a place's name, figures and reach, and each year's rain. It also adds and removes places, and its "Flows into" leads a reach to a place of any kind or to the sea, which several rivers may reach.
+- **Proved:** However a basin is edited, every place drains to the sea. Adding a tributary, or a place just downstream, leaves the other places as they were (basin.stet).
+- **Proved:** A reach may be led anywhere but to its own place or upstream of it, where the water would go in a circle. That changes where it ends, and nothing else about any place, reach, withdrawal or year's rain (basin.stet, scenario.stet).
+- **Proved:** A reach that was just led away can be led back, which brings back every place's water and shortfall in every month. The order of the places makes no difference to those (leading.stet).
+- After a reach is led, every figure is as if the basin had always been that way. The centered place and month stay, and so does a place with nothing flowing in. The chart lists the moved branch just above the place that it joins, or last if that's the sea.
+- "Flows into" lists the sea and then the places by name, with those upstream last and unavailable. To turn two places around, first lead the upper one elsewhere. Places that share a name, or are named "The sea", are numbered from the oldest and say where they flow, as in "Meridian (no. 2, flowing into Heron Delta)".
+- **Proved:** When a place is removed, each reach that flowed into it goes on to the next place down, so no travel time changes between the places that remain or to the sea. Evaporations of a% and b% become a + b − ab/100, to the nearest whole percent, halves up. Its withdrawals go with it, and nothing else changes. The check before a removal objects just when a reach would take over 6 months (basin.stet, place.stet, scenario.stet).
+- A removal that's refused changes nothing, and a notice names the place whose reach would be too long.
+
+### Sizes and numbers
+
+- A reach takes up to 6 months. A monthly figure, a capacity, an amount or a limit is from 0 to 99,999. A number may be typed with commas where the page would print them, as in 5,000, and any other comma is refused.
+- A name can't be blank or over 24 characters, counted as Unicode code points.
+- **Proved:** No edit leaves over 40 places or 100 withdrawals, on or off, and adding one is refused just when there are that many. None leaves an id that's used twice, a withdrawal with no place, or a name that fails the check made each time one is set (basin.stet, scenario.stet).
+- When there's no room to add one, its button is unavailable, and the page says why.
+
+### Undo
+
+- Every change can be undone, however many follow it, until the page is reloaded or another tab changes the scenario. A removal, a trim or a pick from a list is one step, and what changes nothing is no step.
+- On the Amount slider, a drag is one step, and so is holding an arrow key, Page Up or Page Down. Holding End makes a step each time that the scale doubles.
+- A month may be typed into "From" or "Through" with the list closed. From the first letter until the focus leaves, all that's chosen there counts as one pick of the last month. So the other date may move while you type, but it goes back unless you end past it. Outside of typing, each arrow key on a closed list is a pick.
+
+### Keeping a scenario, and files
+
+- The scenario is kept in the browser. If a change can't be kept, the page says so, and the browser asks before it's closed.
+- Tabs share the scenario, and a change in one empties Undo and Redo in the others. A tab that has missed another's change takes it up, and turns down its own next step.
+- Save writes the scenario as a file, and Open gives back the same scenario. Open and Start over ask before they replace anything but the sample.
+- **Proved:** Open and Start over only replace the scenario after a yes, or after the page has found that it's the sample (../app.stet). Finding that is only tested.
+- A file or a kept scenario is checked as it's read. It's refused if it breaks a rule under "Sizes and numbers", has a figure out of range, water that runs uphill or crossed dates, has `limits` that aren't 36 numbers or nulls, or has an unknown key at any depth. Open names an unknown key, or the limit on names or withdrawals that was broken. A file over 200 KB is refused unread, and that notice gives the limit on withdrawals too.
+- A key that has a default may be left out, so a file without `limits` opens with none.
+- If what was kept can't be read, the page says so and offers it as a file, until the next change replaces it.
 
 ## Known limits
 
@@ -119,15 +137,17 @@ A file or a saved scenario is **checked as it's read**. It's refused if a figure
 
 ## The code
 
-In site/src, rules/ has the model, with no vars or views. state/ holds the scenario and the centered place. map/, panel/ and reports/ are the three parts of the screen. A basin lists each place before the one that it flows into, so leading a reach reorders the list. Whatever has to outlast that goes by a place's id, and not by its position.
+In site/src, rules/ has the river and the edits, with no vars or views. state/ holds the scenario, its history and the centered place. map/, panel/ and reports/ are the three parts of the screen. Tests sit beside what they test, and share steps.tests and rules/fixtures.tests.
 
-A control that passes through other values, as a slider or a typed date does, makes its changes as a gesture (state/plan.stet). Each replaces the one before, and the whole is one step to undo. Steps share what they have in common, so a slider's step holds about 2 KB even in the largest scenario.
+- A basin lists each place before the one that it flows into, so leading a reach reorders the list. Whatever has to outlast that goes by a place's id, and not by its position.
+- state/history.stet says when a drag, a held key or a typed date ends as one step to undo. map/following.stet keeps a place in view.
+- Spec functions, the plain model and the tests' expected wording stay apart from the code that they check, so that one slip can't change both.
+- A card's cost runs the 36 months again, so it's only worked out while it's unfolded. With 40 places and 100 withdrawals, a slider's step takes about 0.1 s and holds about 2 KB for Undo, and a trim takes about 1 s.
 
-A card's cost is only worked out while it's unfolded, by running the 36 months again. With 40 places and 100 withdrawals, a slider step took about 0.1 s in Chromium, and each unfolded cost added under 2 ms. A trim took about 1 s.
+The page uses Stet's look, icons, data_table, zoomable, undo, uploads, tabs, menus, dialog, toasts and tooltips. It leaves out these parts:
 
-It uses Stet's look, icons, data_table, zoomable, undo, uploads, tabs, menus, dialog, toasts and tooltips. map/map.css restyles zoomable, to fit its picture to the drawing and keep its buttons off the places. The place-by-month chart is a heat map with nothing to sort, so it's drawn by hand, and the next tab has its shortfalls in a data_table. A card's monthly limits are a calendar of fields, like the editor's, since a data_table's 36 rows would push "Who falls short" far away. These parts were left out:
-
-- panes, because the page scrolls as a whole and stacks on a phone, while panes fill a fixed frame.
-- tree_view, because the map already shows the tree and picks a place.
-- combobox and the menus' Select, because "Flows into" has at most 40 plain choices. The browser's own select finds one by its first letters and suits a phone. As with "Travel time", an arrow key on the closed list is a pick, and so a step to undo.
-- shortcuts, because the few commands all have a button in view.
+- It has no data_table for the chart, which is a heat map with nothing to sort, or for the monthly limits, whose 36 rows would push "Who falls short" far away.
+- It has no panes, because the page scrolls as a whole and stacks on a phone.
+- It has no tree_view, because the map already shows the tree and picks a place.
+- It has no combobox or menus' Select, because the browser's own select suits 40 plain choices and a phone.
+- It has no shortcuts, because each command has a button in view.

@@ -2,9 +2,37 @@ import test_tabs { css, open_tab }
 import ./rules/basin { Basin }
 import ./rules/fixtures { file_of, steady }
 import ./rules/withdrawal { Withdrawal }
-import ./steps { costs, open_with, unfold }
+import ./steps { centered, costs, ending, month_number, open_with, supplied, unfold, verdict }
 
 with test_tabs
+
+test "the README's example follows Twin Bridges' water, and shows who a withdrawal leaves short" {
+  set_time_limit(120s)
+  tab = open_tab("/")
+  expect centered(tab) == "Twin Bridges, May 2028" and tab.is_visible("157 units")
+  expect tab.texts(css("#sources li"))
+    == ["Kestrel Glacier Mar 2028 or before 74", "Larch Fells Apr 2028 83"]
+  ends = tab.texts(css("#destinations li"))
+  expect ends[..2] == ["Twin Bridges May 2028 25", "Barley Plain May 2028 80"]
+  expect ends.has("The sea Aug 2028 or after 5")
+
+  for name in ["Barley Plain", "Sunder Dam"] { tab.click("Downstream to {name}") }
+  expect centered(tab) == "Sunder Dam, June 2028"
+  tab.click("Center Twin Bridges")
+
+  tab.click("Add a withdrawal here")
+  expect tab.value("Units a month") == "30"
+  expect tab.value("From") == "{month_number("May 2028")}"
+  expect tab.value("Through") == "{month_number("Dec 2029")}"
+  expect supplied(tab, "Twin Bridges") == "It gets 600 of the 600 units asked for."
+  expect verdict(tab) == [
+    "Barley Plain 94 short Jun–Aug 2028, May–Aug 2029",
+    "Cotton Flats 129 short Jul–Sep 2029",
+    "Meridian 82 short Jul–Aug 2029",
+    "Heron Delta 53 short Oct 2028, Aug–Sep 2029, Nov 2029",
+    ending(83, 29),
+  ]
+}
 
 test "the guide opens and closes" {
   tab = open_tab("/")

@@ -1,4 +1,4 @@
-// A slow, plain river for tests to compare with, written from README.md's "The model". It reads the
+// A slow, plain river for tests to compare with, written from README.md's rules. It reads the
 // fields of a basin and its withdrawals, and calls none of the code that it checks.
 import json
 import ./basin { Basin, Years }

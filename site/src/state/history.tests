@@ -50,6 +50,18 @@ test "holding Page Up on the slider is one step" {
   expect tab.value("Units a month") == "30"
 }
 
+test "holding End on the slider makes a step each time that the scale doubles" {
+  set_time_limit(120s)
+  tab = open_tab("/")
+  tab.click("Add a withdrawal here")
+  tab.focus("Amount")
+  hold(tab, "end", 3)
+  for amount in ["600", "300", "150", "30"] {
+    expect tab.value("Units a month") == amount
+    tab.click("Undo")
+  }
+}
+
 test "a drag that ends where it began leaves a step that was undone for Redo" {
   set_time_limit(120s)
   tab = open_tab("/")
