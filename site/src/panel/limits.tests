@@ -28,10 +28,12 @@ test "typed limits change what's asked for and where hatching starts, until they
   expect tab.texts(css(".withdrawal .badge")) == ["4 limits"]
 
   tab.click("Clear limits")
+  expect tab.is_visible(january)
   expect tab.texts(css(".supplied")) == ["It gets 1,170 of the 2,160 units asked for."]
   expect hatched_months(tab, "Twin Bridges") == ["Jan 2027"]
   expect tab.count(css(".withdrawal .badge")) == 0 and limits(tab, dam).all(limit => limit is none)
   tab.click("Undo")
+  expect tab.is_visible(january)
   expect limits(tab, dam)[..5] == [0, 0, 25, 500, none]
 }
 

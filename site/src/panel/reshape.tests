@@ -14,7 +14,7 @@ fn add(tab: BrowserTab, choice: Str) {
 }
 
 fn remove_named(tab: BrowserTab, name: Str) {
-  show(tab, "{name}", "Edit")
+  show(tab, name, "Edit")
   tab.click("Remove this place")
 }
 
