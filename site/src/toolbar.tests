@@ -112,7 +112,7 @@ test "a file may have a name of 24 letters, and may leave out a reach" {
   (name, ours) = ("A".repeat(24), saved_file(tab))
   reach = `15],"reach":{"delay":1,"evaporation":2}`
   choose_file(tab, "ours.json", ours.replace("Ashford", name).replace("15,{reach}", "15,15]"))
-  show(tab, "{name}", "Edit")
+  show(tab, name, "Edit")
   expect (tab.value("Travel time"), tab.value("Evaporation on the way, %")) == ("0", "0")
 }
 

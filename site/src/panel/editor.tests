@@ -5,7 +5,7 @@ with test_tabs
 
 fn editing(name: Str) -> BrowserTab {
   tab = open_tab("/")
-  show(tab, "{name}", "Edit")
+  show(tab, name, "Edit")
   tab
 }
 
